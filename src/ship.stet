@@ -1,0 +1,68 @@
+// A ship's particulars and tables. The conditions here are tested as a ship is read, so a table
+// that's out of order never gets in.
+import json { Json }
+import ./units {
+  Density, Depth, Metres, Name, Offset, TonneMetresPerCentimetre, Tonnes, TonnesPerCentimetre,
+  Volume, WaterDensity,
+}
+
+pub type Length = Metres where 10 <= it <= 500
+pub type Breadth = Metres where 1 <= it <= 150
+pub type Displacement = Tonnes where 0 <= it <= 1_000_000
+pub type Immersion = TonnesPerCentimetre where 0 <= it <= 500
+pub type TrimMoment = TonneMetresPerCentimetre where 0 <= it <= 20_000
+
+pub data HydrostaticRow {
+  draft: Depth,
+  displacement: Displacement,
+  tpc: Immersion,   // the weight that sinks the ship by one centimetre
+  lcf: Offset,      // the centre of flotation, from midships
+  mtc: TrimMoment,  // the moment that changes the trim by one centimetre
+}
+
+pub data TankRow { level: Depth, volume: Volume }
+
+pub data Tank {
+  name: Name,
+  density: Density? = none,  // If it's left out, the surveyor is asked for it.
+  rows: List<TankRow>,
+}
+  where rows.size >= 2 and rows[0].level == 0, "needs two rows or more, starting at level 0",
+    every i in 1..rows.size {
+      rows[i - 1].level < rows[i].level and rows[i - 1].volume <= rows[i].volume
+    }, "needs levels that rise, and volumes that don't fall"
+
+// Where the draft marks are painted, from the forward perpendicular, midships and the aft
+// perpendicular.
+pub data MarkOffsets { forward: Offset, midships: Offset, aft: Offset }
+
+pub const max_tanks = 200
+
+pub data Ship {
+  name: Name,
+  length: Length,  // between perpendiculars
+  breadth: Breadth,
+  marks: MarkOffsets,
+  table_density: WaterDensity,  // of the water that the hydrostatic table assumes
+  hydrostatics: List<HydrostaticRow>,
+  tanks: List<Tank>,
+}
+  where marks.forward.abs() * 4 <= length
+      and marks.midships.abs() * 4 <= length
+      and marks.aft.abs() * 4 <= length,
+    "needs each mark within a quarter of its length of that mark's perpendicular",
+    hydrostatics.size >= 2
+      and hydrostatics[hydrostatics.size - 1].draft - hydrostatics[0].draft >= 1,
+    "needs a hydrostatic table that covers a metre or more",
+    every i in 1..hydrostatics.size {
+      hydrostatics[i - 1].draft < hydrostatics[i].draft
+        and hydrostatics[i - 1].displacement < hydrostatics[i].displacement
+    }, "needs drafts and displacements that rise from row to row",
+    every row in hydrostatics { row.lcf.abs() * 2 <= length },
+    "needs each lcf within half of its length from midships",
+    tanks.size <= max_tanks, "may have at most 200 tanks",
+    every i in 0..tanks.size {
+      every j in 0..i { tanks[j].name != tanks[i].name }
+    }, "needs a different name for each tank"
+
+pub Ship is Json

@@ -1,0 +1,25 @@
+// The office's routes for ships and their tables.
+import json { Json }
+import server/http { Created, Reply, Request, Response, Staff }
+import server/verbs { Verbs }
+import ./ship { Ship }
+import ./state { database }
+
+// Tables with a row for each centimetre are far larger than any other request.
+const for_tables = http.Options { max_body: 8 << 20, cpu: 5s }
+
+pub fn add_routes(edit router: http.Router<Text>) {
+  // allow(mass-assignment): the clerk supplies every field of a ship.
+  router.with(for_tables, group => group.write("POST /ships", load))
+}
+
+data ShipSummary is Json { id: Text, name: Text }
+
+fn load(clerk: Staff<Text>, request: Request, take ship: Ship) -> Response {
+  shared_ship = Frozen.of(ship)
+  database.write(request, clerk, (state, tx) => {
+    id = tx.new_id()
+    state.ships.insert(id, shared_ship)
+    Created(ShipSummary { id, name: shared_ship.name }).respond()
+  })
+}

@@ -1,0 +1,31 @@
+// These tests break each rule in `State.rules` on purpose. The routes never do, so nothing else
+// would notice if a rule were weakened or removed.
+import ./samples { heron }
+
+fn sample_state() -> State {
+  var state = State {}
+  state.ships.insert("heron", Frozen.of(heron()))
+  state
+}
+
+// Returns the rule that `user_id` would break by making this edit to the sample state, or "".
+fn broken_rule(user_id: Str, make_edit: fn(edit State)) -> Text {
+  before = sample_state()
+  role = if user_id == "clerk" { clerk_role } else { 0 }
+  var after = copy before, tx = saved_state.fake_tx(user_id, Moment.epoch(), role: role)
+  make_edit(edit after)
+  saved_state.run_rules(before, after, edit tx)
+  if tx.broken_rule is some(rule) { "{rule.text()}" } else { "" }
+}
+
+test "only a clerk loads a ship" {
+  ship = Frozen.of(heron())
+  expect broken_rule("clerk", state => state.ships.insert("other", ship)) == ""
+  expect broken_rule("sam", state => state.ships.insert("other", ship)).contains("only a clerk")
+}
+
+test "a ship's tables never change" {
+  wider = Frozen.of(Ship { ..heron(), breadth: 31 })
+  expect broken_rule("clerk", state => state.ships.put("heron", wider)).contains("never change")
+  expect broken_rule("clerk", state => state.ships.remove("heron")).contains("never change")
+}

@@ -1,8 +1,9 @@
 // These tests run the real server on a simulated network, disk and clock.
+import json
 import server/access_test { Customer }
 import server/request_search
 import server/scenarios { TestClient, anonymous, as_user }
-import ./samples { heron_json }
+import ./samples { heron, heron_json }
 
 fn with_server(scenario: fn()) {
   scenarios.run(main, settings: ["CLERK_NAME=clerk", "CLERK_PASSWORD=clerk password"], scenario)
@@ -26,6 +27,21 @@ test "only a clerk loads a ship, and only with sound tables" with scenarios {
 
     unsorted = clerk.post("/ships", heron_json.replace("35750", "1"))
     expect unsorted.status() == 400 and unsorted.contains("rise from row to row")
+  })
+}
+
+test "a clerk reads back the ships that were loaded, a page at a time" with scenarios {
+  with_server(() => {
+    clerk = log_in("clerk")
+    id = clerk.post("/ships", heron_json).text_at("id")
+    _ = clerk.post("/ships", heron_json.replace("Heron", "Egret"))
+    expect clerk.get("/ships/{id}").body == json.encode(heron())
+    expect clerk.get("/ships/unknown").status() == 404
+
+    first = clerk.get("/ships?limit=1")
+    second = clerk.get("/ships?limit=1&from={first.text_at("next")}")
+    names = [first.text_at("items.0.name"), second.text_at("items.0.name")]
+    expect names.has("Heron") and names.has("Egret") and second.json_at("next") == "null"
   })
 }
 

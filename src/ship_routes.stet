@@ -1,7 +1,9 @@
 // The office's routes for ships and their tables.
+import error
 import json { Json }
 import server/http { Created, Reply, Request, Response, Staff }
 import server/verbs { Verbs }
+import ./paging { Page, Wanted }
 import ./ship { Ship }
 import ./state { database }
 
@@ -11,6 +13,8 @@ const for_tables = http.Options { max_body: 8 << 20, cpu: 5s }
 pub fn add_routes(edit router: http.Router<Text>) {
   // allow(mass-assignment): the clerk supplies every field of a ship.
   router.with(for_tables, group => group.write("POST /ships", load))
+  router.read("GET /ships", list)
+  router.read("GET /ships/:id", show)
 }
 
 data ShipSummary is Json { id: Text, name: Text }
@@ -22,4 +26,18 @@ fn load(clerk: Staff<Text>, request: Request, take ship: Ship) -> Response {
     state.ships.insert(id, shared_ship)
     Created(ShipSummary { id, name: shared_ship.name }).respond()
   })
+}
+
+fn list(_: Staff<Text>, request: Request, wanted: Wanted) -> Page<ShipSummary> {
+  database.read(request, state => {
+    ships = state.ships.all()
+    paging.reply(ships.page(wanted.from, wanted.limit, (id, ship) => ShipSummary {
+      id,
+      name: ship.name,
+    }))
+  })
+}
+
+fn show(_: Staff<Text>, request: Request, id: Str) -> Ship {
+  database.read(request, state => error.found(state.ships.get(id)).value)
 }

@@ -1,0 +1,137 @@
+// The readings of one survey. A reading only gets in through this module, which tests it against
+// the ship's tables.
+import server/store
+import ./lookup { Extent }
+import ./point { Mark, Measure, Point }
+import ./ship { Ship, Tank }
+import ./units { Density, Depth, Metres, TonnesPerCubicMetre, WaterDensity }
+import ./waterline { Drafts, Sides }
+
+pub type Reading = Measure where 0 <= it <= 50
+
+// Each point's readings are in the order that they were taken.
+pub type Survey { pub readonly readings: Map<Point, List<Reading>> = Map() }
+pub Survey is store.Row
+
+pub type Refusal =
+  | outside_table(Extent)
+  | mean_draft_outside_table(Metres)
+  | impossible_density
+  | unknown_tank
+  | density_in_tables
+  | unknown_reading
+
+pub fn Survey.readings_at(self, point: Point) -> [Reading] { @readings.get(point) else return [] }
+
+// Whether the latest reading differs from the one before by more than the point's tolerance.
+pub fn Survey.disagrees(self, point: Point) -> Bool {
+  @readings_at(point) is [.., previous, latest] and (latest - previous).abs() > point.tolerance()
+}
+
+// The figure that the calculation uses, which is the mean of the last two readings if they agree.
+// Otherwise the latest stands in until it's been repeated.
+pub fn Survey.value(self, point: Point) -> Reading? {
+  match @readings_at(point) {
+    [] => none
+    [.., previous, latest] if not @disagrees(point) => (previous + latest).div(2, :half_up)
+    [.., latest] => latest
+  }
+}
+
+pub fn Survey.depth(self, point: Point) -> Depth? { Metres.units((try @value(point)).units) }
+
+// Returns none until all six marks have been read.
+pub fn Survey.drafts(self) -> Drafts? {
+  Drafts {
+    forward: try @sides(:forward_port, :forward_starboard),
+    midships: try @sides(:midships_port, :midships_starboard),
+    aft: try @sides(:aft_port, :aft_starboard),
+  }
+}
+
+fn Survey.sides(self, port: Mark, starboard: Mark) -> Sides? {
+  Sides { port: try @depth(:draft(port)), starboard: try @depth(:draft(starboard)) }
+}
+
+// Returns the survey with a first reading or a repeat added.
+pub fn Survey.with_reading(self, ship: Ship, point: Point, value: Measure) -> Survey {
+  claim if succeeds { is_within_tables(ship, point, value) }
+  claim if succeeds { result.readings_at(point) == @readings_at(point) + [value] }
+
+  @with_series(ship, point, @readings_at(point) + [admit(ship, point, value)])
+}
+
+// Returns the survey with one reading replaced. A point's readings are numbered from 1.
+pub fn Survey.with_correction(
+  self,
+  ship: Ship,
+  point: Point,
+  number: Int,
+  value: Measure,
+) -> Survey {
+  claim if succeeds { is_within_tables(ship, point, value) }
+  claim if succeeds { result.readings_at(point)[number - 1] == value }
+
+  var series = copy @readings_at(point)
+  if not (1 <= number <= series.size) { fail Refusal.unknown_reading }
+  series[number - 1] = admit(ship, point, value)
+  @with_series(ship, point, series)
+}
+
+// Rule 1, for one reading.
+pub spec fn is_within_tables(ship: Ship, point: Point, value: Measure) -> Bool {
+  match point {
+    :draft(_) => (any row in ship.hydrostatics { row.draft.units <= value.units })
+      and (any row in ship.hydrostatics { value.units <= row.draft.units })
+    :tank_level(name) => any tank in ship.tanks {
+      tank.name == name and value >= 0 and (any row in tank.rows { value.units <= row.level.units })
+    }
+    :water_density => 0.99 <= value <= 1.05
+    :tank_density(_) => 0.4 <= value <= 1.5
+  }
+}
+
+fn admit(ship: Ship, point: Point, value: Measure) -> Reading {
+  claim if succeeds { result == value and is_within_tables(ship, point, value) }
+
+  match point {
+    :draft(_) => check_extent(lookup.drafts_of(ship), value)
+    :tank_level(name) => check_extent(lookup.levels_of(tank_named(ship, name)), value)
+    :water_density => if WaterDensity.of(as_density(value)) is none {
+      fail Refusal.impossible_density
+    }
+    :tank_density(name) => {
+      if tank_named(ship, name).density is not none { fail Refusal.density_in_tables }
+      if Density.of(as_density(value)) is none { fail Refusal.impossible_density }
+    }
+  }
+
+  value
+}
+
+pub fn as_density(value: Measure) -> TonnesPerCubicMetre { TonnesPerCubicMetre.units(value.units) }
+
+fn tank_named(ship: Ship, name: Str) -> read Tank {
+  ship.tanks.first_where(tank => tank.name == name) else fail Refusal.unknown_tank
+}
+
+fn check_extent(extent: Extent, value: Measure) {
+  if not extent.has(Metres.units(value.units)) { fail Refusal.outside_table(extent) }
+}
+
+// Six drafts that are each in the table can still have a mean outside it, once they've been carried
+// to the perpendiculars.
+fn Survey.with_series(self, ship: Ship, point: Point, take series: List<Reading>) -> Survey {
+  claim if succeeds { result.readings_at(point) == series }
+
+  var changed = copy self
+  changed.readings[point] = series
+  if changed.drafts() is some(drafts) {
+    mean_draft = waterline.of(ship, drafts).mean_draft
+    if not lookup.drafts_of(ship).has(mean_draft) {
+      fail Refusal.mean_draft_outside_table(mean_draft)
+    }
+  }
+
+  changed
+}

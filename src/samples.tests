@@ -1,6 +1,8 @@
-// The ship that the tests share.
+// The ship and the readings that the tests share.
 import json
+import ./point { Measure, Point }
 import ./ship { Ship }
+import ./survey { Survey }
 
 pub const heron_json = `
   {
@@ -21,4 +23,45 @@ pub const heron_json = `
 
 pub fn heron() -> Ship {
   json.try_decode<Ship>(heron_json) else panic("the sample is valid")
+}
+
+// Each is a point's name and a value.
+pub type Notebook = [(Str, Measure)]
+
+// Heron in ballast, upright and trimmed by the stern.
+pub const before_loading: Notebook = [
+  ("draft:forward_port", 4.21),
+  ("draft:forward_starboard", 4.23),
+  ("draft:midships_port", 4.98),
+  ("draft:midships_starboard", 5.04),
+  ("draft:aft_port", 5.75),
+  ("draft:aft_starboard", 5.79),
+  ("water_density", 1.018),
+  ("water_density", 1.019),
+  ("tank_level:Ballast", 8.43),
+  ("tank_density:Ballast", 1.021),
+  ("tank_level:Fuel", 4.1),
+]
+
+pub const after_loading: Notebook = [
+  ("draft:forward_port", 10.11),
+  ("draft:forward_starboard", 10.11),
+  ("draft:midships_port", 10.36),
+  ("draft:midships_starboard", 10.34),
+  ("draft:aft_port", 10.48),
+  ("draft:aft_starboard", 10.47),
+  ("water_density", 1.02),
+  ("water_density", 1.02),
+  ("tank_level:Ballast", 0),
+  ("tank_level:Fuel", 3.95),
+]
+
+pub fn point_named(name: Str) -> Point { Point.read(name) else panic("that's a point's name") }
+
+// A survey of Heron with these readings.
+pub fn survey_of(notebook: Notebook) -> Survey {
+  ship = heron()
+  var survey = Survey()
+  for (name, value) in notebook { survey = survey.with_reading(ship, point_named(name), value) }
+  survey
 }

@@ -21,6 +21,8 @@ pub type Refusal =
   | density_in_tables
   | unknown_reading
 
+pub fn Survey.new() -> Survey { Survey {} }
+
 pub fn Survey.readings_at(self, point: Point) -> [Reading] { @readings.get(point) else return [] }
 
 // Whether the latest reading differs from the one before by more than the point's tolerance.

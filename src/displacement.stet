@@ -1,0 +1,86 @@
+// The weight of the water that the ship displaces, by the formulas of the UN ECE draught survey
+// code. Each figure is rounded once, and the next is worked out from the rounded one. So anyone can
+// repeat the calculation from what's printed.
+import ./lookup
+import ./ship { HydrostaticRow, Immersion, Ship, TrimMoment }
+import ./units { Depth, Metres, Tonnes, WaterDensity }
+import ./waterline { Waterline }
+
+pub type Displacement {
+  pub readonly table: HydrostaticRow,  // at the mean draft
+  pub readonly mtc_span: MtcSpan,
+  pub readonly port_tpc: Immersion,  // at each of the midships drafts
+  pub readonly starboard_tpc: Immersion,
+  pub readonly water_density: WaterDensity,
+  pub readonly first_trim_correction: Tonnes,
+  pub readonly second_trim_correction: Tonnes,
+  pub readonly list_correction: Tonnes,
+  pub readonly density_correction: Tonnes,
+  pub readonly total: Tonnes,
+}
+  claim @total
+    == @table.displacement
+      + @first_trim_correction
+      + @second_trim_correction
+      + @list_correction
+      + @density_correction
+
+// The MTC at two drafts that are a metre apart.
+pub data MtcSpan { low_draft: Depth, low_mtc: TrimMoment, high_draft: Depth, high_mtc: TrimMoment }
+
+pub fn of(ship: Ship, line: Waterline, water_density: WaterDensity) -> Displacement {
+  table = row_at(ship, line.mean_draft)
+  mtc_span = mtc_span_around(ship, line.mean_draft)
+  port_tpc = row_at(ship, line.midships.port).tpc
+  starboard_tpc = row_at(ship, line.midships.starboard).tpc
+
+  // A ship trims about its centre of flotation, and not about midships.
+  // In tonnes: trim × LCF × TPC × 100 / length.
+  first_trim_correction =
+    tonnes(line.trim.units * table.tpc.units, table.lcf.units, ship.length.units * 100)
+
+  // That centre itself moves as the ship trims.
+  // In tonnes: trim² × the MTC's change in a metre × 50 / length.
+  mtc_change = mtc_span.high_mtc - mtc_span.low_mtc
+  second_trim_correction =
+    tonnes(line.trim.units * line.trim.units, mtc_change.units, ship.length.units * 200)
+
+  // In tonnes: the difference of the midships drafts × the difference of their TPCs × 6.
+  list_correction =
+    tonnes(line.midships.lean().abs().units * 6, (port_tpc - starboard_tpc).abs().units, 10_000)
+
+  in_table_water =
+    table.displacement + first_trim_correction + second_trim_correction + list_correction
+  denser_by = water_density - ship.table_density
+  density_correction = tonnes(in_table_water.units, denser_by.units, ship.table_density.units)
+  Displacement {
+    table,
+    mtc_span,
+    port_tpc,
+    starboard_tpc,
+    water_density,
+    first_trim_correction,
+    second_trim_correction,
+    list_correction,
+    density_correction,
+    total: in_table_water + density_correction,
+  }
+}
+
+// The weight that's a × b / divisor kilograms. Callers fold their units' scales into the divisor.
+fn tonnes(a: Int, b: Int, divisor: Int) -> Tonnes {
+  Tonnes.units(a.mul_div(b, divisor, :half_up) else panic("the units' ranges keep this small"))
+}
+
+fn row_at(ship: Ship, draft: Metres) -> HydrostaticRow {
+  lookup.hydrostatics_at(ship, draft) else panic("a survey's drafts are in the table")
+}
+
+// The span reaches half a metre each way. Near an end of the table it's the table's last metre, so
+// that nothing is guessed, and no draft that's in the table has to be refused.
+fn mtc_span_around(ship: Ship, draft: Metres) -> MtcSpan {
+  extent = lookup.drafts_of(ship)
+  low_draft = (draft - 0.5).clamp(extent.least, extent.most - 1)
+  (low, high) = (row_at(ship, low_draft), row_at(ship, low_draft + 1))
+  MtcSpan { low_draft: low.draft, low_mtc: low.mtc, high_draft: high.draft, high_mtc: high.mtc }
+}

@@ -1,6 +1,7 @@
 // The weight of the water that the ship displaces, by the formulas of the UN ECE draught survey
 // code. Each figure is rounded once, and the next is worked out from the rounded one. So anyone can
 // repeat the calculation from what's printed.
+import json { Json }
 import ./lookup
 import ./ship { HydrostaticRow, Immersion, Ship, TrimMoment }
 import ./units { Depth, Metres, Tonnes, WaterDensity }
@@ -24,6 +25,8 @@ pub type Displacement {
       + @second_trim_correction
       + @list_correction
       + @density_correction
+
+pub Displacement is Json
 
 // The MTC at two drafts that are a metre apart.
 pub data MtcSpan { low_draft: Depth, low_mtc: TrimMoment, high_draft: Depth, high_mtc: TrimMoment }

@@ -12,9 +12,27 @@ pub data Request { point: Point, reason: Reason }
 // The requests are in the order of the work: around the hull, the water, and then each tank. The
 // survey is complete when there are none.
 pub fn requests(ship: Ship, survey: Survey) -> List<Request> {
+  claim if result.is_empty() { is_settled(ship, survey) }
+
   doubts = doubts_in(ship, survey)
   points(ship, survey)
     .filter_map(point => Request { point, reason: try reason_to_read(survey, doubts, point) })
+}
+
+// Rule 4, however the requests are chosen: each mark, the water and each tank's level has been read,
+// and its last two readings don't disagree.
+pub spec fn is_settled(ship: Ship, survey: Survey) -> Bool {
+  is_firm(survey, :water_density)
+    and (every mark: Mark { is_firm(survey, :draft(mark)) })
+    and (every tank in ship.tanks { is_firm(survey, :tank_level(tank.name)) })
+}
+
+spec fn is_firm(survey: Survey, point: Point) -> Bool {
+  match survey.readings_at(point) {
+    [] => false
+    [_] => point is not :water_density
+    [.., previous, latest] => -point.tolerance() <= latest - previous <= point.tolerance()
+  }
 }
 
 // There are none until all six marks have been read.
@@ -23,6 +41,10 @@ pub fn doubts_in(ship: Ship, survey: Survey) -> List<Doubt> {
 }
 
 fn points(ship: Ship, survey: Survey) -> List<Point> {
+  claim result.has(:water_density)
+  claim every mark: Mark { result.has(:draft(mark)) }
+  claim every tank in ship.tanks { result.has(:tank_level(tank.name)) }
+
   var all = Mark.all.map(mark => Point.draft(mark))
   all.push(:water_density)
   for tank in ship.tanks {
@@ -34,7 +56,7 @@ fn points(ship: Ship, survey: Survey) -> List<Point> {
 }
 
 // An empty tank has nothing to sample.
-pub fn needs_density(tank: Tank, survey: Survey) -> Bool {
+fn needs_density(tank: Tank, survey: Survey) -> Bool {
   level = survey.depth(:tank_level(tank.name)) else return false
   volume = lookup.volume_at(tank, level) else panic("a survey's levels are in the tables")
   tank.density is none and volume > 0
@@ -43,6 +65,8 @@ pub fn needs_density(tank: Tank, survey: Survey) -> Bool {
 // Two readings that agree settle a point, whatever the doubts. Otherwise a ship that really does
 // list could never be surveyed.
 fn reason_to_read(survey: Survey, doubts: [Doubt], point: Point) -> Reason? {
+  claim if result is none { is_firm(survey, point) }
+
   match survey.readings_at(point).size {
     0 => :unread
     1 if point is :water_density => :second_sample

@@ -1,0 +1,113 @@
+// The worked calculation. Its types can't hold figures that don't add up.
+import json { Json }
+import ./displacement { Displacement }
+import ./guide
+import ./lookup
+import ./ship { Ship, Tank }
+import ./survey { Survey, as_density }
+import ./units { Density, Depth, Name, Tonnes, Volume, WaterDensity }
+import ./waterline { Doubt, Waterline }
+
+pub data TankWeight {
+  name: Name,
+  level: Depth,
+  volume: Volume,
+  density: Density?,  // none if the tank is empty and the tables give no density
+  weight: Tonnes,
+}
+
+// The ship's weight at one survey.
+pub type Weighing {
+  pub readonly waterline: Waterline,
+  pub readonly doubts: List<Doubt>,  // those that the repeats bore out
+  pub readonly displacement: Displacement,
+  pub readonly tanks: List<TankWeight>,
+  pub readonly tanks_total: Tonnes,
+  pub readonly net: Tonnes,  // the ship and its cargo, without what's in the tanks
+}
+  claim @tanks_total == @tanks.sum(tank => tank.weight)
+  claim @net == @displacement.total - @tanks_total
+
+pub type Calculation {
+  pub readonly before: Weighing,
+  pub readonly after: Weighing,
+  pub readonly cargo: Tonnes,
+}
+  claim @cargo == @after.net - @before.net
+
+pub Weighing is Json { writes_null = true }
+pub Calculation is Json
+
+// Returns none until both surveys are complete.
+pub fn calculate(ship: Ship, before: Survey, after: Survey) -> Calculation? {
+  claim (result is not none)
+    == (guide.requests(ship, before).is_empty() and guide.requests(ship, after).is_empty())
+  claim if result is some(found) {
+    accounts_for_every_tank(ship, before, found.before)
+      and accounts_for_every_tank(ship, after, found.after)
+  }
+
+  claim if result is not none {
+    guide.is_settled(ship, before) and guide.is_settled(ship, after)
+  }
+
+  (light, loaded) = (try weigh(ship, before), try weigh(ship, after))
+  Calculation { before: light, after: loaded, cargo: loaded.net - light.net }
+}
+
+// Rule 2. Each of the ship's tanks has its own line, at the level that this survey found.
+spec fn accounts_for_every_tank(ship: Ship, survey: Survey, weighing: Weighing) -> Bool {
+  weighing.tanks.size == ship.tanks.size and every i in 0..ship.tanks.size {
+    weighing.tanks[i].name == ship.tanks[i].name
+      and survey.depth(:tank_level(ship.tanks[i].name)) == weighing.tanks[i].level
+  }
+}
+
+fn weigh(ship: Ship, survey: Survey) -> Weighing? {
+  claim (result is not none) == guide.requests(ship, survey).is_empty()
+  claim if result is some(found) { accounts_for_every_tank(ship, survey, found) }
+
+  if not guide.requests(ship, survey).is_empty() { return none }
+  line = waterline.of(ship, survey.drafts() else panic("a complete survey has six drafts"))
+  water = survey.value(:water_density) else panic("a complete survey has the water's density")
+  displaced = displacement.of(ship, line, WaterDensity(as_density(water)))
+  tanks = ship.tanks.map(tank => weigh_tank(tank, survey))
+  tanks_total = tanks.sum(tank => tank.weight)
+  Weighing {
+    waterline: line,
+    doubts: line.doubts(ship),
+    displacement: displaced,
+    tanks,
+    tanks_total,
+    net: displaced.total - tanks_total,
+  }
+}
+
+fn weigh_tank(tank: Tank, survey: Survey) -> TankWeight {
+  claim result.name == tank.name and survey.depth(:tank_level(tank.name)) == result.level
+  claim lookup.volume_at(tank, result.level) == result.volume
+
+  // The weight is the volume times the density, to the nearest kilogram.
+  claim match result.density {
+    some(density) =>
+      (result.weight.units * 10_000 - result.volume.units * density.units).abs() <= 5_000
+    none => result.volume == 0 and result.weight == 0
+  }
+
+  level = survey.depth(:tank_level(tank.name)) else panic("a complete survey has every level")
+  volume = lookup.volume_at(tank, level) else panic("a survey's levels are in the tables")
+  if tank.density is none and volume == 0 {
+    return TankWeight { name: tank.name, level, volume, density: none, weight: 0 }
+  }
+
+  density = tank.density else measured_density(tank, survey)
+  kilograms =
+    volume.units.mul_div(density.units, 10_000, :half_up) else panic("a tank's volume is limited")
+  TankWeight { name: tank.name, level, volume, density, weight: Tonnes.units(kilograms) }
+}
+
+fn measured_density(tank: Tank, survey: Survey) -> Density {
+  as_density(
+    survey.value(:tank_density(tank.name)) else panic("a complete survey has each density")
+  )
+}

@@ -19,8 +19,8 @@ pub fn requests(ship: Ship, survey: Survey) -> List<Request> {
     .filter_map(point => Request { point, reason: try reason_to_read(survey, doubts, point) })
 }
 
-// Rule 4, however the requests are chosen: each mark, the water and each tank's level has been read,
-// and its last two readings don't disagree.
+// Rule 4, however the requests are chosen: each mark, the water and each tank's level has been
+// read, and its last two readings don't disagree.
 pub spec fn is_settled(ship: Ship, survey: Survey) -> Bool {
   is_firm(survey, :water_density)
     and (every mark: Mark { is_firm(survey, :draft(mark)) })

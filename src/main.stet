@@ -8,14 +8,21 @@ import server/auth
 import server/config
 import server/http
 import server/members
+import server/private_rows
 import server/saved_state
+import ./access
 import ./accounts
+import ./job_routes
 import ./ship_routes
 import ./state { clerk_role, database }
+
+// A stored job can only be read by way of the test in access.stet, or by the rules on a change.
+claim never uses private_rows.read_as except [access.admit, state.State.rules]
 
 fn add_routes(edit router: http.Router<Text>) {
   accounts.add_routes(edit router)
   ship_routes.add_routes(edit router)
+  job_routes.add_routes(edit router)
   router.health("/healthz", () => true)
 }
 

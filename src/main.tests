@@ -4,6 +4,7 @@ import server/access_test { Customer }
 import server/request_search
 import server/scenarios { TestClient, anonymous, as_user }
 import ./samples { heron, heron_json }
+import ./ship { Ship }
 
 fn with_server(scenario: fn()) {
   scenarios.run(main, settings: ["CLERK_NAME=clerk", "CLERK_PASSWORD=clerk password"], scenario)
@@ -52,11 +53,64 @@ test "an email address can't be an account's name" with scenarios {
   })
 }
 
+data Team { clerk: TestClient, surveyor: TestClient, officer: TestClient, job: Text }
+
+fn new_job(ship_id: Str, surveyor: Str, officer: Str) -> Text {
+  json.object()
+    .put("ship_id", ship_id)
+    .put("cargo", "Wheat for {surveyor}")
+    .put("surveyor", surveyor)
+    .put("officer", officer)
+    .finish()
+}
+
+// Opens a job on Heron. `job` is its path.
+fn open_job(name: Str) -> Team {
+  (clerk, surveyor, officer) = (log_in("clerk"), sign_up(name), sign_up("{name}-mate"))
+  ship_id = clerk.post("/ships", heron_json.replace("Heron", "Heron of {name}")).text_at("id")
+  id = clerk.post("/jobs", new_job(ship_id, name, "{name}-mate")).text_at("id")
+  Team { clerk, surveyor, officer, job: "/jobs/{id}" }
+}
+
+test "a job is shown to its parties and the office, and to nobody else" with scenarios {
+  with_server(() => {
+    (team, other) = (open_job("sam"), open_job("kim"))
+    for client in [team.clerk, team.surveyor, team.officer] {
+      expect client.get(team.job).text_at("requests.0.prompt")
+        == "Read the draft forward, port side."
+      expect client.get("{team.job}/ship").body
+        == json.encode(Ship { ..heron(), name: "Heron of sam" })
+    }
+
+    expect other.surveyor.get(team.job).status() == 404
+    expect other.officer.get("{team.job}/ship").status() == 404
+    expect team.officer.get("/jobs").int_at("items.size") == 1
+    jobs = team.clerk.get("/jobs")
+    expect [jobs.text_at("items.0.surveyor"), jobs.text_at("items.1.surveyor")] == ["kim", "sam"]
+  })
+}
+
+test "a job needs a clerk, a ship and two different people" with scenarios {
+  with_server(() => {
+    Team { clerk, surveyor, .. } = open_job("sam")
+    ship_id = clerk.get("/ships").text_at("items.0.id")
+    expect surveyor.post("/jobs", new_job(ship_id, "sam", "sam-mate")).status() == 403
+    expect clerk.post("/jobs", new_job("none", "sam", "sam-mate")).text_at("field") == "ship_id"
+    expect clerk.post("/jobs", new_job(ship_id, "sam", "nobody")).text_at("field") == "officer"
+    expect clerk.post("/jobs", new_job(ship_id, "sam", "SAM")).text_at("error") == "same_person"
+  })
+}
+
 // The next two tests find each route by themselves, and start from the requests that are sent here.
 fn set_up_customer(name: Str) -> Customer {
-  (clerk, surveyor) = (log_in("clerk"), sign_up(name))
-  _ = clerk.post("/ships", heron_json)
-  Customer { people: [surveyor], staff: [clerk], staff_only: ["/ships/*"] }
+  team = open_job(name)
+  spare = log_in(name)
+  Customer {
+    people: [team.surveyor, team.officer],
+    staff: [team.clerk],
+    staff_only: ["/ships/*", "POST /jobs"],
+    leavers: [(spare, spare.new_request("POST", "/logout", ""))],
+  }
 }
 
 test "each route keeps customers apart" with scenarios {

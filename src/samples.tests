@@ -1,5 +1,6 @@
 // The ship and the readings that the tests share.
 import json
+import ./job { Person, Terms }
 import ./point { Measure, Point }
 import ./ship { Ship }
 import ./survey { Survey }
@@ -64,4 +65,13 @@ pub fn survey_of(notebook: Notebook) -> Survey {
   var survey = Survey()
   for (name, value) in notebook { survey = survey.with_reading(ship, point_named(name), value) }
   survey
+}
+
+pub fn terms() -> Terms {
+  Terms {
+    ship_id: "heron",
+    cargo: "Wheat",
+    surveyor: Person { id: "sam", name: "Sam" },
+    officer: Person { id: "olga", name: "Olga" },
+  }
 }

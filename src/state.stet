@@ -1,6 +1,8 @@
 // The stored data, and the rules that every change to it has to pass.
+import server/private_rows { Private }
 import server/saved_state { Tx }
 import server/store
+import ./job { Job }
 import ./ship { Ship }
 
 // The account role of an office clerk. Everyone else has 0.
@@ -9,9 +11,26 @@ pub const clerk_role = 1
 pub type State {
   // A ship's tables can take megabytes, so they're shared and not copied.
   pub ships: store.Table<Text, Frozen<Ship>> = store.Table(),
+
+  // Each job's owner is its own id, and access.stet decides who may read as that.
+  pub jobs: store.Table<Text, Private<Job>, store.InMemory, JobIndexes> = store.Table(),
 }
 
 pub State is store.Tables
+
+pub data JobIndexes { party: store.Index<Text> }
+
+pub JobIndexes is store.Indexes<Text, Private<Job>> {
+  fn add_keys(edit self, _id: Text, stored: Private<Job>) {
+    terms = copy stored.read_for_index(@party).terms
+    @party.add(terms.surveyor.id)
+    @party.add(terms.officer.id)
+  }
+}
+
+pub fn State.ship_of(self, job: Job) -> Frozen<Ship> {
+  @ships.get(job.terms.ship_id) else panic("a job's ship is never removed")
+}
 
 pub const database = saved_state.Database<State>.new()
 
@@ -19,11 +38,22 @@ pub State is saved_state.Stored {
   keeps_members = true
 
   fn rules(before: State, after: State, edit tx: Tx) {
-    State { ships } = after  // A new table won't compile until it's listed here.
+    State { ships, jobs } = after  // A new table won't compile until it's listed here.
 
     tx.guard_rule("a ship's tables never change", ships.all_old_rows(before.ships, _ => false))
 
     by_clerk = ships.all_changes(before.ships, (_, _, _) => tx.role >= clerk_role)
     tx.guard_rule("only a clerk loads a ship", by_clerk)
+
+    opened_by_clerk =
+      jobs.all_changes(before.jobs, (_, was, _) => was is not none or tx.role >= clerk_role)
+    tx.guard_rule("only a clerk opens a job", opened_by_clerk)
+
+    same_terms = jobs.all_changes(before.jobs, (id, was, now) => {
+      reader = private_rows.read_as(id)
+      was is none or now?.read(reader)?.terms == was?.read(reader)?.terms
+    })
+
+    tx.guard_rule("a job is never removed, and keeps its ship and its parties", same_terms)
   }
 }

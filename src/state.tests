@@ -1,10 +1,11 @@
 // These tests break each rule in `State.rules` on purpose. The routes never do, so nothing else
 // would notice if a rule were weakened or removed.
-import ./samples { heron }
+import ./samples { heron, terms }
 
 fn sample_state() -> State {
   var state = State {}
   state.ships.insert("heron", Frozen.of(heron()))
+  state.jobs.insert("wheat", Private("wheat", Job(terms())))
   state
 }
 
@@ -28,4 +29,16 @@ test "a ship's tables never change" {
   wider = Frozen.of(Ship { ..heron(), breadth: 31 })
   expect broken_rule("clerk", state => state.ships.put("heron", wider)).contains("never change")
   expect broken_rule("clerk", state => state.ships.remove("heron")).contains("never change")
+}
+
+test "only a clerk opens a job" {
+  job = Private("other", Job(terms()))
+  expect broken_rule("clerk", state => state.jobs.insert("other", job)) == ""
+  expect broken_rule("sam", state => state.jobs.insert("other", job)).contains("only a clerk")
+}
+
+test "a job is never removed, and keeps its ship and its parties" {
+  moved = Private("wheat", Job(job.Terms { ..terms(), ship_id: "egret" }))
+  expect broken_rule("clerk", state => state.jobs.put("wheat", moved)).contains("keeps its ship")
+  expect broken_rule("clerk", state => state.jobs.remove("wheat")).contains("never removed")
 }

@@ -1,0 +1,40 @@
+// Who may do what with a job. Handlers get one only through these functions.
+import error
+import server/http { SignedIn }
+import server/private_rows { Reader }
+import server/store
+import ./job { Job }
+import ./paging { Wanted }
+import ./state { State, clerk_role }
+
+// A job that the caller may see.
+pub check Viewer { pub readonly job: Job, reader: Reader }
+
+// Someone else's job gets 404, as if it didn't exist.
+fn admit(state: State, user_id: Str, role: Int, job_id: Str) -> Viewer {
+  claim if succeeds {
+    role >= clerk_role
+      or user_id == result.job.terms.surveyor.id
+      or user_id == result.job.terms.officer.id
+  }
+
+  reader = private_rows.read_as(job_id)
+  stored = error.found(state.jobs.get(job_id))
+  job = stored.read(reader) else panic("a job's owner is its own id")
+  if role < clerk_role and job.terms.party_of(user_id) is none { fail error.not_found() }
+  Viewer { job, reader }
+}
+
+pub fn viewer_for(state: State, caller: SignedIn<Text>, job_id: Str) -> Viewer {
+  admit(state, caller.id, caller.role, job_id)
+}
+
+// A page of the ids of the jobs that the caller may see, newest first.
+pub fn job_ids(state: State, caller: SignedIn<Text>, wanted: Wanted) -> store.Page<Text> {
+  if caller.role >= clerk_role {
+    state.jobs.all().reversed().page<Text>(wanted.from, wanted.limit, (id, _) => id)
+  } else {
+    own = state.jobs.all_with_key(it => it.party, caller.id)
+    own.reversed().page<Text>(wanted.from, wanted.limit, (id, _) => id)
+  }
+}

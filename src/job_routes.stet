@@ -1,0 +1,71 @@
+// Opening a job, and looking at it.
+import error
+import json { Json }
+import server/http { Created, Reply, Request, Response, SignedIn, Staff }
+import server/private_rows { Private }
+import server/saved_state { Tx }
+import server/verbs { Verbs }
+import ./access
+import ./job { Job, Person, Terms }
+import ./job_view { Detail, Summary }
+import ./paging { Page, Wanted }
+import ./ship { Ship }
+import ./state { database }
+import ./units { Name }
+
+pub fn add_routes(edit router: http.Router<Text>) {
+  router.write("POST /jobs", open)
+  router.read("GET /jobs", list)
+  router.read("GET /jobs/:id", show)
+  router.read("GET /jobs/:id/ship", show_ship)
+}
+
+// The surveyor and the officer are named by their accounts.
+data NewJob is Json { ship_id: Text, cargo: Name, surveyor: Text, officer: Text }
+
+fn open(clerk: Staff<Text>, request: Request, new: NewJob) -> Response {
+  database.write(request, clerk, (state, tx) => {
+    ship = error.check_field("ship_id", state.ships.get(new.ship_id), "isn't a ship's id")
+    surveyor = error.check_field("surveyor", person_named(tx, new.surveyor), "has no account")
+    officer = error.check_field("officer", person_named(tx, new.officer), "has no account")
+    error.check(
+      surveyor.id != officer.id,
+      "the surveyor and the officer must be different people",
+      code: "same_person",
+    )
+
+    id = tx.new_id()
+    job = Job(Terms { ship_id: new.ship_id, cargo: new.cargo, surveyor, officer })
+    state.jobs.insert(id, Private(id, job))
+    Created(job_view.detail(id, job, ship)).respond()
+  })
+}
+
+fn person_named(tx: Tx, name: Str) -> Person? {
+  member = try tx.members.by_name(name)
+  Person { id: member.id, name: member.name }
+}
+
+fn list(caller: SignedIn<Text>, request: Request, wanted: Wanted) -> Page<Summary> {
+  database.read(request, state => {
+    ids = access.job_ids(state, caller, wanted)
+    items = ids.items.map(id => {
+      job = access.viewer_for(state, caller, id).job
+      job_view.summary(id, job, state.ship_of(job))
+    })
+
+    Page { items, next: ids.next }
+  })
+}
+
+fn show(caller: SignedIn<Text>, request: Request, id: Str) -> Detail {
+  database.read(request, state => {
+    job = access.viewer_for(state, caller, id).job
+    job_view.detail(id, job, state.ship_of(job))
+  })
+}
+
+// Both parties can check the office's tables against the ship's own.
+fn show_ship(caller: SignedIn<Text>, request: Request, id: Str) -> Ship {
+  database.read(request, state => state.ship_of(access.viewer_for(state, caller, id).job).value)
+}

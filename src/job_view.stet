@@ -1,0 +1,40 @@
+// A job as the API shows it.
+import format
+import json { Json }
+import ./job { Job, Stage }
+import ./point { Point }
+import ./ship { Ship }
+
+pub data Summary { id: Text, ship: Text, cargo: Text, surveyor: Text, officer: Text }
+pub Summary is Json
+
+pub fn summary(id: Str, job: Job, ship: Ship) -> Summary {
+  terms = job.terms
+  Summary {
+    id,
+    ship: ship.name,
+    cargo: terms.cargo,
+    surveyor: terms.surveyor.name,
+    officer: terms.officer.name,
+  }
+}
+
+pub data RequestView { stage: Stage, point: Point, unit: Text, reason: Text, prompt: Text }
+
+pub data Detail { summary: format.Flat<Summary>, requests: List<RequestView> }
+pub Detail is Json { writes_null = true }
+
+pub fn detail(id: Str, job: Job, ship: Ship) -> Detail {
+  Detail { summary: format.Flat(summary(id, job, ship)), requests: requests(job, ship) }
+}
+
+fn requests(job: Job, ship: Ship) -> List<RequestView> {
+  (stage, owed) = job.work_left(ship) else return []
+  owed.map(request => RequestView {
+    stage,
+    point: request.point,
+    unit: request.point.unit(),
+    reason: request.reason.code(),
+    prompt: request.prompt(),
+  })
+}

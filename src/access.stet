@@ -2,6 +2,7 @@
 import error
 import server/http { SignedIn }
 import server/private_rows { Reader }
+import server/saved_state { Tx }
 import server/store
 import ./job { Job }
 import ./paging { Wanted }
@@ -27,6 +28,17 @@ fn admit(state: State, user_id: Str, role: Int, job_id: Str) -> Viewer {
 
 pub fn viewer_for(state: State, caller: SignedIn<Text>, job_id: Str) -> Viewer {
   admit(state, caller.id, caller.role, job_id)
+}
+
+pub fn job_to_survey(state: State, tx: Tx, job_id: Str) -> Job {
+  claim if succeeds { result.terms.surveyor.id == tx.user_id }
+
+  job = admit(state, tx.user_id, tx.role, job_id).job
+  if job.terms.party_of(tx.user_id) != :surveyor {
+    fail error.forbidden("only the job's surveyor enters readings", code: "not_surveyor")
+  }
+
+  job
 }
 
 // A page of the ids of the jobs that the caller may see, newest first.

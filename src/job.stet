@@ -1,6 +1,7 @@
 // A job is the weighing of one cargo: who takes part, and its two surveys.
 import server/store
 import ./guide { Request }
+import ./point { Measure, Point }
 import ./ship { Ship }
 import ./survey { Survey }
 import ./units { Name }
@@ -22,6 +23,7 @@ pub type Job {
   pub readonly terms: Terms,
   pub readonly before: Survey = Survey(),
   pub readonly after: Survey = Survey(),
+  pub readonly revision: Int = 0,  // counts the readings and corrections
 }
 
 pub Job is store.Row
@@ -35,4 +37,40 @@ pub fn Job.work_left(self, ship: Ship) -> (Stage, List<Request>)? {
   if not for_before.is_empty() { return (:before, for_before) }
   for_after = guide.requests(ship, @after)
   if for_after.is_empty() { none } else { (:after, for_after) }
+}
+
+pub fn Job.survey(self, stage: Stage) -> read Survey {
+  match stage {
+    :before => @before
+    :after => @after
+  }
+}
+
+pub data OutOfTurn {}
+
+// Adds a first reading or a repeat.
+pub fn Job.record(edit self, ship: Ship, stage: Stage, point: Point, value: Measure) {
+  claim if succeeds { survey.is_within_tables(ship, point, value) }
+  claim if fails { identical(self, old self) }
+
+  // What's missing from the first survey can't be read once the cargo is on board.
+  starts_second = stage is :after and @after.readings.is_empty()
+  if starts_second and not guide.requests(ship, @before).is_empty() { fail OutOfTurn {} }
+  @revise(stage, @survey(stage).with_reading(ship, point, value))
+}
+
+pub fn Job.correct(edit self, ship: Ship, stage: Stage, point: Point, number: Int, value: Measure) {
+  claim if succeeds { survey.is_within_tables(ship, point, value) }
+  claim if fails { identical(self, old self) }
+
+  @revise(stage, @survey(stage).with_correction(ship, point, number, value))
+}
+
+fn Job.revise(edit self, stage: Stage, take revised: Survey) {
+  match stage {
+    :before => @before = revised
+    :after => @after = revised
+  }
+
+  @revision += 1
 }

@@ -4,6 +4,7 @@ import json { Json }
 import ./job { Job, Stage }
 import ./point { Point }
 import ./ship { Ship }
+import ./survey { Reading }
 
 pub data Summary { id: Text, ship: Text, cargo: Text, surveyor: Text, officer: Text }
 pub Summary is Json
@@ -21,11 +22,25 @@ pub fn summary(id: Str, job: Job, ship: Ship) -> Summary {
 
 pub data RequestView { stage: Stage, point: Point, unit: Text, reason: Text, prompt: Text }
 
-pub data Detail { summary: format.Flat<Summary>, requests: List<RequestView> }
+// Each point's readings, in the order that they were taken.
+pub data Readings { before: Map<Point, List<Reading>>, after: Map<Point, List<Reading>> }
+
+pub data Detail {
+  summary: format.Flat<Summary>,
+  revision: Int,
+  requests: List<RequestView>,
+  readings: Readings,
+}
+
 pub Detail is Json { writes_null = true }
 
 pub fn detail(id: Str, job: Job, ship: Ship) -> Detail {
-  Detail { summary: format.Flat(summary(id, job, ship)), requests: requests(job, ship) }
+  Detail {
+    summary: format.Flat(summary(id, job, ship)),
+    revision: job.revision,
+    requests: requests(job, ship),
+    readings: Readings { before: job.before.readings, after: job.after.readings },
+  }
 }
 
 fn requests(job: Job, ship: Ship) -> List<RequestView> {

@@ -15,6 +15,7 @@ import ./accounts
 import ./job_routes
 import ./ship_routes
 import ./state { clerk_role, database }
+import ./survey_routes
 
 // A stored job can only be read by way of the test in access.stet, or by the rules on a change.
 claim never uses private_rows.read_as except [access.admit, state.State.rules]
@@ -23,6 +24,7 @@ fn add_routes(edit router: http.Router<Text>) {
   accounts.add_routes(edit router)
   ship_routes.add_routes(edit router)
   job_routes.add_routes(edit router)
+  survey_routes.add_routes(edit router)
   router.health("/healthz", () => true)
 }
 

@@ -1,9 +1,11 @@
 // These tests run the real server on a simulated network, disk and clock.
 import json
+import tasks
 import server/access_test { Customer }
 import server/request_search
-import server/scenarios { TestClient, anonymous, as_user }
-import ./samples { heron, heron_json }
+import server/scenarios { Reply, TestClient, anonymous, as_user }
+import ./point { Measure }
+import ./samples { Notebook, before_loading, heron, heron_json }
 import ./ship { Ship }
 
 fn with_server(scenario: fn()) {
@@ -101,9 +103,98 @@ test "a job needs a clerk, a ship and two different people" with scenarios {
   })
 }
 
+fn Team.record(self, stage: Str, point: Str, value: Measure) -> Reply {
+  body = json.object().put("stage", stage).put("point", point).put("value", value)
+  @surveyor.post("{@job}/readings", body.finish())
+}
+
+fn Team.record_all(self, stage: Str, notebook: Notebook) {
+  for (point, value) in notebook { expect @record(stage, point, value).status() == 201 }
+}
+
+fn Team.correct(self, stage: Str, point: Str, number: Int, value: Measure) -> Reply {
+  body =
+    json.object().put("stage", stage).put("point", point).put("number", number).put("value", value)
+  @surveyor.post("{@job}/corrections", body.finish())
+}
+
+test "each reading's reply says what to read next" with scenarios {
+  with_server(() => {
+    team = open_job("sam")
+    reply = team.record("before", "draft:forward_port", 4.21)
+    expect reply.text_at("requests.0.point") == "draft:forward_starboard"
+    expect reply.json_at("readings.before") == `{"draft:forward_port":[4.2100]}`
+    expect team.record("before", "draft:forward_port", 4.31).text_at("requests.0.reason")
+      == "disagreement"
+    expect team.correct("before", "draft:forward_port", 2, 4.21).text_at("requests.0.reason")
+      == "unread"
+  })
+}
+
+test "a reading or a correction outside the tables is refused, and changes nothing" with scenarios {
+  with_server(() => {
+    team = open_job("sam")
+    saved = team.record("before", "tank_level:Fuel", 6).body
+    too_deep = team.record("before", "draft:aft_port", 11.01)
+    expect too_deep.status() == 422
+    expect too_deep.text_at("message") == "the ship's table only covers 3.0000 to 11.0000 m"
+    expect team.record("before", "tank_level:Fuel", -1).text_at("error") == "outside_tables"
+    expect team.correct("before", "tank_level:Fuel", 1, 6.01).text_at("error") == "outside_tables"
+    expect team.record("before", "tank_level:Hold", 1).text_at("error") == "unknown_tank"
+    expect team.record("before", "draft:bow", 5).status() == 400
+    expect team.surveyor.get(team.job).body == saved
+  })
+}
+
+test "the second survey can't begin until the first is complete" with scenarios {
+  with_server(() => {
+    team = open_job("sam")
+    team.record_all("before", before_loading[1..])
+    expect team.record("after", "draft:aft_port", 10).text_at("error") == "out_of_turn"
+    team.record_all("before", before_loading[..1])
+    expect team.record("after", "draft:aft_port", 10).text_at("requests.0.stage") == "after"
+  })
+}
+
+test "neither the officer nor the clerk enters readings" with scenarios {
+  with_server(() => {
+    team = open_job("sam")
+    team.record_all("before", before_loading[..1])
+    for other in [team.officer, team.clerk] {
+      impostor = Team { ..team, surveyor: other }
+      expect impostor.record("before", "water_density", 1.02).status() == 403
+      expect impostor.correct("before", "draft:forward_port", 1, 4.2).status() == 403
+    }
+  })
+}
+
+fn send_sample(team: Team, key: Int) -> Reply {
+  Team { ..team, surveyor: team.surveyor.with_header("idempotency-key", "key-{key}") }.record(
+    "before",
+    "water_density",
+    1.02,
+  )
+}
+
+// A reading that was saved twice would pass for a repeat that agrees.
+test "whatever fails, an acknowledged reading is kept and a retry doesn't save it twice"
+    with scenarios {
+  with_server(() => {
+    team = open_job("sam")
+    replies = simulate(() => tasks.map_index(2, key => send_sample(team, key)))
+    expect team.surveyor.get(team.job).int_at("revision")
+      >= replies.count(reply => reply.end is :status(201))
+
+    for key in 0..2 { expect send_sample(team, key).status() == 201 }
+    expect team.surveyor.get(team.job).int_at("readings.before.water_density.size") == 2
+  })
+}
+
 // The next two tests find each route by themselves, and start from the requests that are sent here.
 fn set_up_customer(name: Str) -> Customer {
   team = open_job(name)
+  team.record_all("before", before_loading)
+  _ = team.correct("before", "tank_level:Fuel", 1, 4.2)
   spare = log_in(name)
   Customer {
     people: [team.surveyor, team.officer],

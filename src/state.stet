@@ -49,11 +49,31 @@ pub State is saved_state.Stored {
       jobs.all_changes(before.jobs, (_, was, _) => was is not none or tx.role >= clerk_role)
     tx.guard_rule("only a clerk opens a job", opened_by_clerk)
 
-    same_terms = jobs.all_changes(before.jobs, (id, was, now) => {
+    tx.guard_rule(
+      "a job is never removed",
+      jobs.all_changes(before.jobs, (_, _, now) => now is not none),
+    )
+
+    var edits = List<(Job, Job)>()
+    _ = jobs.all_changes(before.jobs, (id, was, now) => {
       reader = private_rows.read_as(id)
-      was is none or now?.read(reader)?.terms == was?.read(reader)?.terms
+      if was?.read(reader) is some(old_job) and now?.read(reader) is some(new_job) {
+        edits.push((old_job, new_job))
+      }
+
+      true
     })
 
-    tx.guard_rule("a job is never removed, and keeps its ship and its parties", same_terms)
+    for (was, now) in edits { guard_job_edit(was, now, edit tx) }
   }
+}
+
+fn guard_job_edit(was: Job, now: Job, edit tx: Tx) {
+  tx.guard_rule("a job keeps its ship and its parties", now.terms == was.terms)
+
+  same_readings = now.before == was.before and now.after == was.after
+  tx.guard_rule(
+    "only its surveyor changes a job's readings",
+    same_readings or tx.user_id == was.terms.surveyor.id,
+  )
 }

@@ -42,3 +42,22 @@ test "a job is never removed, and keeps its ship and its parties" {
   expect broken_rule("clerk", state => state.jobs.put("wheat", moved)).contains("keeps its ship")
   expect broken_rule("clerk", state => state.jobs.remove("wheat")).contains("never removed")
 }
+
+// Edits the sample state's job.
+fn edit_job(edit state: State, make_edit: fn(edit Job)) {
+  stored = state.jobs.get("wheat") else panic("the sample has it")
+  var job = copy (stored.read(private_rows.read_as("wheat")) else panic("that's its owner"))
+  make_edit(edit job)
+  state.jobs.put("wheat", Private("wheat", job))
+}
+
+fn add_reading(edit state: State) {
+  edit_job(edit state, job => job.record(heron(), :before, :water_density, 1.02) catch _ {
+    panic("it's a possible density")
+  })
+}
+
+test "only its surveyor changes a job's readings" {
+  expect broken_rule("sam", add_reading) == ""
+  expect broken_rule(each("olga", "clerk"), add_reading).contains("only its surveyor")
+}

@@ -12,6 +12,7 @@ pub type Reading = Measure where 0 <= it <= 50
 // Each point's readings are in the order that they were taken.
 pub type Survey { pub readonly readings: Map<Point, List<Reading>> = Map() }
 pub Survey is store.Row
+pub Survey is Equal
 
 pub type Refusal =
   | outside_table(Extent)

@@ -5,6 +5,7 @@ import ./point { Measure, Point }
 import ./ship { Ship }
 import ./survey { Survey }
 import ./units { Name }
+import ./weighing { Calculation }
 
 pub type Stage = before | after
 pub type Party = surveyor | officer
@@ -37,6 +38,11 @@ pub fn Job.work_left(self, ship: Ship) -> (Stage, List<Request>)? {
   if not for_before.is_empty() { return (:before, for_before) }
   for_after = guide.requests(ship, @after)
   if for_after.is_empty() { none } else { (:after, for_after) }
+}
+
+// Returns none while there's work left.
+pub fn Job.calculation(self, ship: Ship) -> Calculation? {
+  weighing.calculate(ship, @before, @after)
 }
 
 pub fn Job.survey(self, stage: Stage) -> read Survey {

@@ -12,6 +12,7 @@ import server/private_rows
 import server/saved_state
 import ./access
 import ./accounts
+import ./calculation_routes
 import ./job_routes
 import ./ship_routes
 import ./state { clerk_role, database }
@@ -25,6 +26,7 @@ fn add_routes(edit router: http.Router<Text>) {
   ship_routes.add_routes(edit router)
   job_routes.add_routes(edit router)
   survey_routes.add_routes(edit router)
+  calculation_routes.add_routes(edit router)
   router.health("/healthz", () => true)
 }
 

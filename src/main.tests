@@ -5,7 +5,7 @@ import server/access_test { Customer }
 import server/request_search
 import server/scenarios { Reply, TestClient, anonymous, as_user }
 import ./point { Measure }
-import ./samples { Notebook, before_loading, heron, heron_json }
+import ./samples { Notebook, after_loading, before_loading, heron, heron_json }
 import ./ship { Ship }
 
 fn with_server(scenario: fn()) {
@@ -190,11 +190,32 @@ test "whatever fails, an acknowledged reading is kept and a retry doesn't save i
   })
 }
 
-// The next two tests find each route by themselves, and start from the requests that are sent here.
-fn set_up_customer(name: Str) -> Customer {
+// Opens a job, and completes both of its surveys.
+fn surveyed(name: Str) -> Team {
   team = open_job(name)
   team.record_all("before", before_loading)
-  _ = team.correct("before", "tank_level:Fuel", 1, 4.2)
+  team.record_all("after", after_loading)
+  team
+}
+
+test "both parties get the calculation, but not while a repeat is owed" with scenarios {
+  with_server(() => {
+    team = surveyed("sam")
+    for client in [team.surveyor, team.officer] {
+      expect client.get("{team.job}/calculation").json_at("cargo") == "35746.114"
+      expect client.get("{team.job}/sheet").contains("35746.114")
+    }
+
+    expect team.record("after", "tank_level:Fuel", 3).status() == 201
+    expect team.officer.get("{team.job}/calculation").text_at("error") == "incomplete"
+    expect team.officer.get("{team.job}/sheet").status() == 409
+  })
+}
+
+// The next two tests find each route by themselves, and start from the requests that are sent here.
+fn set_up_customer(name: Str) -> Customer {
+  team = surveyed(name)
+  for stage in ["before", "after"] { _ = team.correct(stage, "tank_level:Fuel", 1, 4.2) }
   spare = log_in(name)
   Customer {
     people: [team.surveyor, team.officer],

@@ -30,3 +30,7 @@ pub fn of_reading(refusal: survey.Refusal) -> Error {
 pub fn out_of_turn() -> Error {
   error.conflict("finish the survey before loading first", code: "out_of_turn")
 }
+
+pub fn incomplete() -> Error {
+  error.conflict("there's no calculation until every request has been met", code: "incomplete")
+}

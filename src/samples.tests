@@ -1,6 +1,6 @@
 // The ship and the readings that the tests share.
 import json
-import ./job { Person, Terms }
+import ./job { Job, Person, Terms }
 import ./point { Measure, Point }
 import ./ship { Ship }
 import ./survey { Survey }
@@ -74,4 +74,13 @@ pub fn terms() -> Terms {
     surveyor: Person { id: "sam", name: "Sam" },
     officer: Person { id: "olga", name: "Olga" },
   }
+}
+
+// A job on Heron with both surveys complete.
+pub fn surveyed_job() -> Job {
+  ship = heron()
+  var job = Job(terms())
+  for (name, value) in before_loading { job.record(ship, :before, point_named(name), value) }
+  for (name, value) in after_loading { job.record(ship, :after, point_named(name), value) }
+  job
 }

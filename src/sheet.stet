@@ -1,0 +1,108 @@
+// The calculation as a page of text. It only prints figures, in full, and works none out.
+import unicode
+import ./job { Job }
+import ./ship { Ship }
+import ./waterline { Station, Waterline }
+import ./weighing { Calculation, Weighing }
+
+pub fn text(job: Job, ship: Ship, calculation: Calculation) -> Text {
+  sections = [
+    particulars(job, ship),
+    workings(ship, calculation),
+    cargo(calculation),
+    remarks(calculation),
+  ]
+  sections.filter(section => not section.is_empty()).join("\n")
+}
+
+fn particulars(job: Job, ship: Ship) -> Text {
+  marks = ship.marks
+  rows: List<List<Text>> = [
+    ["Ship", ship.name],
+    ["Cargo", job.terms.cargo],
+    ["Revision", "{job.revision}"],
+    ["Length", "{ship.length} m between perpendiculars"],
+    ["Marks", "{marks.forward}, {marks.midships} and {marks.aft} m aft of their perpendiculars"],
+    ["Tables", "for water of {ship.table_density} t/m3"],
+  ]
+
+  "DRAFT SURVEY\n" + unicode.format_table(rows, [])
+}
+
+// A table with a column for each survey.
+type Columns { calculation: read Calculation, rows: List<List<Text>> = [] }
+
+fn Columns.heading(edit self, title: Str) {
+  if not @rows.is_empty() { @rows.push([]) }
+  @rows.push([title, "Before", "After"])
+}
+
+fn Columns.add(edit self, label: Str, figure: fn(Weighing) -> Text) {
+  @rows.push([label, figure(@calculation.before), figure(@calculation.after)])
+}
+
+fn Columns.add_station(edit self, name: Str, station: fn(Waterline) -> Station) {
+  @add("  {name}, port", it => "{station(it.waterline).port}")
+  @add("  {name}, starboard", it => "{station(it.waterline).starboard}")
+  @add("  {name}, mean", it => "{station(it.waterline).mean}")
+  @add("  {name}, to the perpendicular", it => "{station(it.waterline).correction}")
+  @add("  {name}, corrected", it => "{station(it.waterline).corrected}")
+}
+
+fn workings(ship: Ship, calculation: Calculation) -> Text {
+  var columns = Columns { calculation }
+  columns.heading("DRAFTS (m)")
+  columns.add_station("Forward", line => line.forward)
+  columns.add_station("Midships", line => line.midships)
+  columns.add_station("Aft", line => line.aft)
+  columns.add("  Trim by the stern", it => "{it.waterline.trim}")
+  columns.add("  Mean draft, (F + 6M + A) / 8", it => "{it.waterline.mean_draft}")
+
+  columns.heading("HYDROSTATICS")
+  columns.add("  TPC (t/cm)", it => "{it.displacement.table.tpc}")
+  columns.add("  LCF (m aft of midships)", it => "{it.displacement.table.lcf}")
+  columns.add("  Lower draft for MTC (m)", it => "{it.displacement.mtc_span.low_draft}")
+  columns.add("  MTC there (t m/cm)", it => "{it.displacement.mtc_span.low_mtc}")
+  columns.add("  MTC a metre deeper (t m/cm)", it => "{it.displacement.mtc_span.high_mtc}")
+  columns.add("  TPC at midships, port (t/cm)", it => "{it.displacement.port_tpc}")
+  columns.add("  TPC at midships, starboard (t/cm)", it => "{it.displacement.starboard_tpc}")
+  columns.add("  Water density (t/m3)", it => "{it.displacement.water_density}")
+
+  if not ship.tanks.is_empty() { columns.heading("TANKS") }
+  for i, tank in ship.tanks {
+    columns.add("  {tank.name}, level (m)", it => "{it.tanks[i].level}")
+    columns.add("  {tank.name}, volume (m3)", it => "{it.tanks[i].volume}")
+    columns.add(
+      "  {tank.name}, density (t/m3)",
+      it => it.tanks[i].density.map(density => "{density}") else "empty",
+    )
+  }
+
+  columns.heading("WEIGHTS (t)")
+  columns.add("+ Displacement at the mean draft", it => "{it.displacement.table.displacement}")
+  columns.add("+ First trim correction", it => "{it.displacement.first_trim_correction}")
+  columns.add("+ Second trim correction", it => "{it.displacement.second_trim_correction}")
+  columns.add("+ List correction", it => "{it.displacement.list_correction}")
+  columns.add("+ Density correction", it => "{it.displacement.density_correction}")
+  columns.add("= Displacement", it => "{it.displacement.total}")
+  for i, tank in ship.tanks { columns.add("- {tank.name}", it => "{it.tanks[i].weight}") }
+  columns.add("= Net weight", it => "{it.net}")
+  unicode.format_table(columns.rows, [:left, :right, :right])
+}
+
+fn cargo(calculation: Calculation) -> Text {
+  rows: List<List<Text>> = [
+    ["+ Net weight after loading", "{calculation.after.net}"],
+    ["- Net weight before loading", "{calculation.before.net}"],
+    ["= Cargo", "{calculation.cargo}"],
+  ]
+
+  "CARGO (t)\n" + unicode.format_table(rows, [:left, :right])
+}
+
+fn remarks(calculation: Calculation) -> Text {
+  lines = calculation.before.doubts.map(doubt => "  Before loading: {doubt.explanation}\n")
+    + calculation.after.doubts.map(doubt => "  After loading: {doubt.explanation}\n")
+
+  if lines.is_empty() { "" } else { "DOUBTS THAT REMAINED AFTER REPEATS\n" + lines.join("") }
+}

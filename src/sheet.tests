@@ -1,0 +1,132 @@
+import ./point { Measure }
+import ./samples { heron, surveyed_job, terms }
+
+fn printed(job: Job) -> Text {
+  text(job, heron(), job.calculation(heron()) else panic("the job is complete"))
+}
+
+// The figure that's `from_end` words from the end of a line, in kilograms.
+fn kilograms(line: Str, from_end: Int) -> Int {
+  words = line.words().list()
+  words[words.size - from_end].replace(".", "").to_int() else panic("that's a figure")
+}
+
+// Adds up one column of a section as a reader would, and expects each "=" to be the total so far.
+fn add_up(page: Str, heading: Str, from_end: Int) -> Int {
+  section = page.cut_text("\n{heading}").1 else panic("the page has that section")
+  var total = 0
+  for line in section.lines()[1..] {
+    if line.is_empty() { break }
+    figure = kilograms(line, from_end)
+    match line[0] {
+      '+' => total += figure
+      '-' => total -= figure
+      else => expect line.starts_with("=") and figure == total
+    }
+  }
+
+  total
+}
+
+type Draft = Measure where 3.5 <= it <= 10.5
+type Level = Measure where 0 <= it <= 6
+type Water = Measure where 0.99 <= it <= 1.05
+data Condition { drafts: [Draft; 6], water: Water, ballast: Level, fuel: Level }
+
+// Answers each request until there are none.
+fn survey_in(before: Condition, after: Condition) -> Job {
+  ship = heron()
+  var job = Job(terms())
+  while job.work_left(ship) is some((stage, requests)) {
+    condition = if stage is :before { before } else { after }
+    point = requests[0].point
+    job.record(ship, stage, point, match point {
+      :draft(mark) => condition.drafts[Int(mark)]
+      :tank_level(tank) => if tank == "Fuel" { condition.fuel } else { condition.ballast }
+      :water_density | :tank_density(_) => condition.water
+    })
+  }
+
+  job
+}
+
+test "the printed figures add up exactly to the cargo" (before: Condition, after: Condition) {
+  job = survey_in(before, after)
+  page = printed(job)
+  cargo_kilograms = add_up(page, "CARGO", 1)
+  expect cargo_kilograms == add_up(page, "WEIGHTS", 1) - add_up(page, "WEIGHTS", 2)
+  expect cargo_kilograms == job.calculation(heron())?.cargo.units
+}
+
+test "a doubt that the repeats bore out is printed" {
+  level = Condition { drafts: [5; 6], water: 1.02, ballast: 0, fuel: 1 }
+  listing = Condition { ..level, drafts: [9, 9, 8.8, 9.2, 9, 9] }
+  expect printed(survey_in(level, listing))
+    .contains("REPEATS\n  After loading: The ship lists by more than half a degree.\n")
+}
+
+test "a whole page" {
+  expect printed(surveyed_job()) == """
+    DRAFT SURVEY
+    Ship      Heron
+    Cargo     Wheat
+    Revision  21
+    Length    180.0000 m between perpendiculars
+    Marks     2.0000, 0.5000 and -8.0000 m aft of their perpendiculars
+    Tables    for water of 1.0250 t/m3
+
+    DRAFTS (m)                              Before      After
+      Forward, port                         4.2100    10.1100
+      Forward, starboard                    4.2300    10.1100
+      Forward, mean                         4.2200    10.1100
+      Forward, to the perpendicular        -0.0182    -0.0043
+      Forward, corrected                    4.2018    10.1057
+      Midships, port                        4.9800    10.3600
+      Midships, starboard                   5.0400    10.3400
+      Midships, mean                        5.0100    10.3500
+      Midships, to the perpendicular       -0.0046    -0.0011
+      Midships, corrected                   5.0054    10.3489
+      Aft, port                             5.7500    10.4800
+      Aft, starboard                        5.7900    10.4700
+      Aft, mean                             5.7700    10.4750
+      Aft, to the perpendicular             0.0729     0.0172
+      Aft, corrected                        5.8429    10.4922
+      Trim by the stern                     1.6411     0.3865
+      Mean draft, (F + 6M + A) / 8          5.0096    10.3364
+
+    HYDROSTATICS                            Before      After
+      TPC (t/cm)                            46.010     51.336
+      LCF (m aft of midships)              -4.4888     1.7258
+      Lower draft for MTC (m)               4.5096     9.8364
+      MTC there (t m/cm)                   470.192    634.274
+      MTC a metre deeper (t m/cm)          495.288    669.274
+      TPC at midships, port (t/cm)          45.980     51.360
+      TPC at midships, starboard (t/cm)     46.040     51.340
+      Water density (t/m3)                  1.0185     1.0200
+
+    TANKS                                   Before      After
+      Ballast, level (m)                    8.4300     0.0000
+      Ballast, volume (m3)                9430.000      0.000
+      Ballast, density (t/m3)               1.0210      empty
+      Fuel, level (m)                       4.1000     3.9500
+      Fuel, volume (m3)                    620.000    597.500
+      Fuel, density (t/m3)                  0.9500     0.9500
+
+    WEIGHTS (t)                             Before      After
+    + Displacement at the mean draft     21545.600  47548.820
+    + First trim correction               -188.298     19.023
+    + Second trim correction                18.775      1.452
+    + List correction                        0.022      0.002
+    + Density correction                  -135.556   -232.045
+    = Displacement                       21240.543  47337.252
+    - Ballast                             9628.030      0.000
+    - Fuel                                 589.000    567.625
+    = Net weight                         11023.513  46769.627
+
+    CARGO (t)
+    + Net weight after loading   46769.627
+    - Net weight before loading  11023.513
+    = Cargo                      35746.114
+
+    """
+}

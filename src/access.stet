@@ -4,7 +4,7 @@ import server/http { SignedIn }
 import server/private_rows { Reader }
 import server/saved_state { Tx }
 import server/store
-import ./job { Job }
+import ./job { Job, Party }
 import ./paging { Wanted }
 import ./state { State, clerk_role }
 
@@ -39,6 +39,19 @@ pub fn job_to_survey(state: State, tx: Tx, job_id: Str) -> Job {
   }
 
   job
+}
+
+// Returns the job, and which of its parties the change is made for.
+pub fn job_to_answer(state: State, tx: Tx, job_id: Str) -> (Job, Party) {
+  claim if succeeds {
+    tx.user_id
+      == if result.1 is :surveyor { result.0.terms.surveyor.id } else { result.0.terms.officer.id }
+  }
+
+  job = admit(state, tx.user_id, tx.role, job_id).job
+  party = job.terms.party_of(tx.user_id)
+    else fail error.forbidden("only the job's surveyor and officer answer", code: "not_a_party")
+  (job, party)
 }
 
 // A page of the ids of the jobs that the caller may see, newest first.

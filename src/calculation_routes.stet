@@ -1,17 +1,23 @@
-// The worked calculation, for both parties.
+// The worked calculation, and each party's answer to it.
 import format
 import json { Json }
-import server/http { Request, Response, SignedIn }
+import server/http { Created, Reply, Request, Response, SignedIn }
+import server/private_rows { Private }
 import server/verbs { Verbs }
 import ./access
+import ./job { Verdict }
+import ./job_view
 import ./refusals
 import ./sheet
 import ./state { database }
+import ./units { Remark }
 import ./weighing { Calculation }
 
 pub fn add_routes(edit router: http.Router<Text>) {
   router.read("GET /jobs/:id/calculation", show)
   router.read("GET /jobs/:id/sheet", print)
+  router.write("POST /jobs/:id/confirm", confirm)
+  router.write("POST /jobs/:id/dispute", dispute)
 }
 
 data CalculationView is Json { ship: Text, revision: Int, calculation: format.Flat<Calculation> }
@@ -37,4 +43,32 @@ fn print(caller: SignedIn<Text>, request: Request, id: Str) -> Response {
   })
 
   http.text(200, page)
+}
+
+data Confirmation is Json { revision: Int }
+
+fn confirm(caller: SignedIn<Text>, request: Request, id: Str, sent: Confirmation) -> Response {
+  answer(caller, request, id, sent.revision, :confirmed)
+}
+
+data Dispute is Json { revision: Int, reason: Remark }
+
+fn dispute(caller: SignedIn<Text>, request: Request, id: Str, sent: Dispute) -> Response {
+  answer(caller, request, id, sent.revision, :disputed(sent.reason))
+}
+
+fn answer(
+  caller: SignedIn<Text>,
+  request: Request,
+  id: Str,
+  revision: Int,
+  verdict: Verdict,
+) -> Response {
+  database.write(request, caller, (state, tx) => {
+    var (job, party) = access.job_to_answer(state, tx, id)
+    ship = state.ship_of(job)
+    _ = job.answer(ship, party, revision, verdict, tx.now) catch e { fail refusals.of_answer(e) }
+    state.jobs.put(id, Private(id, job))
+    Created(job_view.detail(id, job, ship)).respond()
+  })
 }

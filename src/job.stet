@@ -1,10 +1,11 @@
-// A job is the weighing of one cargo: who takes part, and its two surveys.
+// A job is the weighing of one cargo: who takes part, its two surveys, and what each party
+// says of the result.
 import server/store
 import ./guide { Request }
 import ./point { Measure, Point }
 import ./ship { Ship }
 import ./survey { Survey }
-import ./units { Name }
+import ./units { Name, Remark, Tonnes }
 import ./weighing { Calculation }
 
 pub type Stage = before | after
@@ -20,12 +21,29 @@ pub fn Terms.party_of(self, user_id: Str) -> Party? {
   if user_id == @surveyor.id { :surveyor } else if user_id == @officer.id { :officer } else { none }
 }
 
+pub type Verdict = confirmed | disputed(Remark)
+
+// What a party said of the cargo's weight at one revision.
+pub data Answer { verdict: Verdict, revision: Int, cargo: Tonnes, at: Moment }
+
 pub type Job {
   pub readonly terms: Terms,
   pub readonly before: Survey = Survey(),
   pub readonly after: Survey = Survey(),
   pub readonly revision: Int = 0,  // counts the readings and corrections
+  pub readonly surveyor_answer: Answer? = none,
+  pub readonly officer_answer: Answer? = none,
 }
+  // Rule 5. An answer is always to the current revision, and any change to a reading makes a new
+  // one.
+  claim if @surveyor_answer is some(answer) { answer.revision == @revision }
+  claim if @officer_answer is some(answer) { answer.revision == @revision }
+  claim every method {
+    (identical(@before, old @before)
+        and identical(@after, old @after)
+        and @revision == old @revision)
+      or (@revision > old @revision and @surveyor_answer is none and @officer_answer is none)
+  }
 
 pub Job is store.Row
 pub Job is Equal
@@ -67,6 +85,7 @@ pub fn Job.record(edit self, ship: Ship, stage: Stage, point: Point, value: Meas
 
 pub fn Job.correct(edit self, ship: Ship, stage: Stage, point: Point, number: Int, value: Measure) {
   claim if succeeds { survey.is_within_tables(ship, point, value) }
+  claim if succeeds { @surveyor_answer is none and @officer_answer is none }
   claim if fails { identical(self, old self) }
 
   @revise(stage, @survey(stage).with_correction(ship, point, number, value))
@@ -79,4 +98,68 @@ fn Job.revise(edit self, stage: Stage, take revised: Survey) {
   }
 
   @revision += 1
+  @surveyor_answer = none
+  @officer_answer = none
+}
+
+pub fn Job.answer_of(self, party: Party) -> Answer? {
+  match party {
+    :surveyor => @surveyor_answer
+    :officer => @officer_answer
+  }
+}
+
+pub type AnswerRefusal = stale_revision | incomplete | no_cargo
+
+// `revision` is that of the calculation which the party saw. They may change their answer later.
+pub fn Job.answer(
+  edit self,
+  ship: Ship,
+  party: Party,
+  revision: Int,
+  verdict: Verdict,
+  now: Moment,
+) -> Answer {
+  claim if succeeds {
+    revision == @revision and @answer_of(party) == result and result.verdict == verdict
+  }
+
+  claim if succeeds { @calculation(ship)?.cargo == result.cargo }
+  claim if succeeds and verdict is :confirmed { result.cargo > 0 }
+  claim every other: Party {
+    other == party or @answer_of(other) == (old self).answer_of(other)
+  }
+
+  claim if fails { identical(self, old self) }
+
+  if revision != @revision { fail AnswerRefusal.stale_revision }
+  cargo = @calculation(ship)?.cargo else fail AnswerRefusal.incomplete
+  if verdict is :confirmed and cargo <= 0 { fail AnswerRefusal.no_cargo }
+  answer = Answer { verdict, revision, cargo, at: now }
+  match party {
+    :surveyor => @surveyor_answer = answer
+    :officer => @officer_answer = answer
+  }
+
+  answer
+}
+
+pub type Status = surveying_before | surveying_after | awaiting_answers | disputed | agreed
+
+pub fn Job.status(self, ship: Ship) -> Status {
+  claim if result is :agreed {
+    every party: Party {
+      @answer_of(party) is some(answer)
+        and answer.verdict is :confirmed
+        and answer.revision == @revision
+    }
+  }
+
+  match (@work_left(ship)?.0, @surveyor_answer?.verdict, @officer_answer?.verdict) {
+    (some(:before), _, _) => :surveying_before
+    (some(:after), _, _) => :surveying_after
+    (none, some(:confirmed), some(:confirmed)) => :agreed
+    (none, some(:disputed(_)), _) | (none, _, some(:disputed(_))) => :disputed
+    else => :awaiting_answers
+  }
 }

@@ -3,7 +3,7 @@ import json
 import tasks
 import server/access_test { Customer }
 import server/request_search
-import server/scenarios { Reply, TestClient, anonymous, as_user }
+import server/scenarios { Reply, TestClient, anonymous, as_user, power_loss, start }
 import ./point { Measure }
 import ./samples { Notebook, after_loading, before_loading, heron, heron_json }
 import ./ship { Ship }
@@ -212,10 +212,75 @@ test "both parties get the calculation, but not while a repeat is owed" with sce
   })
 }
 
+fn Team.revision(self) -> Int { @officer.get("{@job}/calculation").int_at("revision") }
+
+fn Team.confirm(self, party: TestClient, revision: Int) -> Reply {
+  party.post("{@job}/confirm", json.object().put("revision", revision).finish())
+}
+
+fn Team.dispute(self, party: TestClient, revision: Int, reason: Str) -> Reply {
+  party.post(
+    "{@job}/dispute",
+    json.object().put("revision", revision).put("reason", reason).finish(),
+  )
+}
+
+test "a dispute leads to a correction, and both parties then confirm the new weight"
+    with scenarios {
+  with_server(() => {
+    team = surveyed("sam")
+    first = team.revision()
+    expect team.confirm(team.clerk, first).status() == 403
+    expect team.confirm(team.surveyor, first).text_at("status") == "awaiting_answers"
+    expect team.dispute(team.officer, first, "The fuel was at 3.85 m.").text_at("status")
+      == "disputed"
+    expect team.clerk.get("{team.job}/sheet").contains("Z: The fuel was at 3.85 m.")
+
+    corrected = team.correct("after", "tank_level:Fuel", 1, 3.85)
+    expect corrected.json_at("surveyor_answer") == "null"
+      and corrected.json_at("officer_answer") == "null"
+    expect team.confirm(team.officer, first).text_at("error") == "stale_revision"
+    expect team.confirm(team.officer, team.revision()).text_at("status") == "awaiting_answers"
+    expect team.confirm(team.surveyor, team.revision()).text_at("status") == "agreed"
+
+    power_loss()
+    start([])
+    expect team.clerk.get("/jobs").text_at("items.0.status") == "agreed"
+    expect team.clerk.get("{team.job}/sheet").contains("sam-mate  confirmed 35760.364 t")
+  })
+}
+
+test "confirmations that race with a correction never outlive it" with scenarios {
+  with_server(() => {
+    team = surveyed("sam")
+    seen = team.revision()
+    replies = simulate(only: [], () => tasks.map_index(3, i => match i {
+      0 => team.confirm(team.officer, seen)
+      1 => team.confirm(team.surveyor, seen)
+      else => team.correct("after", "tank_level:Fuel", 1, 3.85)
+    }))
+
+    expect replies[2].status() == 201
+    job = team.clerk.get(team.job)
+    expect job.json_at("surveyor_answer") == "null" and job.json_at("officer_answer") == "null"
+  })
+}
+
+test "two confirmations at once are both kept" with scenarios {
+  with_server(() => {
+    team = surveyed("sam")
+    (parties, seen) = ([team.surveyor, team.officer], team.revision())
+    _ = simulate(only: [], () => tasks.map_index(2, i => team.confirm(parties[i], seen)))
+    expect team.clerk.get(team.job).text_at("status") == "agreed"
+  })
+}
+
 // The next two tests find each route by themselves, and start from the requests that are sent here.
 fn set_up_customer(name: Str) -> Customer {
   team = surveyed(name)
   for stage in ["before", "after"] { _ = team.correct(stage, "tank_level:Fuel", 1, 4.2) }
+  _ = team.dispute(team.officer, team.revision(), "Ask {name} to look again.")
+  _ = team.confirm(team.surveyor, team.revision())
   spare = log_in(name)
   Customer {
     people: [team.surveyor, team.officer],

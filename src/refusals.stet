@@ -1,5 +1,6 @@
 // What a caller is told when the rules refuse them.
 import error { Error }
+import ./job { AnswerRefusal }
 import ./survey
 
 pub fn of_reading(refusal: survey.Refusal) -> Error {
@@ -33,4 +34,15 @@ pub fn out_of_turn() -> Error {
 
 pub fn incomplete() -> Error {
   error.conflict("there's no calculation until every request has been met", code: "incomplete")
+}
+
+pub fn of_answer(refusal: AnswerRefusal) -> Error {
+  match refusal {
+    :stale_revision => error.conflict(
+      "that isn't the current revision, so look at the calculation again",
+      code: "stale_revision",
+    )
+    :incomplete => incomplete()
+    :no_cargo => error.conflict("the ship is no heavier after loading", code: "no_cargo")
+  }
 }

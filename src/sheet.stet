@@ -1,6 +1,6 @@
 // The calculation as a page of text. It only prints figures, in full, and works none out.
 import unicode
-import ./job { Job }
+import ./job { Answer, Job }
 import ./ship { Ship }
 import ./waterline { Station, Waterline }
 import ./weighing { Calculation, Weighing }
@@ -11,6 +11,7 @@ pub fn text(job: Job, ship: Ship, calculation: Calculation) -> Text {
     workings(ship, calculation),
     cargo(calculation),
     remarks(calculation),
+    answers(job),
   ]
   sections.filter(section => not section.is_empty()).join("\n")
 }
@@ -105,4 +106,21 @@ fn remarks(calculation: Calculation) -> Text {
     + calculation.after.doubts.map(doubt => "  After loading: {doubt.explanation}\n")
 
   if lines.is_empty() { "" } else { "DOUBTS THAT REMAINED AFTER REPEATS\n" + lines.join("") }
+}
+
+fn answers(job: Job) -> Text {
+  rows: List<List<Text>> = [
+    ["Surveyor", job.terms.surveyor.name, in_words(job.surveyor_answer)],
+    ["Officer", job.terms.officer.name, in_words(job.officer_answer)],
+  ]
+
+  "ANSWERS\n" + unicode.format_table(rows, [])
+}
+
+fn in_words(given: Answer?) -> Text {
+  answer = given else return "has not answered"
+  match answer.verdict {
+    :confirmed => "confirmed {answer.cargo} t at {answer.at}"
+    :disputed(reason) => "disputed {answer.cargo} t at {answer.at}: {reason}"
+  }
 }

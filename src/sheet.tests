@@ -128,5 +128,9 @@ test "a whole page" {
     - Net weight before loading  11023.513
     = Cargo                      35746.114
 
+    ANSWERS
+    Surveyor  Sam   has not answered
+    Officer   Olga  has not answered
+
     """
 }

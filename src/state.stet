@@ -2,7 +2,7 @@
 import server/private_rows { Private }
 import server/saved_state { Tx }
 import server/store
-import ./job { Job }
+import ./job { Job, Party }
 import ./ship { Ship }
 
 // The account role of an office clerk. Everyone else has 0.
@@ -76,4 +76,16 @@ fn guard_job_edit(was: Job, now: Job, edit tx: Tx) {
     "only its surveyor changes a job's readings",
     same_readings or tx.user_id == was.terms.surveyor.id,
   )
+
+  is_cleared =
+    now.revision > was.revision and now.surveyor_answer is none and now.officer_answer is none
+  tx.guard_rule("changing a reading clears both answers", same_readings or is_cleared)
+
+  own_answers = Party.all.all(party => {
+    is_cleared
+      or now.answer_of(party) == was.answer_of(party)
+      or was.terms.party_of(tx.user_id) == party
+  })
+
+  tx.guard_rule("each party answers only for themselves", own_answers)
 }

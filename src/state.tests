@@ -1,11 +1,11 @@
 // These tests break each rule in `State.rules` on purpose. The routes never do, so nothing else
 // would notice if a rule were weakened or removed.
-import ./samples { heron, terms }
+import ./samples { heron, surveyed_job, terms }
 
 fn sample_state() -> State {
   var state = State {}
   state.ships.insert("heron", Frozen.of(heron()))
-  state.jobs.insert("wheat", Private("wheat", Job(terms())))
+  state.jobs.insert("wheat", Private("wheat", surveyed_job()))
   state
 }
 
@@ -60,4 +60,29 @@ fn add_reading(edit state: State) {
 test "only its surveyor changes a job's readings" {
   expect broken_rule("sam", add_reading) == ""
   expect broken_rule(each("olga", "clerk"), add_reading).contains("only its surveyor")
+}
+
+fn confirm_as(edit state: State, party: Party) {
+  edit_job(edit state, job => {
+    _ = job.answer(heron(), party, job.revision, :confirmed, Moment.epoch()) catch _ {
+      panic("the sample is complete")
+    }
+  })
+}
+
+test "each party answers only for themselves" {
+  expect broken_rule("olga", state => confirm_as(edit state, :officer)) == ""
+  expect broken_rule(each("sam", "clerk"), state => confirm_as(edit state, :officer))
+    .contains("only for themselves")
+  expect broken_rule("olga", state => confirm_as(edit state, :surveyor))
+    .contains("only for themselves")
+}
+
+test "changing a reading clears both answers" {
+  broken = broken_rule("sam", state => {
+    add_reading(edit state)
+    confirm_as(edit state, :surveyor)
+  })
+
+  expect broken.contains("clears both answers")
 }

@@ -27,6 +27,11 @@ pub type Name = Text
   where 1 <= it.char_count() <= 80, "must have 1 to 80 characters",
     is_one_trimmed_line(it), "must be one line, with no spaces around it"
 
+// Someone's reason for what they did.
+pub type Remark = Text
+  where 1 <= it.char_count() <= 500, "must have 1 to 500 characters",
+    is_one_trimmed_line(it), "must be one line, with no spaces around it"
+
 fn is_one_trimmed_line(text: Str) -> Bool {
   text == text.trim() and not text.char_list().any(c => c.is_unsafe_to_print() or c is '\n' | '\t')
 }

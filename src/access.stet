@@ -1,9 +1,10 @@
 // Who may do what with a job. Handlers get one only through these functions.
 import error
 import server/http { SignedIn }
-import server/private_rows { Reader }
+import server/private_rows { Private, Reader }
 import server/saved_state { Tx }
 import server/store
+import ./history { Entry }
 import ./job { Job, Party }
 import ./paging { Wanted }
 import ./state { State, clerk_role }
@@ -29,6 +30,9 @@ fn admit(state: State, user_id: Str, role: Int, job_id: Str) -> Viewer {
 pub fn viewer_for(state: State, caller: SignedIn<Text>, job_id: Str) -> Viewer {
   admit(state, caller.id, caller.role, job_id)
 }
+
+// Returns none if the entry is another job's.
+pub fn Viewer.read_entry(self, stored: Private<Entry>) -> Entry? { stored.read(@reader) }
 
 pub fn job_to_survey(state: State, tx: Tx, job_id: Str) -> Job {
   claim if succeeds { result.terms.surveyor.id == tx.user_id }

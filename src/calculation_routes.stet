@@ -2,9 +2,9 @@
 import format
 import json { Json }
 import server/http { Created, Reply, Request, Response, SignedIn }
-import server/private_rows { Private }
 import server/verbs { Verbs }
 import ./access
+import ./history
 import ./job { Verdict }
 import ./job_view
 import ./refusals
@@ -67,8 +67,11 @@ fn answer(
   database.write(request, caller, (state, tx) => {
     var (job, party) = access.job_to_answer(state, tx, id)
     ship = state.ship_of(job)
-    _ = job.answer(ship, party, revision, verdict, tx.now) catch e { fail refusals.of_answer(e) }
-    state.jobs.put(id, Private(id, job))
+    given = job.answer(ship, party, revision, verdict, tx.now) catch e {
+      fail refusals.of_answer(e)
+    }
+
+    state.save_job(tx, id, job, party, history.of_answer(given))
     Created(job_view.detail(id, job, ship)).respond()
   })
 }

@@ -83,12 +83,23 @@ pub fn Job.record(edit self, ship: Ship, stage: Stage, point: Point, value: Meas
   @revise(stage, @survey(stage).with_reading(ship, point, value))
 }
 
-pub fn Job.correct(edit self, ship: Ship, stage: Stage, point: Point, number: Int, value: Measure) {
+// Returns the value that was replaced.
+pub fn Job.correct(
+  edit self,
+  ship: Ship,
+  stage: Stage,
+  point: Point,
+  number: Int,
+  value: Measure,
+) -> Measure {
   claim if succeeds { survey.is_within_tables(ship, point, value) }
   claim if succeeds { @surveyor_answer is none and @officer_answer is none }
   claim if fails { identical(self, old self) }
 
-  @revise(stage, @survey(stage).with_correction(ship, point, number, value))
+  revised = @survey(stage).with_correction(ship, point, number, value)
+  replaced = @survey(stage).readings_at(point)[number - 1]
+  @revise(stage, revised)
+  replaced
 }
 
 fn Job.revise(edit self, stage: Stage, take revised: Survey) {

@@ -23,7 +23,7 @@ test "it takes both confirmations to agree, and one dispute to disagree" {
 
 test "a correction to either survey clears both confirmations, even if the value is the same" {
   var job = agreed_job()
-  job.correct(heron(), each(Stage.all), :tank_level("Fuel"), 1, each(4.1, 3.95))
+  _ = job.correct(heron(), each(Stage.all), :tank_level("Fuel"), 1, each(4.1, 3.95))
   expect job.surveyor_answer is none and job.officer_answer is none
   expect job.status(heron()) == :awaiting_answers
 }
@@ -42,7 +42,7 @@ test "a refused correction leaves the confirmations" {
 
 test "a correction can reopen the first survey, and the second still takes readings" {
   var job = agreed_job()
-  job.correct(heron(), :before, :water_density, 1, 1.01)
+  _ = job.correct(heron(), :before, :water_density, 1, 1.01)
   job.record(heron(), :after, :water_density, 1.02)
   expect job.status(heron()) == :surveying_before
   expect job.say(:officer, :confirmed) fails :incomplete

@@ -6,6 +6,7 @@ import server/private_rows { Private }
 import server/saved_state { Tx }
 import server/verbs { Verbs }
 import ./access
+import ./history { Entry }
 import ./job { Job, Person, Terms }
 import ./job_view { Detail, Summary }
 import ./paging { Page, Wanted }
@@ -18,6 +19,7 @@ pub fn add_routes(edit router: http.Router<Text>) {
   router.read("GET /jobs", list)
   router.read("GET /jobs/:id", show)
   router.read("GET /jobs/:id/ship", show_ship)
+  router.read("GET /jobs/:id/history", show_history)
 }
 
 // The surveyor and the officer are named by their accounts.
@@ -68,4 +70,12 @@ fn show(caller: SignedIn<Text>, request: Request, id: Str) -> Detail {
 // Both parties can check the office's tables against the ship's own.
 fn show_ship(caller: SignedIn<Text>, request: Request, id: Str) -> Ship {
   database.read(request, state => state.ship_of(access.viewer_for(state, caller, id).job).value)
+}
+
+fn show_history(caller: SignedIn<Text>, request: Request, id: Str, wanted: Wanted) -> Page<Entry> {
+  database.read(request, state => {
+    viewer = access.viewer_for(state, caller, id)
+    entries = state.history.all().under(id)
+    paging.reply(entries.page(wanted.from, wanted.limit, (_, stored) => viewer.read_entry(stored)))
+  })
 }

@@ -275,6 +275,27 @@ test "two confirmations at once are both kept" with scenarios {
   })
 }
 
+test "the history keeps a replaced reading and a cleared answer" with scenarios {
+  with_server(() => {
+    team = surveyed("sam")
+    _ = team.dispute(team.officer, 21, "Too light.")
+    correction =
+      `{"stage":"after","point":"tank_level:Fuel","number":1,"value":3.85,"reason":"Misread."}`
+    _ = team.surveyor.post("{team.job}/corrections", correction)
+    _ = team.confirm(team.officer, 22)
+
+    history = team.officer.get("{team.job}/history")
+    expect history.int_at("items.size") == 24
+    expect history.json_at("items.20.event")
+      == `{"type":"read","stage":"after","point":"tank_level:Fuel","value":3.9500}`
+    expect history.json_at("items.21.event")
+      == `{"type":"disputed","cargo":35746.114,"reason":"Too light."}`
+    expect history.json_at("items.22.event.was") == "3.9500"
+    expect history.text_at("items.22.event.reason") == "Misread."
+    expect history.text_at("items.23.by") == "officer" and history.int_at("items.23.revision") == 22
+  })
+}
+
 // The next two tests find each route by themselves, and start from the requests that are sent here.
 fn set_up_customer(name: Str) -> Customer {
   team = surveyed(name)

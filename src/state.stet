@@ -2,6 +2,7 @@
 import server/private_rows { Private }
 import server/saved_state { Tx }
 import server/store
+import ./history { Entry, Event }
 import ./job { Job, Party }
 import ./ship { Ship }
 
@@ -14,6 +15,10 @@ pub type State {
 
   // Each job's owner is its own id, and access.stet decides who may read as that.
   pub jobs: store.Table<Text, Private<Job>, store.InMemory, JobIndexes> = store.Table(),
+
+  // By job and position. An entry has the same owner as its job.
+  pub history: store.Table<(Text, Int), Private<Entry>, store.InMemory, HistoryIndexes> =
+    store.Table(),
 }
 
 pub State is store.Tables
@@ -28,6 +33,26 @@ pub JobIndexes is store.Indexes<Text, Private<Job>> {
   }
 }
 
+pub data HistoryIndexes { author: store.Index<(Text, Text)> }  // by job and party
+
+pub HistoryIndexes is store.Indexes<(Text, Int), Private<Entry>> {
+  fn add_keys(edit self, key: (Text, Int), stored: Private<Entry>) {
+    by = stored.read_for_index(@author).by
+    @author.add((key.0, by.name))
+  }
+}
+
+// Saves an edited job, along with what happened to it.
+pub fn State.save_job(edit self, tx: Tx, id: Str, job: Job, by: Party, take event: Event) {
+  entry = Entry { at: tx.now, by, revision: job.revision, event }
+  @history.insert((id, @history.count_under(id)), Private(id, entry))
+  @jobs.put(id, Private(id, job))
+}
+
+// This also limits a job's readings. Each party has their own, so that neither can use up the
+// other's.
+const max_entries_per_party = 10_000
+
 pub fn State.ship_of(self, job: Job) -> Frozen<Ship> {
   @ships.get(job.terms.ship_id) else panic("a job's ship is never removed")
 }
@@ -38,7 +63,7 @@ pub State is saved_state.Stored {
   keeps_members = true
 
   fn rules(before: State, after: State, edit tx: Tx) {
-    State { ships, jobs } = after  // A new table won't compile until it's listed here.
+    State { ships, jobs, history } = after  // A new table won't compile until it's listed here.
 
     tx.guard_rule("a ship's tables never change", ships.all_old_rows(before.ships, _ => false))
 
@@ -65,6 +90,26 @@ pub State is saved_state.Stored {
     })
 
     for (was, now) in edits { guard_job_edit(was, now, edit tx) }
+
+    tx.guard_rule("history is never rewritten", history.all_old_rows(before.history, _ => false))
+
+    is_recorded = jobs.all_changes(before.jobs, (id, was, _) => {
+      was is none or history.count_under(id) > before.history.count_under(id)
+    })
+
+    tx.guard_rule("each edit of a job adds to its history", is_recorded)
+
+    within_limit = history.all_changes(before.history, ((id, _), _, _) => {
+      Party.all.all(
+        party => history.count_by(it => it.author, (id, party.name)) <= max_entries_per_party
+      )
+    })
+
+    tx.guard_rule(
+      "a party adds at most 10,000 entries to a job",
+      within_limit,
+      message: "You have added too much to this job.",
+    )
   }
 }
 

@@ -1,11 +1,18 @@
 // These tests break each rule in `State.rules` on purpose. The routes never do, so nothing else
 // would notice if a rule were weakened or removed.
+import ./history { Confirmed }
 import ./samples { heron, surveyed_job, terms }
+
+fn add_entry(edit state: State, by: Party) {
+  entry = Entry { at: Moment.epoch(), by, revision: 0, event: :confirmed(Confirmed { cargo: 1 }) }
+  state.history.insert(("wheat", state.history.size()), Private("wheat", entry))
+}
 
 fn sample_state() -> State {
   var state = State {}
   state.ships.insert("heron", Frozen.of(heron()))
   state.jobs.insert("wheat", Private("wheat", surveyed_job()))
+  add_entry(edit state, :surveyor)
   state
 }
 
@@ -49,6 +56,7 @@ fn edit_job(edit state: State, make_edit: fn(edit Job)) {
   var job = copy (stored.read(private_rows.read_as("wheat")) else panic("that's its owner"))
   make_edit(edit job)
   state.jobs.put("wheat", Private("wheat", job))
+  add_entry(edit state, :surveyor)
 }
 
 fn add_reading(edit state: State) {
@@ -85,4 +93,24 @@ test "changing a reading clears both answers" {
   })
 
   expect broken.contains("clears both answers")
+}
+
+test "history is never rewritten" {
+  expect broken_rule("clerk", state => state.history.remove(("wheat", 0)))
+    .contains("never rewritten")
+}
+
+test "each edit of a job adds to its history" {
+  broken = broken_rule("sam", state => {
+    add_reading(edit state)
+    state.history.remove(("wheat", 1))
+  })
+
+  expect broken.contains("adds to its history")
+}
+
+test "a party adds at most 10,000 entries to a job, whatever the other has added" {
+  expect broken_rule("olga", state => for _ in 0..10_000 { add_entry(edit state, :officer) }) == ""
+  expect broken_rule("olga", state => for _ in 0..10_001 { add_entry(edit state, :officer) })
+    .contains("too much")
 }

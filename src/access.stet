@@ -28,6 +28,12 @@ fn admit(state: State, user_id: Str, role: Int, job_id: Str) -> Viewer {
 }
 
 pub fn viewer_for(state: State, caller: SignedIn<Text>, job_id: Str) -> Viewer {
+  claim if succeeds {
+    caller.role >= clerk_role
+      or caller.id == result.job.terms.surveyor.id
+      or caller.id == result.job.terms.officer.id
+  }
+
   admit(state, caller.id, caller.role, job_id)
 }
 

@@ -57,10 +57,19 @@ pub fn calculate(ship: Ship, before: Survey, after: Survey) -> Calculation? {
 
 // Rule 2. Each of the ship's tanks has its own line, at the level that this survey found.
 spec fn accounts_for_every_tank(ship: Ship, survey: Survey, weighing: Weighing) -> Bool {
-  weighing.tanks.size == ship.tanks.size and every i in 0..ship.tanks.size {
-    weighing.tanks[i].name == ship.tanks[i].name
-      and survey.depth(:tank_level(ship.tanks[i].name)) == weighing.tanks[i].level
-  }
+  weighing.tanks.size == ship.tanks.size
+    and every i in 0..ship.tanks.size { accounts_for(ship.tanks[i], survey, weighing.tanks[i]) }
+}
+
+// The weight is the volume times the density, to the nearest kilogram.
+spec fn accounts_for(tank: Tank, survey: Survey, line: TankWeight) -> Bool {
+  line.name == tank.name
+    and survey.depth(:tank_level(tank.name)) == line.level
+    and match line.density {
+      some(density) =>
+        (line.weight.units * 10_000 - line.volume.units * density.units).abs() <= 5_000
+      none => line.volume == 0 and line.weight == 0
+    }
 }
 
 fn weigh(ship: Ship, survey: Survey) -> Weighing? {
@@ -84,15 +93,8 @@ fn weigh(ship: Ship, survey: Survey) -> Weighing? {
 }
 
 fn weigh_tank(tank: Tank, survey: Survey) -> TankWeight {
-  claim result.name == tank.name and survey.depth(:tank_level(tank.name)) == result.level
+  claim accounts_for(tank, survey, result)
   claim lookup.volume_at(tank, result.level) == result.volume
-
-  // The weight is the volume times the density, to the nearest kilogram.
-  claim match result.density {
-    some(density) =>
-      (result.weight.units * 10_000 - result.volume.units * density.units).abs() <= 5_000
-    none => result.volume == 0 and result.weight == 0
-  }
 
   level = survey.depth(:tank_level(tank.name)) else panic("a complete survey has every level")
   volume = lookup.volume_at(tank, level) else panic("a survey's levels are in the tables")

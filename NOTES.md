@@ -25,3 +25,26 @@
    those two and the office sees the job.
 7. The record isn't rewritten: a ship's tables never change, and every reading, correction and
    answer stays in the job's history.
+
+## Other rules that a user would notice
+- The survey after loading can't begin until the one before is complete. Either can be corrected or
+  repeated afterward, and a correction may call for new repeats.
+- A repeat clears both answers just as a correction does, and so does a correction to the same value.
+  A dispute is cleared too. All of them stay in the history.
+- A party may change their answer at any time.
+- A job's surveyor and officer are different accounts, and a clerk may be either. Its ship and its
+  parties can't be changed. To mend a table or replace a party, open a new job.
+- The hydrostatic table's drafts are to the bottom of the keel, as the marks are. It covers a metre
+  or more, and its drafts and displacements rise from row to row.
+- A tank's table starts at level 0, and its volumes never fall, so a table of ullages has to be
+  turned into levels first. A tank is empty only if its table gives no volume at its level.
+- Within half a metre of an end of the hydrostatic table, the second trim correction uses the MTCs
+  of the table's last metre. The sheet prints which drafts those were.
+- The water alongside has a density of 0.99 to 1.05 t/m³, and what's in a tank 0.4 to 1.5. Anything
+  else is refused, as is a density for a tank whose table gives one.
+- Lengths and densities have up to four decimal places, and other figures three. A figure that's
+  sent with more is refused. One that's worked out is rounded to the nearest.
+- A ship has at most 200 tanks and 8 MiB of tables. src/ship.stet and src/units.stet have the range
+  of each figure. Each party may add 10,000 entries to a job's history.
+- An account's name can't have an @ in it. An account can't be deleted, and there's no route yet to
+  change or reset its password.

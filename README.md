@@ -1,4 +1,125 @@
 # Weighing cargo by waterline
 
-An HTTP service that guides a marine surveyor through a draft survey, and works out the cargo's
-weight.
+An HTTP service for draft surveys. A clerk loads a ship's tables and opens a job. The service asks
+the surveyor for each reading before and after loading, and for repeats where they're needed. It
+then gives the surveyor and the ship's officer a worked calculation to confirm or dispute.
+
+## Running it
+
+    stet build
+    CLERK_NAME=clerk CLERK_PASSWORD='a long password' tmp/main
+
+It listens on `HOST` and `PORT` (127.0.0.1:8080), and keeps its data in the folder `DATA` (data/).
+To add another clerk, start it with another name and password. Surveyors and officers make their own
+accounts, and see nothing until a clerk names them on a job.
+
+This surveys a barge, with curl and jq:
+
+```sh
+url=http://127.0.0.1:8080
+send() { curl -sS "$url$2" -H "Authorization: Bearer $1" ${3:+--json "$3"}; }
+enter() { curl -sS "$url/$1" -d "name=$2&password=a+long+password" | jq -r .token; }
+clerk=$(enter login clerk) sam=$(enter join sam) olga=$(enter join olga)
+
+ship=$(send $clerk /ships '{
+  "name": "Barge 7", "length": 80, "breadth": 12, "table_density": 1.025,
+  "marks": {"forward": 1.5, "midships": 0, "aft": -2},
+  "hydrostatics": [
+    {"draft": 0.5, "displacement": 450, "tpc": 9.5, "lcf": -0.4, "mtc": 58},
+    {"draft": 4.5, "displacement": 4330, "tpc": 9.9, "lcf": 0.6, "mtc": 65}],
+  "tanks": [{"name": "Forepeak", "rows": [{"level": 0, "volume": 0}, {"level": 4, "volume": 180}]}]
+}' | jq -r .id)
+job=/jobs/$(send $clerk /jobs '{"ship_id": "'$ship'", "cargo": "Gravel",
+  "surveyor": "sam", "officer": "olga"}' | jq -r .id)
+
+# Each reply says what to read next.
+record() {
+  send $sam $job/readings '{"stage": "'$1'", "point": "'$2'", "value": '$3'}' |
+    jq -r '.requests[0].prompt // .status // .message'
+}
+survey() {
+  for mark in forward midships aft; do
+    for side in port starboard; do record $1 draft:${mark}_$side $2; done
+  done
+  record $1 water_density 1.018
+  record $1 water_density 1.019
+  record $1 tank_level:Forepeak $3
+}
+survey before 1.2 2.5
+record before tank_density:Forepeak 1.02
+survey after 3.9 0
+
+revision=$(send $olga $job/calculation | jq .revision)
+for party in $sam $olga; do send $party $job/confirm '{"revision": '$revision'}' | jq -r .status; done
+send $olga $job/sheet
+```
+
+## Routes
+
+| Route | Who | Body or reply |
+|-|-|-|
+| `POST /join`, `/login` | anyone | `name` and `password`. The reply has a `token`, which `POST /logout` ends |
+| `POST /ships` | clerk | A ship, as above |
+| `GET /ships`, `/ships/:id` | clerk | The list, or one ship's tables |
+| `POST /jobs` | clerk | `ship_id`, `cargo`, and the account names `surveyor` and `officer` |
+| `GET /jobs` | signed in | The caller's jobs, newest first. A clerk sees them all |
+| `GET /jobs/:id` | parties, clerk | `status`, `revision`, `requests`, `readings` and both answers |
+| `POST /jobs/:id/readings` | surveyor | `stage` (`before` or `after`), `point` and `value`, for a first reading or a repeat |
+| `POST /jobs/:id/corrections` | surveyor | The same, with the `number` of that point's reading to replace (from 1), and an optional `reason` |
+| `GET /jobs/:id/calculation`, `/sheet` | parties, clerk | The worked calculation, as JSON or as text |
+| `POST /jobs/:id/confirm` | parties | The `revision` of the calculation that they saw |
+| `POST /jobs/:id/dispute` | parties | `revision` and `reason` |
+| `GET /jobs/:id/history`, `/ship` | parties, clerk | Every reading, correction and answer, or the ship's tables |
+
+A job's status is `surveying_before`, `surveying_after`, `awaiting_answers`, `disputed` or `agreed`.
+Lists take `limit`, and `from` with the `next` of the page before. A refusal has an `error` code and
+a `message`. Send an `idempotency-key` header with a reading, or a retry would count as a repeat.
+
+Lengths are in metres, weights in tonnes, volumes in m³ and densities in t/m³. `length` is between
+perpendiculars. Each of `marks` is measured from its own perpendicular or from midships, and `lcf`
+from midships. All four are **positive aft**. `tpc` is tonnes per centimetre of draft, and `mtc` is
+the moment in tonne-metres that changes the trim by a centimetre. A tank may have a fixed `density`.
+
+## What the surveyor is asked for
+
+The six drafts, two samples of the water's density, and every tank's level. A tank that isn't empty
+needs its density too, unless the tables give it. Then come the repeats:
+
+| If | Read again |
+|-|-|
+| A point's last two readings differ by more than 0.02 m or 0.002 t/m³ | That point |
+| The ship lists by more than 0.5° | Both midships drafts, and every level |
+| The trim is more than 1% of the length | The four drafts at the ends, and every level |
+| Midships is out of line with the ends by more than 0.1% of the length | All six drafts |
+| One end leans against midships, or further than it, by more than 0.05 m | That end's drafts and midships |
+
+Two readings in a row that agree settle a point, and the calculation uses their mean. It corrects the
+drafts to the perpendiculars, and looks up their quarter mean. It then makes the two trim
+corrections, the list correction and the density correction, and takes off the tanks. The cargo is
+the difference between the two surveys. Each figure comes from the rounded figures above it.
+
+## How the rules are checked
+
+**Proved**
+- A draft or a level is only accepted, as a reading or a correction, if it's within the ship's table.
+  A lookup gives nothing beyond a table's ends, and a displacement or a volume lies between those of
+  the two rows around it. Refusing a *mean* draft that's outside the table is only tested.
+- A calculation has a line for each of the ship's tanks in both surveys, at that survey's level. A
+  tank's weight is its volume times the density on its line, to the nearest kilogram.
+- A calculation's weights add up exactly to its cargo. That the text sheet prints those same figures
+  is only tested, by adding up the printed page for generated surveys.
+- There's a calculation exactly when no request is left. Each mark, the water and each level has then
+  been read, and if it was repeated, its last two readings are within its tolerance. The tolerances
+  themselves, the requests for tanks' densities and the repeats for tilt are only tested.
+- Any change to a job's readings clears both answers and makes a new revision. An answer is only
+  taken for the current revision, and leaves the other party's alone. A job is only `agreed` if both
+  parties confirmed its current revision.
+- A stored job is only handed to a route for one of its parties or a clerk. This trusts sign-in and
+  the store.
+
+**Checked as each change is saved:** tables and history are never rewritten, only the surveyor changes
+readings, and each party answers only for themselves. A ship's tables are checked as they're loaded.
+
+**Only tested:** the formulas for drafts and corrections, against examples that were worked out
+separately; that good readings are accepted; races between the parties; crashes and disk faults; and
+the largest ship (test/largest.py, and slow/full_quota.sh for the longest job).

@@ -3,6 +3,7 @@
 import server/store
 import ./lookup { Extent }
 import ./point { Mark, Measure, Point }
+import ./rounding { is_nearest }
 import ./ship { Ship, Tank }
 import ./units { Density, Depth, Metres, TonnesPerCubicMetre, WaterDensity }
 import ./waterline { Drafts, Sides }
@@ -34,6 +35,9 @@ pub fn Survey.disagrees(self, point: Point) -> Bool {
 // The figure that the calculation uses, which is the mean of the last two readings if they agree.
 // Otherwise the latest stands in until it's been repeated.
 pub fn Survey.value(self, point: Point) -> Reading? {
+  claim (result is none) == @readings_at(point).is_empty()
+  claim if result is some(figure) { @gives(point, figure.units) }
+
   match @readings_at(point) {
     [] => none
     [.., previous, latest] if not @disagrees(point) => (previous + latest).div(2, :half_up)
@@ -41,15 +45,46 @@ pub fn Survey.value(self, point: Point) -> Reading? {
   }
 }
 
+// Whether this survey's readings at the point come to `figure`, in ten-thousandths of its unit.
+pub spec fn Survey.gives(self, point: Point, figure: Int) -> Bool {
+  match @readings_at(point) {
+    [] => false
+    [.., previous, latest] if agree(point, previous, latest) =>
+      is_nearest(figure, previous.units + latest.units, 2)
+    [.., latest] => figure == latest.units
+  }
+}
+
+// The tolerances that README.md gives.
+pub spec fn agree(point: Point, first: Measure, second: Measure) -> Bool {
+  match point {
+    :draft(_) | :tank_level(_) => -0.02 <= second - first <= 0.02
+    :water_density | :tank_density(_) => -0.002 <= second - first <= 0.002
+  }
+}
+
 pub fn Survey.depth(self, point: Point) -> Depth? { Metres.units((try @value(point)).units) }
 
 // Returns none until all six marks have been read.
 pub fn Survey.drafts(self) -> Drafts? {
+  claim (result is not none) == every mark: Mark { not @readings_at(:draft(mark)).is_empty() }
+  claim if result is some(found) { @gives_drafts(found) }
+
   Drafts {
     forward: try @sides(:forward_port, :forward_starboard),
     midships: try @sides(:midships_port, :midships_starboard),
     aft: try @sides(:aft_port, :aft_starboard),
   }
+}
+
+// Each draft comes from the readings at its own mark.
+pub spec fn Survey.gives_drafts(self, drafts: Drafts) -> Bool {
+  @gives(:draft(:forward_port), drafts.forward.port.units)
+    and @gives(:draft(:forward_starboard), drafts.forward.starboard.units)
+    and @gives(:draft(:midships_port), drafts.midships.port.units)
+    and @gives(:draft(:midships_starboard), drafts.midships.starboard.units)
+    and @gives(:draft(:aft_port), drafts.aft.port.units)
+    and @gives(:draft(:aft_starboard), drafts.aft.starboard.units)
 }
 
 fn Survey.sides(self, port: Mark, starboard: Mark) -> Sides? {

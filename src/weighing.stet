@@ -3,6 +3,7 @@ import json { Json }
 import ./displacement { Displacement }
 import ./guide
 import ./lookup
+import ./rounding { is_nearest }
 import ./ship { Ship, Tank }
 import ./survey { Survey, as_density }
 import ./units { Density, Depth, Name, Tonnes, Volume, WaterDensity }
@@ -61,15 +62,25 @@ spec fn accounts_for_every_tank(ship: Ship, survey: Survey, weighing: Weighing) 
     and every i in 0..ship.tanks.size { accounts_for(ship.tanks[i], survey, weighing.tanks[i]) }
 }
 
-// The weight is the volume times the density, to the nearest kilogram.
+// The volume is the table's at that level, and the density is the table's, or else the one that
+// this survey measured. Only an empty tank goes without. The weight is their product.
 spec fn accounts_for(tank: Tank, survey: Survey, line: TankWeight) -> Bool {
   line.name == tank.name
     and survey.depth(:tank_level(tank.name)) == line.level
+    and survey.gives(:tank_level(tank.name), line.level.units)
+    and lookup.is_volume_at(tank, line.level, line.volume)
     and match line.density {
-      some(density) =>
-        (line.weight.units * 10_000 - line.volume.units * density.units).abs() <= 5_000
-      none => line.volume == 0 and line.weight == 0
+      some(density) => is_density_of(tank, survey, density)
+        and is_nearest(line.weight.units, line.volume.units * density.units, 10_000)
+      none => tank.density is none and line.volume == 0 and line.weight == 0
     }
+}
+
+spec fn is_density_of(tank: Tank, survey: Survey, density: Density) -> Bool {
+  match tank.density {
+    some(fixed) => density == fixed
+    none => survey.gives(:tank_density(tank.name), density.units)
+  }
 }
 
 fn weigh(ship: Ship, survey: Survey) -> Weighing? {

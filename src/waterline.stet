@@ -1,4 +1,5 @@
 // How the ship sits in the water, worked out from the drafts at its six marks.
+import ./rounding { is_nearest }
 import ./ship { Ship }
 import ./units { Depth, Metres, Offset }
 
@@ -24,6 +25,9 @@ pub data Waterline {
 }
 
 pub fn of(ship: Ship, drafts: Drafts) -> Waterline {
+  claim identical(result.drafts(), drafts)
+  claim result.follows_formulas(ship)
+
   slope = Slope {
     rise: drafts.aft.mean() - drafts.forward.mean(),
     run: ship.length - ship.marks.forward + ship.marks.aft,
@@ -39,6 +43,36 @@ pub fn of(ship: Ship, drafts: Drafts) -> Waterline {
     trim: aft.corrected - forward.corrected,
     mean_draft: (forward.corrected + midships.corrected * 6 + aft.corrected).div(8, :half_up),
   }
+}
+
+// The six drafts that it was worked out from.
+pub spec fn Waterline.drafts(self) -> Drafts {
+  Drafts {
+    forward: Sides { port: @forward.port, starboard: @forward.starboard },
+    midships: Sides { port: @midships.port, starboard: @midships.starboard },
+    aft: Sides { port: @aft.port, starboard: @aft.starboard },
+  }
+}
+
+// Every other figure follows from the six drafts.
+pub spec fn Waterline.follows_formulas(self, ship: Ship) -> Bool {
+  // Each of these is measured from the forward perpendicular.
+  forward_marks = ship.marks.forward.units
+  aft_marks = ship.length.units + ship.marks.aft.units
+
+  (rise, run) = (@aft.mean.units - @forward.mean.units, aft_marks - forward_marks)
+  eighths = @forward.corrected.units + 6 * @midships.corrected.units + @aft.corrected.units
+  is_carried(@forward, ship.marks.forward, rise, run)
+    and is_carried(@midships, ship.marks.midships, rise, run)
+    and is_carried(@aft, ship.marks.aft, rise, run)
+    and @trim == @aft.corrected - @forward.corrected
+    and is_nearest(@mean_draft.units, eighths, 8)
+}
+
+// If the stern is deeper, marks that are aft of their perpendicular read too deep.
+spec fn is_carried(station: Station, offset: Offset, rise: Int, run: Int) -> Bool {
+  is_nearest(station.mean.units, station.port.units + station.starboard.units, 2)
+    and is_nearest(station.mean.units - station.corrected.units, offset.units * rise, run)
 }
 
 // How much deeper the aft marks are than the forward ones, and how far apart they are.
@@ -69,6 +103,8 @@ pub table Doubt | explanation: Str {
 }
 
 pub fn Waterline.doubts(self, ship: Ship) -> List<Doubt> {
+  claim every doubt: Doubt { result.has(doubt) == @raises(ship, doubt) }
+
   Doubt.all.filter(doubt => match doubt {
     :list =>
       @midships.lean().abs() * 1_000_000 > ship.breadth * tangent_of_half_a_degree_in_millionths
@@ -78,6 +114,43 @@ pub fn Waterline.doubts(self, ship: Ship) -> List<Doubt> {
     :forward_twist => not leans_with(@forward, @midships)
     :aft_twist => not leans_with(@aft, @midships)
   })
+}
+
+// The limits that README.md gives. The tangent of half a degree is 0.008727.
+pub spec fn Waterline.raises(self, ship: Ship, doubt: Doubt) -> Bool {
+  lean = @midships.port.units - @midships.starboard.units
+  twice_the_sag = 2 * @midships.corrected.units - (@forward.corrected.units + @aft.corrected.units)
+  match doubt {
+    :list => exceeds(lean * 1_000_000, ship.breadth.units * 8_727)
+    :trim => exceeds(@trim.units * 100, ship.length.units)
+    :bend => exceeds(twice_the_sag * 1_000, 2 * ship.length.units)
+    :forward_twist => is_twisted(@forward, @midships)
+    :aft_twist => is_twisted(@aft, @midships)
+  }
+}
+
+spec fn exceeds(amount: Int, limit: Int) -> Bool { amount > limit or -amount > limit }
+
+// The end leans to one side by over 0.05 m, and by over 0.05 m more than midships does.
+spec fn is_twisted(end: Station, midships: Station) -> Bool {
+  (lean, midships_lean) = (end.port - end.starboard, midships.port - midships.starboard)
+  (lean > 0.05 and lean - midships_lean > 0.05) or (lean < -0.05 and lean - midships_lean < -0.05)
+}
+
+// The next two guard against a wrong sign or weight that's in both the code and its formulas.
+
+// A ship that floats level has no trim, and its mean draft is what every mark shows.
+pub proof fn level_ship_keeps_its_draft(ship: Ship, draft: Depth) {
+  sides = Sides { port: draft, starboard: draft }
+  line = of(ship, Drafts { forward: sides, midships: sides, aft: sides })
+  claim line.trim == 0 and line.mean_draft == draft
+}
+
+// Wherever the marks are painted, carrying the drafts never tips the ship the other way.
+pub proof fn trim_is_toward_the_deeper_end(ship: Ship, drafts: Drafts) {
+  line = of(ship, drafts)
+  claim if line.aft.mean >= line.forward.mean { line.trim >= 0 }
+  claim if line.aft.mean <= line.forward.mean { line.trim <= 0 }
 }
 
 const tangent_of_half_a_degree_in_millionths = 8_727

@@ -3,6 +3,7 @@
 // repeat the calculation from what's printed.
 import json { Json }
 import ./lookup
+import ./rounding { is_nearest }
 import ./ship { HydrostaticRow, Immersion, Ship, TrimMoment }
 import ./units { Depth, Metres, Tonnes, WaterDensity }
 import ./waterline { Waterline }
@@ -32,6 +33,26 @@ pub Displacement is Json
 pub data MtcSpan { low_draft: Depth, low_mtc: TrimMoment, high_draft: Depth, high_mtc: TrimMoment }
 
 pub fn of(ship: Ship, line: Waterline, water_density: WaterDensity) -> Displacement {
+  claim result.water_density == water_density
+  claim result.is_looked_up(ship, line)
+  claim result.follows_formulas(ship, line)
+
+  // Whatever the formulas say, a ship that's level, upright and in the table's water weighs what
+  // the table says, and one that sits as deep in lighter water weighs less.
+  claim if line.trim == 0 {
+    result.first_trim_correction == 0 and result.second_trim_correction == 0
+  }
+
+  claim if line.midships.port == line.midships.starboard { result.list_correction == 0 }
+  claim if water_density == ship.table_density { result.density_correction == 0 }
+  claim if water_density < ship.table_density and result.total > 0 {
+    result.density_correction <= 0
+  }
+
+  claim if water_density > ship.table_density and result.total > 0 {
+    result.density_correction >= 0
+  }
+
   table = row_at(ship, line.mean_draft)
   mtc_span = mtc_span_around(ship, line.mean_draft)
   port_tpc = row_at(ship, line.midships.port).tpc
@@ -68,6 +89,49 @@ pub fn of(ship: Ship, line: Waterline, water_density: WaterDensity) -> Displacem
     density_correction,
     total: in_table_water + density_correction,
   }
+}
+
+// Each figure that's taken from the ship's table is the table's, at the draft that it's meant for.
+pub spec fn Displacement.is_looked_up(self, ship: Ship, line: Waterline) -> Bool {
+  MtcSpan { low_draft, low_mtc, high_draft, high_mtc } = @mtc_span
+  lookup.is_from_table(ship, line.mean_draft, @table)
+    and lookup.hydrostatics_at(ship, line.midships.port)?.tpc == @port_tpc
+    and lookup.hydrostatics_at(ship, line.midships.starboard)?.tpc == @starboard_tpc
+    and lookup.hydrostatics_at(ship, low_draft)?.mtc == low_mtc
+    and lookup.hydrostatics_at(ship, high_draft)?.mtc == high_mtc
+    and is_span_for(ship, line.mean_draft, @mtc_span)
+}
+
+// The span is a metre that's centred on the draft, unless an end of the table is nearer than that.
+spec fn is_span_for(ship: Ship, draft: Metres, span: MtcSpan) -> Bool {
+  (first, last) = (ship.hydrostatics[0], ship.hydrostatics[ship.hydrostatics.size - 1])
+  span.high_draft - span.low_draft == 1
+    and if draft - first.draft < 0.5 {
+      span.low_draft == first.draft
+    } else if last.draft - draft < 0.5 {
+      span.high_draft == last.draft
+    } else {
+      draft - span.low_draft == 0.5
+    }
+}
+
+// Each correction is its formula's value, to the nearest kilogram. The code folds the units' scales
+// together, and here they're spelled out. A TPC or an MTC is in thousandths, as a weight is.
+pub spec fn Displacement.follows_formulas(self, ship: Ship, line: Waterline) -> Bool {
+  metre = 10_000
+  (trim, length) = (line.trim.units, ship.length.units)
+  mtc_change = @mtc_span.high_mtc.units - @mtc_span.low_mtc.units
+  draft_gap = (line.midships.port.units - line.midships.starboard.units).abs()
+  tpc_gap = (@port_tpc.units - @starboard_tpc.units).abs()
+  in_table_water = @total.units - @density_correction.units
+  is_nearest(
+    @first_trim_correction.units,
+    100 * trim * @table.lcf.units * @table.tpc.units,
+    length * metre,
+  )
+    and is_nearest(@second_trim_correction.units, 50 * trim * trim * mtc_change, length * metre)
+    and is_nearest(@list_correction.units, 6 * draft_gap * tpc_gap, metre)
+    and is_nearest(@total.units, in_table_water * @water_density.units, ship.table_density.units)
 }
 
 // The weight that's a × b / divisor kilograms. Callers fold their units' scales into the divisor.

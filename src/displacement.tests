@@ -25,6 +25,42 @@ test "a worked example" {
   expect found.total == 21_240.543
 }
 
+// Heron's displacement in the table, its four corrections and their total. The drafts go from
+// forward to aft, and port comes first.
+fn workings(marks: [Depth; 6], water: WaterDensity) -> List<Tonnes> {
+  drafts = Drafts {
+    forward: Sides { port: marks[0], starboard: marks[1] },
+    midships: Sides { port: marks[2], starboard: marks[3] },
+    aft: Sides { port: marks[4], starboard: marks[5] },
+  }
+
+  found = of(heron(), waterline.of(heron(), drafts), water)
+  [
+    found.table.displacement,
+    found.first_trim_correction,
+    found.second_trim_correction,
+    found.list_correction,
+    found.density_correction,
+    found.total,
+  ]
+}
+
+// The figures in the next three were worked out separately, in exact fractions.
+test "down by the head, listing to port, in water that's heavier than the table's" {
+  expect workings([6.93, 6.71, 5.96, 5.52, 4.64, 4.48], 1.031)
+    == [24_931.875, 227.163, 47.72, 1.162, 147.559, 25_355.479]
+}
+
+test "down by the head with the centre of flotation aft, listing to starboard, in fresh water" {
+  expect workings([10.88, 10.97, 9.52, 9.95, 8.41, 8.6], 0.9965)
+    == [44_459.735, -73.091, 63.835, 1.109, -1_235.971, 43_215.617]
+}
+
+test "down by the stern with the centre of flotation aft, in very salt water" {
+  expect workings([8.05, 8.02, 9.33, 9.21, 10.7, 10.66], 1.0475)
+    == [42_303.385, 40.225, 76.255, 0.086, 931.17, 43_351.121]
+}
+
 test "a level ship in the table's water needs no corrections" {
   expect upright(8, 8, 8).total == 35_750
 }

@@ -48,12 +48,28 @@ pub fn calculate(ship: Ship, before: Survey, after: Survey) -> Calculation? {
       and accounts_for_every_tank(ship, after, found.after)
   }
 
+  claim if result is some(found) {
+    floats_as_read(ship, before, found.before) and floats_as_read(ship, after, found.after)
+  }
+
   claim if result is not none {
     guide.is_settled(ship, before) and guide.is_settled(ship, after)
   }
 
   (light, loaded) = (try weigh(ship, before), try weigh(ship, after))
   Calculation { before: light, after: loaded, cargo: loaded.net - light.net }
+}
+
+// The drafts and the water's density are this survey's, and the doubts and the displacement follow
+// from those and the ship's table.
+spec fn floats_as_read(ship: Ship, survey: Survey, weighing: Weighing) -> Bool {
+  (line, displaced) = (weighing.waterline, weighing.displacement)
+  survey.gives_drafts(line.drafts())
+    and survey.gives(:water_density, displaced.water_density.units)
+    and line.follows_formulas(ship)
+    and (every doubt: Doubt { weighing.doubts.has(doubt) == line.raises(ship, doubt) })
+    and displaced.is_looked_up(ship, line)
+    and displaced.follows_formulas(ship, line)
 }
 
 // Rule 2. Each of the ship's tanks has its own line, at the level that this survey found.
@@ -86,6 +102,7 @@ spec fn is_density_of(tank: Tank, survey: Survey, density: Density) -> Bool {
 fn weigh(ship: Ship, survey: Survey) -> Weighing? {
   claim (result is not none) == guide.requests(ship, survey).is_empty()
   claim if result is some(found) { accounts_for_every_tank(ship, survey, found) }
+  claim if result is some(found) { floats_as_read(ship, survey, found) }
 
   if not guide.requests(ship, survey).is_empty() { return none }
   line = waterline.of(ship, survey.drafts() else panic("a complete survey has six drafts"))

@@ -2,7 +2,7 @@
 import ./lookup
 import ./point { Mark, Point }
 import ./ship { Ship, Tank }
-import ./survey { Survey }
+import ./survey { Survey, agree }
 import ./waterline { Doubt }
 
 pub type Reason = unread | second_sample | disagreement | doubt(Doubt)
@@ -12,26 +12,70 @@ pub data Request { point: Point, reason: Reason }
 // The requests are in the order of the work: around the hull, the water, and then each tank. The
 // survey is complete when there are none.
 pub fn requests(ship: Ship, survey: Survey) -> List<Request> {
-  claim if result.is_empty() { is_settled(ship, survey) }
+  claim result.is_empty() == is_settled(ship, survey)
+  claim every request in result { is_owed(ship, survey, request.point) }
+  claim every point: Point {
+    if is_owed(ship, survey, point) {
+      any request in result { request.point == point }
+    }
+  }
 
   doubts = doubts_in(ship, survey)
-  points(ship, survey)
+  owed = points(ship, survey)
     .filter_map(point => Request { point, reason: try reason_to_read(survey, doubts, point) })
+  prove if owed.first() is some(first) { is_owed(ship, survey, first.point) }
+  owed
 }
 
-// Rule 4, however the requests are chosen: each mark, the water and each tank's level has been
-// read, and its last two readings don't disagree.
+// Rule 4, however the requests are chosen.
 pub spec fn is_settled(ship: Ship, survey: Survey) -> Bool {
-  is_firm(survey, :water_density)
-    and (every mark: Mark { is_firm(survey, :draft(mark)) })
-    and (every tank in ship.tanks { is_firm(survey, :tank_level(tank.name)) })
+  every point: Point { not is_owed(ship, survey, point) }
 }
 
-spec fn is_firm(survey: Survey, point: Point) -> Bool {
+spec fn is_owed(ship: Ship, survey: Survey, point: Point) -> Bool {
+  is_needed(ship, survey, point) and not is_firm(ship, survey, point)
+}
+
+// Each mark, the water, each tank's level, and the density of whatever a tank holds, unless the
+// tables give it.
+spec fn is_needed(ship: Ship, survey: Survey, point: Point) -> Bool {
+  match point {
+    :draft(_) | :water_density => true
+    :tank_level(name) => any tank in ship.tanks { tank.name == name }
+    :tank_density(name) => any tank in ship.tanks {
+      tank.name == name and tank.density is none and holds_something(tank, survey)
+    }
+  }
+}
+
+spec fn holds_something(tank: Tank, survey: Survey) -> Bool {
+  survey.depth(:tank_level(tank.name)) is some(level)
+    and lookup.volume_at(tank, level) is some(volume)
+    and volume != 0
+}
+
+// The last two readings agree, or else there's one, and nothing calls for a second.
+spec fn is_firm(ship: Ship, survey: Survey, point: Point) -> Bool {
   match survey.readings_at(point) {
     [] => false
-    [_] => point is not :water_density
-    [.., previous, latest] => -point.tolerance() <= latest - previous <= point.tolerance()
+    [_] => point is not :water_density and not is_in_doubt(ship, survey, point)
+    [.., previous, latest] => agree(point, previous, latest)
+  }
+}
+
+// README.md's table of repeats, by point.
+spec fn is_in_doubt(ship: Ship, survey: Survey, point: Point) -> Bool {
+  drafts = survey.drafts() else return false
+  line = waterline.of(ship, drafts)
+  (lists, trims, bends) =
+    (line.raises(ship, :list), line.raises(ship, :trim), line.raises(ship, :bend))
+  (bow_twists, stern_twists) = (line.raises(ship, :forward_twist), line.raises(ship, :aft_twist))
+  match point {
+    :draft(:forward_port | :forward_starboard) => trims or bends or bow_twists
+    :draft(:midships_port | :midships_starboard) => lists or bends or bow_twists or stern_twists
+    :draft(:aft_port | :aft_starboard) => trims or bends or stern_twists
+    :tank_level(_) => lists or trims
+    :water_density | :tank_density(_) => false
   }
 }
 
@@ -41,9 +85,7 @@ pub fn doubts_in(ship: Ship, survey: Survey) -> List<Doubt> {
 }
 
 fn points(ship: Ship, survey: Survey) -> List<Point> {
-  claim result.has(:water_density)
-  claim every mark: Mark { result.has(:draft(mark)) }
-  claim every tank in ship.tanks { result.has(:tank_level(tank.name)) }
+  claim every point: Point { result.has(point) == is_needed(ship, survey, point) }
 
   var all = Mark.all.map(mark => Point.draft(mark))
   all.push(:water_density)
@@ -57,6 +99,8 @@ fn points(ship: Ship, survey: Survey) -> List<Point> {
 
 // An empty tank has nothing to sample.
 fn needs_density(tank: Tank, survey: Survey) -> Bool {
+  claim result == (tank.density is none and holds_something(tank, survey))
+
   level = survey.depth(:tank_level(tank.name)) else return false
   volume = lookup.volume_at(tank, level) else panic("a survey's levels are in the tables")
   tank.density is none and volume > 0
@@ -65,8 +109,6 @@ fn needs_density(tank: Tank, survey: Survey) -> Bool {
 // Two readings that agree settle a point, whatever the doubts. Otherwise a ship that really does
 // list could never be surveyed.
 fn reason_to_read(survey: Survey, doubts: [Doubt], point: Point) -> Reason? {
-  claim if result is none { is_firm(survey, point) }
-
   match survey.readings_at(point).size {
     0 => :unread
     1 if point is :water_density => :second_sample

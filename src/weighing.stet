@@ -52,9 +52,7 @@ pub fn calculate(ship: Ship, before: Survey, after: Survey) -> Calculation? {
     floats_as_read(ship, before, found.before) and floats_as_read(ship, after, found.after)
   }
 
-  claim if result is not none {
-    guide.is_settled(ship, before) and guide.is_settled(ship, after)
-  }
+  claim (result is not none) == (guide.is_settled(ship, before) and guide.is_settled(ship, after))
 
   (light, loaded) = (try weigh(ship, before), try weigh(ship, after))
   Calculation { before: light, after: loaded, cargo: loaded.net - light.net }

@@ -1,4 +1,4 @@
-import ./samples { Notebook, after_loading, before_loading, heron, survey_of }
+import ./samples { Notebook, after_loading, before_loading, heron, point_named, survey_of }
 
 fn sample() -> Calculation {
   calculate(heron(), survey_of(before_loading), survey_of(after_loading))
@@ -41,6 +41,33 @@ test "there's no weight if any reading after loading is left out, even an empty 
 test "there's no weight while a tank's densities disagree" {
   before = survey_of(before_loading).with_reading(heron(), :tank_density("Ballast"), 1.01)
   expect calculate(heron(), before, survey_of(after_loading)) is none
+}
+
+test "there's no weight until every repeat that a list calls for is in" {
+  repeats: Notebook = [
+    ("draft:midships_port", 10.2),
+    ("draft:midships_starboard", 10.5),
+    ("tank_level:Ballast", 0),
+    ("tank_level:Fuel", 3.95),
+  ]
+
+  var after = survey_of(after_loading)
+    .with_correction(heron(), :draft(:midships_port), 1, 10.2)
+    .with_correction(heron(), :draft(:midships_starboard), 1, 10.5)
+
+  last = each(0..repeats.size)
+  for i in 1..=repeats.size {
+    expect calculate(heron(), survey_of(before_loading), after) is none
+    (name, value) = repeats[(last + i) % repeats.size]
+    after = after.with_reading(heron(), point_named(name), value)
+  }
+
+  expect calculate(heron(), survey_of(before_loading), after)?.after.doubts == [:list]
+}
+
+test "a tank that turns out not to be empty needs its own density, and not the other survey's" {
+  after = survey_of(after_loading).with_correction(heron(), :tank_level("Ballast"), 1, 0.0001)
+  expect calculate(heron(), survey_of(before_loading), after) is none
 }
 
 test "ballast that's left on board isn't counted as cargo" {

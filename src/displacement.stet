@@ -8,6 +8,9 @@ import ./ship { HydrostaticRow, Immersion, Ship, TrimMoment }
 import ./units { Depth, Metres, Tonnes, WaterDensity }
 import ./waterline { Waterline }
 
+// Absurd tables can give absurd corrections, but not so large that adding them up overflows.
+pub type Weight = Tonnes where -2_000_000_000 <= it <= 2_000_000_000
+
 pub type Displacement {
   pub readonly table: HydrostaticRow,  // at the mean draft
   pub readonly mtc_span: MtcSpan,
@@ -18,7 +21,7 @@ pub type Displacement {
   pub readonly second_trim_correction: Tonnes,
   pub readonly list_correction: Tonnes,
   pub readonly density_correction: Tonnes,
-  pub readonly total: Tonnes,
+  pub readonly total: Weight,
 }
   claim @total
     == @table.displacement
@@ -33,6 +36,10 @@ pub Displacement is Json
 pub data MtcSpan { low_draft: Depth, low_mtc: TrimMoment, high_draft: Depth, high_mtc: TrimMoment }
 
 pub fn of(ship: Ship, line: Waterline, water_density: WaterDensity) -> Displacement {
+  require lookup.drafts_of(ship).has(line.mean_draft)
+  require lookup.drafts_of(ship).has(line.midships.port)
+  require lookup.drafts_of(ship).has(line.midships.starboard)
+  claim never panics
   claim result.water_density == water_density
   claim result.is_looked_up(ship, line)
   claim result.follows_formulas(ship, line)
@@ -73,10 +80,12 @@ pub fn of(ship: Ship, line: Waterline, water_density: WaterDensity) -> Displacem
   list_correction =
     tonnes(line.midships.lean().abs().units * 6, (port_tpc - starboard_tpc).abs().units, 10_000)
 
+  prove first_trim_correction.abs() <= 125_000_000
+  prove second_trim_correction.abs() <= 1_000_000_000
+  prove list_correction.abs() <= 150_000
   in_table_water =
     table.displacement + first_trim_correction + second_trim_correction + list_correction
-  denser_by = water_density - ship.table_density
-  density_correction = tonnes(in_table_water.units, denser_by.units, ship.table_density.units)
+  density_correction = correction_for_density(ship, water_density, in_table_water)
   Displacement {
     table,
     mtc_span,
@@ -132,6 +141,23 @@ pub spec fn Displacement.follows_formulas(self, ship: Ship, line: Waterline) -> 
     and is_nearest(@second_trim_correction.units, 50 * trim * trim * mtc_change, length * metre)
     and is_nearest(@list_correction.units, 6 * draft_gap * tpc_gap, metre)
     and is_nearest(@total.units, in_table_water * @water_density.units, ship.table_density.units)
+}
+
+fn correction_for_density(
+  ship: Ship,
+  water_density: WaterDensity,
+  in_table_water: Weight,
+) -> Tonnes {
+  claim never panics
+  claim result.abs() <= 200_000_000
+  claim is_nearest(
+    (in_table_water + result).units,
+    in_table_water.units * water_density.units,
+    ship.table_density.units,
+  )
+
+  denser_by = water_density - ship.table_density
+  tonnes(in_table_water.units, denser_by.units, ship.table_density.units)
 }
 
 // The weight that's a × b / divisor kilograms. Callers fold their units' scales into the divisor.

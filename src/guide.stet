@@ -32,6 +32,21 @@ pub spec fn is_settled(ship: Ship, survey: Survey) -> Bool {
   every point: Point { not is_owed(ship, survey, point) }
 }
 
+pub proof fn settled_has_every_figure(ship: Ship, survey: Survey) {
+  claim if is_settled(ship, survey) {
+    survey.drafts() is not none and survey.value(:water_density) is not none
+  }
+
+  claim if is_settled(ship, survey) {
+    every tank in ship.tanks {
+      survey.depth(:tank_level(tank.name)) is some(level)
+        and (tank.density is not none
+          or lookup.volume_at(tank, level) is none | some(0)
+          or survey.value(:tank_density(tank.name)) is not none)
+    }
+  }
+}
+
 spec fn is_owed(ship: Ship, survey: Survey, point: Point) -> Bool {
   is_needed(ship, survey, point) and not is_firm(ship, survey, point)
 }

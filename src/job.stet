@@ -50,6 +50,9 @@ pub Job is Equal
 
 pub fn Job.new(take terms: Terms) -> Job { Job { terms } }
 
+// Rule 1, for both surveys.
+pub spec fn Job.fits(self, ship: Ship) -> Bool { @before.fits(ship) and @after.fits(ship) }
+
 // The first survey that isn't complete, and what it needs.
 pub fn Job.work_left(self, ship: Ship) -> (Stage, List<Request>)? {
   for_before = guide.requests(ship, @before)
@@ -75,6 +78,7 @@ pub data OutOfTurn {}
 // Adds a first reading or a repeat.
 pub fn Job.record(edit self, ship: Ship, stage: Stage, point: Point, value: Measure) {
   claim if succeeds { survey.is_within_tables(ship, point, value) }
+  claim if (old self).fits(ship) { @fits(ship) }
   claim if fails { identical(self, old self) }
 
   // What's missing from the first survey can't be read once the cargo is on board.
@@ -93,6 +97,7 @@ pub fn Job.correct(
   value: Measure,
 ) -> Measure {
   claim if succeeds { survey.is_within_tables(ship, point, value) }
+  claim if (old self).fits(ship) { @fits(ship) }
   claim if succeeds { @surveyor_answer is none and @officer_answer is none }
   claim if fails { identical(self, old self) }
 

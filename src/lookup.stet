@@ -19,6 +19,7 @@ pub fn levels_of(tank: Tank) -> Extent {
 }
 
 pub fn hydrostatics_at(ship: Ship, draft: Metres) -> HydrostaticRow? {
+  claim never panics
   claim (result is not none)
     == (ship.hydrostatics[0].draft <= draft
       and draft <= ship.hydrostatics[ship.hydrostatics.size - 1].draft)
@@ -70,6 +71,7 @@ spec fn is_between_rows(
 }
 
 pub fn volume_at(tank: Tank, level: Metres) -> Volume? {
+  claim never panics
   claim (result is not none) == (0 <= level <= tank.rows[tank.rows.size - 1].level)
   claim if result is some(volume) {
     any i in 1..tank.rows.size {

@@ -67,6 +67,7 @@ pub fn Survey.depth(self, point: Point) -> Depth? { Metres.units((try @value(poi
 
 // Returns none until all six marks have been read.
 pub fn Survey.drafts(self) -> Drafts? {
+  claim never panics
   claim (result is not none) == every mark: Mark { not @readings_at(:draft(mark)).is_empty() }
   claim if result is some(found) { @gives_drafts(found) }
 
@@ -95,6 +96,8 @@ fn Survey.sides(self, port: Mark, starboard: Mark) -> Sides? {
 pub fn Survey.with_reading(self, ship: Ship, point: Point, value: Measure) -> Survey {
   claim if succeeds { is_within_tables(ship, point, value) }
   claim if succeeds { result.readings_at(point) == @readings_at(point) + [value] }
+  claim if succeeds { result.differs_only_at(self, point) }
+  claim if succeeds and @fits(ship) { result.fits(ship) }
 
   @with_series(ship, point, @readings_at(point) + [admit(ship, point, value)])
 }
@@ -109,11 +112,70 @@ pub fn Survey.with_correction(
 ) -> Survey {
   claim if succeeds { is_within_tables(ship, point, value) }
   claim if succeeds { result.readings_at(point)[number - 1] == value }
+  claim if succeeds {
+    result.readings_at(point) == @readings_at(point).with_item_at(number - 1, value)
+  }
+
+  claim if succeeds { result.differs_only_at(self, point) }
+  claim if succeeds and @fits(ship) { result.fits(ship) }
 
   var series = copy @readings_at(point)
   if not (1 <= number <= series.size) { fail Refusal.unknown_reading }
   series[number - 1] = admit(ship, point, value)
   @with_series(ship, point, series)
+}
+
+pub spec fn Survey.differs_only_at(self, other: Survey, changed: Point) -> Bool {
+  every point: Point {
+    point == changed or @readings_at(point) == other.readings_at(point)
+  }
+}
+
+// Rule 1, for a whole survey. The calculation's lookups rely on it.
+pub spec fn Survey.fits(self, ship: Ship) -> Bool {
+  opaque
+  @has_mean_draft_in_table(ship) and every point: Point {
+    every reading in @readings_at(point) { is_within_tables(ship, point, reading) }
+  }
+}
+
+// The mean of two readings is within the tables too.
+pub proof fn figures_fit(ship: Ship, survey: Survey) {
+  require survey.fits(ship)
+  claim every point: Point {
+    if survey.value(point) is some(figure) { is_within_tables(ship, point, figure) }
+  }
+
+  claim every tank in ship.tanks {
+    if survey.depth(:tank_level(tank.name)) is some(level) { lookup.levels_of(tank).has(level) }
+  }
+
+  claim every tank in ship.tanks {
+    if survey.value(:tank_density(tank.name)) is some(density) { 0.4 <= density <= 1.5 }
+  }
+
+  claim if survey.drafts() is some(drafts) {
+    extent = lookup.drafts_of(ship)
+    extent.has(drafts.midships.port)
+      and extent.has(drafts.midships.starboard)
+      and extent.has(waterline.of(ship, drafts).mean_draft)
+  }
+
+  prove if survey.value(:draft(:midships_port)) is some(figure) {
+    is_within_tables(ship, :draft(:midships_port), figure)
+  }
+
+  prove if survey.value(:draft(:midships_starboard)) is some(figure) {
+    is_within_tables(ship, :draft(:midships_starboard), figure)
+  }
+
+  prove every row in ship.hydrostatics { lookup.drafts_of(ship).has(row.draft) }
+}
+
+spec fn Survey.has_mean_draft_in_table(self, ship: Ship) -> Bool {
+  drafts = @drafts() else return true
+  rows = ship.hydrostatics
+  rows[0].draft <= waterline.of(ship, drafts).mean_draft <= rows[rows.size - 1].draft
 }
 
 // Rule 1, for one reading.
@@ -161,6 +223,9 @@ fn check_extent(extent: Extent, value: Measure) {
 // to the perpendiculars.
 fn Survey.with_series(self, ship: Ship, point: Point, take series: List<Reading>) -> Survey {
   claim if succeeds { result.readings_at(point) == series }
+  claim if succeeds {
+    result.differs_only_at(self, point) and result.has_mean_draft_in_table(ship)
+  }
 
   var changed = copy self
   changed.readings[point] = series

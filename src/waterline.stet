@@ -6,25 +6,30 @@ import ./units { Depth, Metres, Offset }
 pub data Sides { port: Depth, starboard: Depth }
 pub data Drafts { forward: Sides, midships: Sides, aft: Sides }
 
+// A figure that's worked out from drafts of up to 50 m, at marks that are at least half of the
+// ship's length apart.
+pub type Height = Metres where -100 <= it <= 100
+
 // One pair of marks. `correction` carries their mean from where they're painted to their
 // perpendicular.
 pub data Station {
   port: Depth,
   starboard: Depth,
-  mean: Metres,
-  correction: Metres,
-  corrected: Metres,
+  mean: Depth,
+  correction: Height,
+  corrected: Height,
 } where corrected == mean + correction
 
 pub data Waterline {
   forward: Station,
   midships: Station,
   aft: Station,
-  trim: Metres,        // between the perpendiculars, and positive if the stern is deeper
-  mean_draft: Metres,  // the "quarter mean", which allows for a hull that hogs or sags
+  trim: Height,        // between the perpendiculars, and positive if the stern is deeper
+  mean_draft: Height,  // the "quarter mean", which allows for a hull that hogs or sags
 }
 
 pub fn of(ship: Ship, drafts: Drafts) -> Waterline {
+  claim never panics
   claim identical(result.drafts(), drafts)
   claim result.follows_formulas(ship)
 
@@ -76,11 +81,15 @@ spec fn is_carried(station: Station, offset: Offset, rise: Int, run: Int) -> Boo
 }
 
 // How much deeper the aft marks are than the forward ones, and how far apart they are.
-data Slope { rise: Metres, run: Metres } where run > 0
+data Slope { rise: Metres, run: Metres } where -50 <= rise <= 50, run > 0
 
-fn Sides.mean(self) -> Metres { (@port + @starboard).div(2, :half_up) }
+fn Sides.mean(self) -> Depth { (@port + @starboard).div(2, :half_up) }
 
 fn station(sides: Sides, offset: Offset, slope: Slope) -> Station {
+  require offset.abs() * 2 <= slope.run
+  claim never panics
+  claim result.correction.abs() <= 25
+
   mean = sides.mean()
   correction = (-slope.rise).mul_div_decimal(offset, slope.run, :half_up)
     else panic("a mark's offset is less than the distance between the marks")
@@ -103,6 +112,7 @@ pub table Doubt | explanation: Str {
 }
 
 pub fn Waterline.doubts(self, ship: Ship) -> List<Doubt> {
+  claim never panics
   claim every doubt: Doubt { result.has(doubt) == @raises(ship, doubt) }
 
   Doubt.all.filter(doubt => match doubt {

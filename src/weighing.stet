@@ -5,16 +5,19 @@ import ./guide
 import ./lookup
 import ./rounding { is_nearest }
 import ./ship { Ship, Tank }
-import ./survey { Survey, as_density }
+import ./survey { Survey, as_density, figures_fit }
 import ./units { Density, Depth, Name, Tonnes, Volume, WaterDensity }
 import ./waterline { Doubt, Waterline }
+
+// The largest volume at the highest density.
+pub type Contents = Tonnes where 0 <= it <= 150_000
 
 pub data TankWeight {
   name: Name,
   level: Depth,
   volume: Volume,
   density: Density?,  // none if the tank is empty and the tables give no density
-  weight: Tonnes,
+  weight: Contents,
 }
 
 // The ship's weight at one survey.
@@ -41,6 +44,7 @@ pub Calculation is Json
 
 // Returns none until both surveys are complete.
 pub fn calculate(ship: Ship, before: Survey, after: Survey) -> Calculation? {
+  claim never panics except [guide.needs_density, weigh_settled, weigh_tank, measured_density]
   claim (result is not none)
     == (guide.requests(ship, before).is_empty() and guide.requests(ship, after).is_empty())
   claim if result is some(found) {
@@ -102,7 +106,14 @@ fn weigh(ship: Ship, survey: Survey) -> Weighing? {
   claim if result is some(found) { accounts_for_every_tank(ship, survey, found) }
   claim if result is some(found) { floats_as_read(ship, survey, found) }
 
-  if not guide.requests(ship, survey).is_empty() { return none }
+  if guide.requests(ship, survey).is_empty() { weigh_settled(ship, survey) } else { none }
+}
+
+fn weigh_settled(ship: Ship, survey: Survey) -> Weighing {
+  proved require guide.is_settled(ship, survey)
+  claim accounts_for_every_tank(ship, survey, result)
+  claim floats_as_read(ship, survey, result)
+
   line = waterline.of(ship, survey.drafts() else panic("a complete survey has six drafts"))
   water = survey.value(:water_density) else panic("a complete survey has the water's density")
   displaced = displacement.of(ship, line, WaterDensity(as_density(water)))
@@ -138,4 +149,23 @@ fn measured_density(tank: Tank, survey: Survey) -> Density {
   as_density(
     survey.value(:tank_density(tank.name)) else panic("a complete survey has each density")
   )
+}
+
+// Nothing calls the next two. They prove that the panics which `calculate` allows are never reached
+// for a survey that's within its ship's tables, as state.stet proves that every stored one is.
+pub fn requests_within_tables(ship: Ship, survey: Survey) -> List<guide.Request> {
+  proved require survey.fits(ship)
+  claim never panics
+
+  proof figures_fit(ship, survey)
+  guide.requests(ship, survey)
+}
+
+pub fn weigh_within_tables(ship: Ship, survey: Survey) -> Weighing {
+  proved require survey.fits(ship) and guide.is_settled(ship, survey)
+  claim never panics
+
+  proof figures_fit(ship, survey)
+  proof guide.settled_has_every_figure(ship, survey)
+  weigh_settled(ship, survey)
 }

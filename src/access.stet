@@ -14,6 +14,7 @@ pub check Viewer { pub readonly job: Job, reader: Reader }
 
 // Someone else's job gets 404, as if it didn't exist.
 fn admit(state: State, user_id: Str, role: Int, job_id: Str) -> Viewer {
+  claim if succeeds { state.holds(job_id, result.job) }
   claim if succeeds {
     role >= clerk_role
       or user_id == result.job.terms.surveyor.id
@@ -41,6 +42,7 @@ pub fn viewer_for(state: State, caller: SignedIn<Text>, job_id: Str) -> Viewer {
 pub fn Viewer.read_entry(self, stored: Private<Entry>) -> Entry? { stored.read(@reader) }
 
 pub fn job_to_survey(state: State, tx: Tx, job_id: Str) -> Job {
+  claim if succeeds { state.holds(job_id, result) }
   claim if succeeds { result.terms.surveyor.id == tx.user_id }
 
   job = admit(state, tx.user_id, tx.role, job_id).job
@@ -53,6 +55,7 @@ pub fn job_to_survey(state: State, tx: Tx, job_id: Str) -> Job {
 
 // Returns the job, and which of its parties the change is made for.
 pub fn job_to_answer(state: State, tx: Tx, job_id: Str) -> (Job, Party) {
+  claim if succeeds { state.holds(job_id, result.0) }
   claim if succeeds {
     tx.user_id
       == if result.1 is :surveyor { result.0.terms.surveyor.id } else { result.0.terms.officer.id }

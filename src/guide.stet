@@ -29,6 +29,7 @@ pub fn requests(ship: Ship, survey: Survey) -> List<Request> {
 
 // Rule 4, however the requests are chosen.
 pub spec fn is_settled(ship: Ship, survey: Survey) -> Bool {
+  opaque
   every point: Point { not is_owed(ship, survey, point) }
 }
 

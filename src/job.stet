@@ -48,7 +48,11 @@ pub type Job {
 pub Job is store.Row
 pub Job is Equal
 
-pub fn Job.new(take terms: Terms) -> Job { Job { terms } }
+pub fn Job.new(take terms: Terms) -> Job {
+  claim every ship: Ship { result.fits(ship) }
+
+  Job { terms }
+}
 
 // Rule 1, for both surveys.
 pub spec fn Job.fits(self, ship: Ship) -> Bool { @before.fits(ship) and @after.fits(ship) }
@@ -79,6 +83,7 @@ pub data OutOfTurn {}
 pub fn Job.record(edit self, ship: Ship, stage: Stage, point: Point, value: Measure) {
   claim if succeeds { survey.is_within_tables(ship, point, value) }
   claim if (old self).fits(ship) { @fits(ship) }
+  claim if succeeds { @revises(old self, stage, point) }
   claim if fails { identical(self, old self) }
 
   // What's missing from the first survey can't be read once the cargo is on board.
@@ -99,12 +104,26 @@ pub fn Job.correct(
   claim if succeeds { survey.is_within_tables(ship, point, value) }
   claim if (old self).fits(ship) { @fits(ship) }
   claim if succeeds { @surveyor_answer is none and @officer_answer is none }
+  claim if succeeds { @revises(old self, stage, point) }
   claim if fails { identical(self, old self) }
 
   revised = @survey(stage).with_correction(ship, point, number, value)
   replaced = @survey(stage).readings_at(point)[number - 1]
   @revise(stage, revised)
   replaced
+}
+
+// This is the next revision of `was`. It has no answers, and the same readings at every other
+// point.
+pub spec fn Job.revises(self, was: Job, stage: Stage, point: Point) -> Bool {
+  identical(@terms, was.terms)
+    and @revision == was.revision + 1
+    and @surveyor_answer is none
+    and @officer_answer is none
+    and match stage {
+      :before => @before.differs_only_at(was.before, point) and identical(@after, was.after)
+      :after => @after.differs_only_at(was.after, point) and identical(@before, was.before)
+    }
 }
 
 fn Job.revise(edit self, stage: Stage, take revised: Survey) {
@@ -140,7 +159,9 @@ pub fn Job.answer(
     revision == @revision and @answer_of(party) == result and result.verdict == verdict
   }
 
-  claim if succeeds { @calculation(ship)?.cargo == result.cargo }
+  claim identical(@before, old @before) and identical(@after, old @after)
+  claim identical(@terms, old @terms) and @revision == old @revision
+  claim if succeeds { @weighs(ship, result.cargo) }
   claim if succeeds and verdict is :confirmed { result.cargo > 0 }
   claim every other: Party {
     other == party or @answer_of(other) == (old self).answer_of(other)
@@ -158,6 +179,12 @@ pub fn Job.answer(
   }
 
   answer
+}
+
+// It's opaque so that the proofs of `State.rules` don't search the whole calculation.
+spec fn Job.weighs(self, ship: Ship, cargo: Tonnes) -> Bool {
+  opaque
+  @calculation(ship)?.cargo == cargo
 }
 
 pub type Status = surveying_before | surveying_after | awaiting_answers | disputed | agreed

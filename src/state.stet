@@ -44,6 +44,8 @@ pub HistoryIndexes is store.Indexes<(Text, Int), Private<Entry>> {
 
 // Saves an edited job, along with what happened to it.
 pub fn State.save_job(edit self, tx: Tx, id: Str, job: Job, by: Party, take event: Event) {
+  claim @holds(id, job) and @jobs.differs_only_at(old @jobs, id)
+
   entry = Entry { at: tx.now, by, revision: job.revision, event }
   @history.insert((id, @history.count_under(id)), Private(id, entry))
   @jobs.put(id, Private(id, job))
@@ -53,9 +55,31 @@ pub fn State.save_job(edit self, tx: Tx, id: Str, job: Job, by: Party, take even
 // other's.
 const max_entries_per_party = 10_000
 
+pub spec fn State.holds(self, id: Str, job: Job) -> Bool {
+  @jobs.row(id) is some(stored)
+    and stored.read(private_rows.read_as(id)) is some(found)
+    and identical(found, job)
+}
+
 pub fn State.ship_of(self, job: Job) -> Frozen<Ship> {
+  claim identical(@ships.row(job.terms.ship_id), some(result))
+
   @ships.get(job.terms.ship_id) else panic("a job's ship is never removed")
 }
+
+// Rule 1, for all that's stored: each job has its own id as its owner, its ship is there, and its
+// readings and mean drafts are within that ship's tables.
+spec fn State.is_valid(self) -> Bool {
+  every id: Text {
+    if @jobs.row(id) is some(stored) {
+      stored.read(private_rows.read_as(id)) is some(job)
+        and @ships.row(job.terms.ship_id) is some(ship)
+        and job.fits(ship)
+    }
+  }
+}
+
+pub proof fn new_state_is_valid() { claim State {}.is_valid() }
 
 pub const database = saved_state.Database<State>.new()
 
@@ -65,7 +89,9 @@ pub State is saved_state.Stored {
   fn rules(before: State, after: State, edit tx: Tx) {
     State { ships, jobs, history } = after  // A new table won't compile until it's listed here.
 
-    tx.guard_rule("a ship's tables never change", ships.all_old_rows(before.ships, _ => false))
+    fixed_tables = ships.all_old_rows(before.ships, _ => false)
+    kept_fixed_tables = tx.keeps_rule("a ship's tables never change", fixed_tables)
+    proved require kept_fixed_tables
 
     by_clerk = ships.all_changes(before.ships, (_, _, _) => tx.role >= clerk_role)
     tx.guard_rule("only a clerk loads a ship", by_clerk)
@@ -74,30 +100,48 @@ pub State is saved_state.Stored {
       jobs.all_changes(before.jobs, (_, was, _) => was is not none or tx.role >= clerk_role)
     tx.guard_rule("only a clerk opens a job", opened_by_clerk)
 
-    tx.guard_rule(
-      "a job is never removed",
-      jobs.all_changes(before.jobs, (_, _, now) => now is not none),
-    )
+    every_job = jobs.all_changes(before.jobs, (_, _, now) => now is not none)
+    kept_every_job = tx.keeps_rule("a job is never removed", every_job)
+    proved require kept_every_job
 
-    var edits = List<(Job, Job)>()
-    _ = jobs.all_changes(before.jobs, (id, was, now) => {
-      reader = private_rows.read_as(id)
-      if was?.read(reader) is some(old_job) and now?.read(reader) is some(new_job) {
-        edits.push((old_job, new_job))
-      }
+    same_terms = all_job_edits(before, after, (was, now) => now.terms == was.terms)
+    kept_same_terms = tx.keeps_rule("a job keeps its ship and its parties", same_terms)
+    proved require kept_same_terms
 
-      true
+    by_surveyor = all_job_edits(before, after, (was, now) => {
+      has_same_readings(was, now) or tx.user_id == was.terms.surveyor.id
     })
 
-    for (was, now) in edits { guard_job_edit(was, now, edit tx) }
+    kept_by_surveyor = tx.keeps_rule("only its surveyor changes a job's readings", by_surveyor)
+    proved require kept_by_surveyor
 
-    tx.guard_rule("history is never rewritten", history.all_old_rows(before.history, _ => false))
+    clears_answers = all_job_edits(
+      before,
+      after,
+      (was, now) => has_same_readings(was, now) or is_cleared(was, now),
+    )
+    kept_clears_answers = tx.keeps_rule("changing a reading clears both answers", clears_answers)
+    proved require kept_clears_answers
+
+    own_answers = all_job_edits(before, after, (was, now) => {
+      is_cleared(was, now)
+        or ((now.surveyor_answer == was.surveyor_answer or tx.user_id == was.terms.surveyor.id)
+          and (now.officer_answer == was.officer_answer or tx.user_id == was.terms.officer.id))
+    })
+
+    kept_own_answers = tx.keeps_rule("each party answers only for themselves", own_answers)
+    proved require kept_own_answers
+
+    fixed_history = history.all_old_rows(before.history, _ => false)
+    kept_fixed_history = tx.keeps_rule("history is never rewritten", fixed_history)
+    proved require kept_fixed_history
 
     is_recorded = jobs.all_changes(before.jobs, (id, was, _) => {
       was is none or history.count_under(id) > before.history.count_under(id)
     })
 
-    tx.guard_rule("each edit of a job adds to its history", is_recorded)
+    kept_is_recorded = tx.keeps_rule("each edit of a job adds to its history", is_recorded)
+    proved require kept_is_recorded
 
     within_limit = history.all_changes(before.history, ((id, _), _, _) => {
       Party.all.all(
@@ -110,27 +154,25 @@ pub State is saved_state.Stored {
       within_limit,
       message: "You have added too much to this job.",
     )
+
+    if not tx.skips_proof {
+      proved require if before.is_valid() { after.is_valid() }
+    }
   }
 }
 
-fn guard_job_edit(was: Job, now: Job, edit tx: Tx) {
-  tx.guard_rule("a job keeps its ship and its parties", now.terms == was.terms)
-
-  same_readings = now.before == was.before and now.after == was.after
-  tx.guard_rule(
-    "only its surveyor changes a job's readings",
-    same_readings or tx.user_id == was.terms.surveyor.id,
-  )
-
-  is_cleared =
-    now.revision > was.revision and now.surveyor_answer is none and now.officer_answer is none
-  tx.guard_rule("changing a reading clears both answers", same_readings or is_cleared)
-
-  own_answers = Party.all.all(party => {
-    is_cleared
-      or now.answer_of(party) == was.answer_of(party)
-      or was.terms.party_of(tx.user_id) == party
+// Whether `rule` is true of each job that was edited, as it was and as it is now.
+inline fn all_job_edits(before: State, after: State, rule: fn(Job, Job) -> Bool) -> Bool {
+  after.jobs.all_changes(before.jobs, (id, was, now) => {
+    old_job = was?.read(private_rows.read_as(id)) else return true
+    now?.read(private_rows.read_as(id)) is some(new_job) and rule(old_job, new_job)
   })
+}
 
-  tx.guard_rule("each party answers only for themselves", own_answers)
+fn has_same_readings(was: Job, now: Job) -> Bool {
+  now.before == was.before and now.after == was.after
+}
+
+fn is_cleared(was: Job, now: Job) -> Bool {
+  now.revision > was.revision and now.surveyor_answer is none and now.officer_answer is none
 }

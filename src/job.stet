@@ -84,6 +84,10 @@ pub fn Job.record(edit self, ship: Ship, stage: Stage, point: Point, value: Meas
   claim if succeeds { survey.is_within_tables(ship, point, value) }
   claim if (old self).fits(ship) { @fits(ship) }
   claim if succeeds { @revises(old self, stage, point) }
+  claim if succeeds {
+    @survey(stage).readings_at(point) == (old self).survey(stage).readings_at(point) + [value]
+  }
+
   claim if fails { identical(self, old self) }
 
   // What's missing from the first survey can't be read once the cargo is on board.
@@ -105,6 +109,13 @@ pub fn Job.correct(
   claim if (old self).fits(ship) { @fits(ship) }
   claim if succeeds { @surveyor_answer is none and @officer_answer is none }
   claim if succeeds { @revises(old self, stage, point) }
+  claim if succeeds {
+    earlier = (old self).survey(stage).readings_at(point)
+    1 <= number <= earlier.size
+      and result == earlier[number - 1]
+      and @survey(stage).readings_at(point) == earlier.with_item_at(number - 1, value)
+  }
+
   claim if fails { identical(self, old self) }
 
   revised = @survey(stage).with_correction(ship, point, number, value)
@@ -161,6 +172,7 @@ pub fn Job.answer(
 
   claim identical(@before, old @before) and identical(@after, old @after)
   claim identical(@terms, old @terms) and @revision == old @revision
+  claim if succeeds { result.revision == revision and result.at == now }
   claim if succeeds { @weighs(ship, result.cargo) }
   claim if succeeds and verdict is :confirmed { result.cargo > 0 }
   claim every other: Party {

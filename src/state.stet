@@ -3,7 +3,7 @@ import server/private_rows { Private }
 import server/saved_state { Tx }
 import server/store
 import ./history { Entry, Event }
-import ./job { Job, Party }
+import ./job { Job, Party, Terms }
 import ./ship { Ship }
 
 // The account role of an office clerk. Everyone else has 0.
@@ -45,6 +45,10 @@ pub HistoryIndexes is store.Indexes<(Text, Int), Private<Entry>> {
 // Saves an edited job, along with what happened to it.
 pub fn State.save_job(edit self, tx: Tx, id: Str, job: Job, by: Party, take event: Event) {
   claim @holds(id, job) and @jobs.differs_only_at(old @jobs, id)
+  spec key = (id, (old @history).count_under(id))
+  claim @history.differs_only_at(old @history, key)
+  claim @history.row(key)?.read(private_rows.read_as(id)) is some(added)
+    and identical(added, Entry { at: tx.now, by, revision: job.revision, event: old event })
 
   entry = Entry { at: tx.now, by, revision: job.revision, event }
   @history.insert((id, @history.count_under(id)), Private(id, entry))
@@ -143,6 +147,28 @@ pub State is saved_state.Stored {
     kept_is_recorded = tx.keeps_rule("each edit of a job adds to its history", is_recorded)
     proved require kept_is_recorded
 
+    starts_blank = jobs.all_changes(before.jobs, (id, was, now) => {
+      was is not none or (now?.read(private_rows.read_as(id)) is some(job) and is_blank(job))
+    })
+
+    kept_starts_blank = tx.keeps_rule("a job starts with no readings or answers", starts_blank)
+    proved require kept_starts_blank
+
+    // Only one entry can have the next position, so a change does just one thing to a job.
+    is_true = history.all_changes(before.history, ((id, position), _, stored) => {
+      reader = private_rows.read_as(id)
+      position == before.history.count_under(id)
+        and stored?.read(reader) is some(entry)
+        and before.jobs.get(id)?.read(reader) is some(was)
+        and jobs.get(id)?.read(reader) is some(now)
+        and entry.at == tx.now
+        and tx.user_id == id_of(was.terms, entry.by)
+        and entry.describes(was, now)
+    })
+
+    kept_is_true = tx.keeps_rule("an entry says what changed, who changed it and when", is_true)
+    proved require kept_is_true
+
     within_limit = history.all_changes(before.history, ((id, _), _, _) => {
       Party.all.all(
         party => history.count_by(it => it.author, (id, party.name)) <= max_entries_per_party
@@ -171,6 +197,21 @@ inline fn all_job_edits(before: State, after: State, rule: fn(Job, Job) -> Bool)
 
 fn has_same_readings(was: Job, now: Job) -> Bool {
   now.before == was.before and now.after == was.after
+}
+
+fn id_of(terms: Terms, party: Party) -> Str {
+  match party {
+    :surveyor => terms.surveyor.id
+    :officer => terms.officer.id
+  }
+}
+
+fn is_blank(job: Job) -> Bool {
+  job.revision == 0
+    and job.before.readings.is_empty()
+    and job.after.readings.is_empty()
+    and job.surveyor_answer is none
+    and job.officer_answer is none
 }
 
 fn is_cleared(was: Job, now: Job) -> Bool {

@@ -174,6 +174,14 @@ pub fn Job.answer(
   claim identical(@terms, old @terms) and @revision == old @revision
   claim if succeeds { result.revision == revision and result.at == now }
   claim if succeeds { @weighs(ship, result.cargo) }
+  claim every cargo: Tonnes {
+    if revision == old @revision
+        and (old self).weighs(ship, cargo)
+        and (cargo > 0 or verdict is :disputed(_)) {
+      succeeds
+    }
+  }
+
   claim if succeeds and verdict is :confirmed { result.cargo > 0 }
   claim every other: Party {
     other == party or @answer_of(other) == (old self).answer_of(other)

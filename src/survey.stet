@@ -98,6 +98,9 @@ pub fn Survey.with_reading(self, ship: Ship, point: Point, value: Measure) -> Su
   claim if succeeds { result.readings_at(point) == @readings_at(point) + [value] }
   claim if succeeds { result.differs_only_at(self, point) }
   claim if succeeds and @fits(ship) { result.fits(ship) }
+  claim if @fits(ship) and is_welcome(ship, point, value) {
+    succeeds or (point is :draft(_) and fails Refusal.mean_draft_outside_table(_))
+  }
 
   @with_series(ship, point, @readings_at(point) + [admit(ship, point, value)])
 }
@@ -118,6 +121,11 @@ pub fn Survey.with_correction(
 
   claim if succeeds { result.differs_only_at(self, point) }
   claim if succeeds and @fits(ship) { result.fits(ship) }
+  claim if @fits(ship)
+      and is_welcome(ship, point, value)
+      and 1 <= number <= @readings_at(point).size {
+    succeeds or (point is :draft(_) and fails Refusal.mean_draft_outside_table(_))
+  }
 
   var series = copy @readings_at(point)
   if not (1 <= number <= series.size) { fail Refusal.unknown_reading }
@@ -191,8 +199,17 @@ pub spec fn is_within_tables(ship: Ship, point: Point, value: Measure) -> Bool {
   }
 }
 
+// A reading that's within the tables, of something that they don't already give.
+spec fn is_welcome(ship: Ship, point: Point, value: Measure) -> Bool {
+  is_within_tables(ship, point, value)
+    and if point is :tank_density(name) {
+      any tank in ship.tanks { tank.name == name and tank.density is none }
+    }
+}
+
 fn admit(ship: Ship, point: Point, value: Measure) -> Reading {
   claim if succeeds { result == value and is_within_tables(ship, point, value) }
+  claim succeeds == is_welcome(ship, point, value)
 
   match point {
     :draft(_) => check_extent(lookup.drafts_of(ship), value)
@@ -227,8 +244,30 @@ fn Survey.with_series(self, ship: Ship, point: Point, take series: List<Reading>
     result.differs_only_at(self, point) and result.has_mean_draft_in_table(ship)
   }
 
+  claim if point is not :draft(_) and @has_mean_draft_in_table(ship) { succeeds }
+  claim if fails { fails Refusal.mean_draft_outside_table(_) }
+
+  // It's only refused if the mean draft really would be outside the table.
+  claim every wanted: Survey {
+    if wanted.differs_only_at(self, point)
+        and wanted.readings_at(point) == old series
+        and wanted.has_mean_draft_in_table(ship) {
+      succeeds
+    }
+  }
+
   var changed = copy self
   changed.readings[point] = series
+  prove every other: Survey {
+    if every mark: Mark {
+      other.readings_at(:draft(mark)) == changed.readings_at(:draft(mark))
+    } {
+      identical(other.drafts(), changed.drafts())
+    }
+  } by {
+    drafts_follow_marks(other, changed)
+  }
+
   if changed.drafts() is some(drafts) {
     mean_draft = waterline.of(ship, drafts).mean_draft
     if not lookup.drafts_of(ship).has(mean_draft) {
@@ -237,4 +276,18 @@ fn Survey.with_series(self, ship: Ship, point: Point, take series: List<Reading>
   }
 
   changed
+}
+
+proof fn drafts_follow_marks(first: Survey, second: Survey) {
+  claim if every mark: Mark {
+    first.readings_at(:draft(mark)) == second.readings_at(:draft(mark))
+  } {
+    identical(first.drafts(), second.drafts())
+  }
+
+  prove every mark: Mark {
+    if first.readings_at(:draft(mark)) == second.readings_at(:draft(mark)) {
+      first.depth(:draft(mark)) == second.depth(:draft(mark))
+    }
+  }
 }

@@ -1,3 +1,5 @@
+import json
+import ./fleet { Plan }
 import ./point { Measure }
 import ./samples { heron, surveyed_job, terms }
 
@@ -56,6 +58,91 @@ test "the printed figures add up exactly to the cargo" (before: Condition, after
   cargo_kilograms = add_up(page, "CARGO", 1)
   expect cargo_kilograms == add_up(page, "WEIGHTS", 1) - add_up(page, "WEIGHTS", 2)
   expect cargo_kilograms == job.calculation(heron())?.cargo.units
+}
+
+test "they add up for any ship" (plan: Plan) {
+  (ship, job) = (plan.ship(), plan.surveyed_job() else return)
+  calculation = job.calculation(ship) else panic("the job is complete")
+  page = text(job, ship, calculation)
+  cargo_kilograms = add_up(page, "CARGO", 1)
+  expect cargo_kilograms == add_up(page, "WEIGHTS", 1) - add_up(page, "WEIGHTS", 2)
+  expect cargo_kilograms == calculation.cargo.units
+}
+
+// Each line that has a figure for both surveys, in order, and where the JSON has that figure.
+fn expected_lines(ship: Ship) -> List<(Text, Text)> {
+  var lines = List<(Text, Text)>()
+  for station in ["Forward", "Midships", "Aft"] {
+    path = "waterline.{station.lower_ascii()}"
+    lines += [
+      ("{station}, port", "{path}.port"),
+      ("{station}, starboard", "{path}.starboard"),
+      ("{station}, mean", "{path}.mean"),
+      ("{station}, to the perpendicular", "{path}.correction"),
+      ("{station}, corrected", "{path}.corrected"),
+    ]
+  }
+
+  lines += [
+    ("Trim by the stern", "waterline.trim"),
+    ("Mean draft", "waterline.mean_draft"),
+    ("TPC (t/cm)", "displacement.table.tpc"),
+    ("LCF", "displacement.table.lcf"),
+    ("Lower draft for MTC", "displacement.mtc_span.low_draft"),
+    ("MTC there", "displacement.mtc_span.low_mtc"),
+    ("MTC a metre deeper", "displacement.mtc_span.high_mtc"),
+    ("TPC at midships, port", "displacement.port_tpc"),
+    ("TPC at midships, starboard", "displacement.starboard_tpc"),
+    ("Water density", "displacement.water_density"),
+  ]
+
+  for i, tank in ship.tanks {
+    for figure in ["level", "volume", "density"] {
+      lines.push(("{tank.name}, {figure}", "tanks.{i}.{figure}"))
+    }
+  }
+
+  lines += [
+    ("+ Displacement at the mean draft", "displacement.table.displacement"),
+    ("+ First trim correction", "displacement.first_trim_correction"),
+    ("+ Second trim correction", "displacement.second_trim_correction"),
+    ("+ List correction", "displacement.list_correction"),
+    ("+ Density correction", "displacement.density_correction"),
+    ("= Displacement", "displacement.total"),
+  ]
+
+  for i, tank in ship.tanks { lines.push(("- {tank.name}", "tanks.{i}.weight")) }
+  lines + [("= Net weight", "net")]
+}
+
+// The figure at a path such as "before.tanks.0.level", as the sheet should print it.
+fn figure_at(calculation: json.Doc, path: Str) -> Text {
+  var node = calculation.root()
+  for step in path.split('.') {
+    node = if step.to_int() is some(index) { node.item(index) } else { node.at(step) }
+  }
+
+  if node.json() == "null" { "empty" } else { node.json() }
+}
+
+test "for any ship, each line has its own figures, and they're the same as in the JSON" (
+  plan: Plan,
+) {
+  (ship, job) = (plan.ship(), plan.surveyed_job() else return)
+  calculation = job.calculation(ship) else panic("the job is complete")
+  sent = json.parse(json.encode(calculation))
+  lines = workings(ship, calculation)
+    .lines()
+    .filter(line => not line.is_empty() and not line.ends_with("After"))
+  expected = expected_lines(ship)
+  expect lines.size == expected.size
+  for i, (label, path) in expected {
+    expect lines[i].trim_start().starts_with(label)
+    expect lines[i].words().list().last_items(2)
+      == [figure_at(sent, "before.{path}"), figure_at(sent, "after.{path}")]
+  }
+
+  expect figure_at(sent, "cargo") == "{calculation.cargo}"
 }
 
 test "a doubt that the repeats bore out is printed" {

@@ -28,6 +28,35 @@ fn admit(state: State, user_id: Str, role: Int, job_id: Str) -> Viewer {
   Viewer { job, reader }
 }
 
+type Outcome = admitted(Job) | refused(error.Error)
+
+fn outcome_of(state: State, user_id: Str, role: Int, job_id: Str) -> Outcome {
+  viewer = admit(state, user_id, role, job_id) catch refusal { return :refused(refusal) }
+  :admitted(viewer.job)
+}
+
+// Nothing calls this. It proves that whichever job an outsider asks for, the answer or the refusal
+// is the same as if the job that's hidden from them didn't exist.
+pub fn hidden_job_changes_no_outcome(
+  edit state: State,
+  user_id: Str,
+  role: Int,
+  asked_id: Str,
+  hidden_id: Str,
+  hidden: Job,
+) -> ProofOnly<Bool> fails nothing {
+  proved require state.holds(hidden_id, hidden)
+  proved require role < clerk_role
+    and user_id != hidden.terms.surveyor.id
+    and user_id != hidden.terms.officer.id
+  claim result
+
+  with_it = outcome_of(state, user_id, role, asked_id)
+  state.jobs.remove(hidden_id)
+  without_it = outcome_of(state, user_id, role, asked_id)
+  proof_only(identical(with_it, without_it))
+}
+
 pub fn viewer_for(state: State, caller: SignedIn<Text>, job_id: Str) -> Viewer {
   claim if succeeds {
     caller.role >= clerk_role

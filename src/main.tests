@@ -4,6 +4,7 @@ import tasks
 import server/access_test { Customer }
 import server/request_search
 import server/scenarios { Reply, TestClient, anonymous, as_user, power_loss, start }
+import server/two_worlds
 import ./point { Measure }
 import ./samples { Notebook, after_loading, before_loading, heron, heron_json }
 import ./ship { Ship }
@@ -318,4 +319,46 @@ test "each route keeps customers apart" with scenarios {
 
 test "no sequence of requests breaks a rule" (seed: request_search.Seed) with scenarios {
   request_search.run(with_server, seed, set_up_customer)
+}
+
+// Has an outsider try each write on the team's job, with arguments that would suit a party.
+fn Team.probe(self, outsider: TestClient) {
+  impostor = Team { ..self, surveyor: outsider }
+  _ = impostor.record("after", "tank_level:Fuel", 7)
+  _ = impostor.correct("after", "tank_level:Fuel", 2, 3)
+  _ = @confirm(outsider, 21)
+  _ = @dispute(outsider, 21, "Too light.")
+}
+
+test "an outsider can't tell what's read or answered in a job" with scenarios {
+  set_time_limit(5m)
+  two_worlds.run(with_server, worlds => {
+    (team, other) = (surveyed("sam"), open_job("kim"))
+    _ = worlds.secretly(owner: team.officer, outsiders: [other.surveyor, anonymous()], () => {
+      expect team.record("after", "tank_level:Fuel", 3.96).status() == 201
+      expect team.correct("after", "tank_level:Fuel", 1, 3.97).status() == 201
+      expect team.confirm(team.surveyor, 23).status() == 201
+      team.dispute(team.officer, 23, "Too heavy.")
+    })
+
+    team.probe(other.surveyor)
+  })
+}
+
+test "an outsider can't tell that a job was opened" with scenarios {
+  set_time_limit(5m)
+  two_worlds.run(with_server, worlds => {
+    (team, other) = (open_job("sam"), open_job("kim"))
+    ship_id = team.clerk.get("/ships").text_at("items.0.id")
+    _ = worlds.secretly(
+      owner: team.officer,
+      outsiders: [other.surveyor, anonymous()],
+      () => team.clerk.post("/jobs", new_job(ship_id, "sam", "sam-mate")),
+    )
+
+    // A second job of the outsider's own gives their list a second page.
+    _ = team.clerk.post("/jobs", new_job(ship_id, "kim", "kim-mate"))
+    worlds.also_get(["/jobs?limit=1"])
+    team.probe(other.surveyor)
+  })
 }

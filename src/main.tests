@@ -5,9 +5,11 @@ import server/access_test { Customer }
 import server/request_search
 import server/scenarios { Reply, TestClient, anonymous, as_user, power_loss, start }
 import server/two_worlds
+import ./job { Party, Stage }
 import ./point { Measure }
 import ./samples { Notebook, after_loading, before_loading, heron, heron_json }
 import ./ship { Ship }
+import ./units { Tonnes }
 
 fn with_server(scenario: fn()) {
   scenarios.run(main, settings: ["CLERK_NAME=clerk", "CLERK_PASSWORD=clerk password"], scenario)
@@ -360,5 +362,132 @@ test "an outsider can't tell that a job was opened" with scenarios {
     _ = team.clerk.post("/jobs", new_job(ship_id, "kim", "kim-mate"))
     worlds.also_get(["/jobs?limit=1"])
     team.probe(other.surveyor)
+  })
+}
+
+// Two of these agree, one is too far from those, and one is beyond the table.
+table Level | metres: Measure {
+  usual     | 3.95
+  close     | 3.96
+  far       | 4.1
+  overfull  | 6.01
+}
+
+type Number = Int where 1 <= it <= 3
+
+type Action =
+  | sound(Stage, Level)
+  | correct(Stage, Number, Level)
+  | confirm(Party)
+  | dispute(Party)
+  | confirm_late(Party)
+  | lose_power
+
+type Actions = List<Action> where it.size <= 20
+
+// A plain account of a surveyed job in which only the fuel tank is sounded again. It shares no code
+// with the server.
+data Model {
+  levels: [List<Measure>; 2] = [[4.1], [3.95]],  // by stage
+  verdicts: [Text; 2] = ["", ""],                // by party
+  revision: Int = 21,
+  entries: Int = 21,
+}
+
+fn Model.owes_repeat(self, stage: Stage) -> Bool {
+  @levels[Int(stage)] is [.., previous, latest] and (latest - previous).abs() > 0.02
+}
+
+// This and the next return the status that the server should give.
+fn Model.sound(edit self, stage: Stage, number: Int?, level: Level) -> Int {
+  edit levels = @levels[Int(stage)]
+  if level is :overfull or (number else 0) > levels.size { return 422 }
+  if number is some(n) { levels[n - 1] = level.metres } else { levels.push(level.metres) }
+  @verdicts = ["", ""]
+  @revision += 1
+  @entries += 1
+  201
+}
+
+fn Model.answer(edit self, party: Party, verdict: Str) -> Int {
+  if Stage.all.any(stage => @owes_repeat(stage)) { return 409 }
+  @verdicts[Int(party)] = verdict
+  @entries += 1
+  201
+}
+
+fn Model.status(self) -> Str {
+  if @owes_repeat(:before) { return "surveying_before" }
+  if @owes_repeat(:after) { return "surveying_after" }
+  if @verdicts.has("disputed") { return "disputed" }
+  if @verdicts.has("") { "awaiting_answers" } else { "agreed" }
+}
+
+// A metre of fuel weighs 142.5 t. Each survey's weight is rounded to the kilogram.
+fn Model.fuel(self, stage: Stage) -> Tonnes {
+  last_two = @levels[Int(stage)].last_items(2)
+  Tonnes.from_ratio(last_two.sum().units * 285, last_two.size * 20_000, :half_up)
+    else panic("it's small")
+}
+
+fn Model.cargo(self) -> Tonnes { 35_724.739 + @fuel(:before) - @fuel(:after) }
+
+fn Team.expect_to_match(self, model: Model) {
+  job = @officer.get(@job)
+  expect job.text_at("status") == model.status() and job.int_at("revision") == model.revision
+  expect @officer.get("{@job}/history").int_at("items.size") == model.entries
+  for stage in Stage.all {
+    expect job.json_at("readings.{stage.name}.tank_level:Fuel")
+      == json.encode(model.levels[Int(stage)])
+  }
+
+  sheet = @surveyor.get("{@job}/sheet")
+  if model.status().starts_with("surveying") {
+    expect sheet.status() == 409
+    return
+  }
+
+  cargo = @surveyor.get("{@job}/calculation").json_at("cargo")
+  expect cargo == "{model.cargo()}"
+  for party in Party.all {
+    verdict = model.verdicts[Int(party)]
+    printed = sheet.body.lines().first_where(line => line.lower_ascii().starts_with(party.name))
+      else panic("each party has a line")
+    if verdict.is_empty() {
+      expect job.json_at("{party.name}_answer") == "null" and printed.ends_with("has not answered")
+    } else {
+      expect job.text_at("{party.name}_answer.verdict") == verdict
+      expect job.json_at("{party.name}_answer.cargo") == cargo
+      expect printed.contains("{verdict} {cargo} t")
+    }
+  }
+}
+
+test "the server agrees with a plain account of a job" (actions: Actions) with scenarios {
+  with_server(() => {
+    team = surveyed("sam")
+    (parties, fuel) = ([team.surveyor, team.officer], "tank_level:Fuel")
+    var model = Model {}
+    for action in actions {
+      seen = model.revision
+      match action {
+        :sound(stage, level) => expect team.record(stage.name, fuel, level.metres).status()
+          == model.sound(stage, none, level)
+        :correct(stage, number, level) => expect team.correct(
+          stage.name, fuel, number, level.metres,
+        ).status() == model.sound(stage, number, level)
+        :confirm(party) => expect team.confirm(parties[Int(party)], seen).status()
+          == model.answer(party, "confirmed")
+        :dispute(party) => expect team.dispute(parties[Int(party)], seen, "Look again.").status()
+          == model.answer(party, "disputed")
+        :confirm_late(party) => expect team.confirm(parties[Int(party)], seen - 1).status() == 409
+        :lose_power => {
+          power_loss()
+          start([])
+        }
+      }
+
+      team.expect_to_match(model)
+    }
   })
 }

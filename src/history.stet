@@ -73,13 +73,21 @@ fn Entry.is_revision_at(self, was: Job, now: Job, stage: Stage, point: Point) ->
 }
 
 fn is_same_elsewhere(was: Survey, now: Survey, changed: Point) -> Bool {
-  claim if now.differs_only_at(was, changed) { result }
+  claim result == now.differs_only_at(was, changed)
 
   is_kept_in(was, now, changed) and is_kept_in(now, was, changed)
 }
 
 fn is_kept_in(first: Survey, second: Survey, changed: Point) -> Bool {
-  every point, series in first.readings { point == changed or second.readings_at(point) == series }
+  claim result == every point: Point {
+    point == changed
+      or not first.readings.has(point)
+      or second.readings_at(point) == first.readings_at(point)
+  }
+
+  every point, _ in first.readings {
+    point == changed or second.readings_at(point) == first.readings_at(point)
+  }
 }
 
 // The entry's author gave this answer, and nothing else changed.

@@ -218,6 +218,13 @@ pub fn Job.status(self, ship: Ship) -> Status {
     }
   }
 
+  spec is_complete = guide.is_settled(ship, @before) and guide.is_settled(ship, @after)
+  claim (result is :surveying_before | :surveying_after) == not is_complete
+  claim (result is :agreed)
+    == (is_complete
+      and @surveyor_answer?.verdict == :confirmed
+      and @officer_answer?.verdict == :confirmed)
+
   match (@work_left(ship)?.0, @surveyor_answer?.verdict, @officer_answer?.verdict) {
     (some(:before), _, _) => :surveying_before
     (some(:after), _, _) => :surveying_after

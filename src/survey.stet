@@ -25,7 +25,11 @@ pub type Refusal =
 
 pub fn Survey.new() -> Survey { Survey {} }
 
-pub fn Survey.readings_at(self, point: Point) -> [Reading] { @readings.get(point) else return [] }
+pub fn Survey.readings_at(self, point: Point) -> [Reading] {
+  claim if @readings.get(point) is some(series) { result == series } else { result.is_empty() }
+
+  @readings.get(point) else return []
+}
 
 // Whether the latest reading differs from the one before by more than the point's tolerance.
 pub fn Survey.disagrees(self, point: Point) -> Bool {

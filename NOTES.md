@@ -24,7 +24,7 @@
 6. Only the job's surveyor enters readings, each party answers only for themselves, and nobody but
    those two and the office sees the job.
 7. The record isn't rewritten: a ship's tables never change, and every reading, correction and
-   answer stays in the job's history.
+   answer stays in the job's history, in an entry that says what changed, who changed it and when.
 
 ## Other rules that a user would notice
 - The survey after loading can't begin until the one before is complete. Either can be corrected or

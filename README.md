@@ -100,26 +100,62 @@ the difference between the two surveys. Each figure comes from the rounded figur
 
 ## How the rules are checked
 
-**Proved**
-- A draft or a level is only accepted, as a reading or a correction, if it's within the ship's table.
-  A lookup gives nothing beyond a table's ends, and a displacement or a volume lies between those of
-  the two rows around it. Refusing a *mean* draft that's outside the table is only tested.
-- A calculation has a line for each of the ship's tanks in both surveys, at that survey's level. A
-  tank's weight is its volume times the density on its line, to the nearest kilogram.
-- A calculation's weights add up exactly to its cargo. That the text sheet prints those same figures
-  is only tested, by adding up the printed page for generated surveys.
-- There's a calculation exactly when no request is left. Each mark, the water and each level has then
-  been read, and if it was repeated, its last two readings are within its tolerance. The tolerances
-  themselves, the requests for tanks' densities and the repeats for tilt are only tested.
-- Any change to a job's readings clears both answers and makes a new revision. An answer is only
-  taken for the current revision, and leaves the other party's alone. A job is only `agreed` if both
-  parties confirmed its current revision.
-- A stored job is only handed to a route for one of its parties or a clerk. This trusts sign-in and
-  the store.
+**Proved of the calculation**
+- A survey only takes a reading or a correction that's within the ship's tables, and that leaves the
+  mean draft within them. It does take one that is, unless it's a density that the tables give or
+  a correction to a reading that isn't there. No other point's readings change.
+- A lookup gives nothing beyond a table's ends. Each figure that it gives is on the straight line
+  between the two rows around it.
+- The surveyor's requests for a survey are exactly the points that are owed under "What the surveyor
+  is asked for", with those tolerances and limits, the repeats for tilt and the tanks' densities.
+  There's a calculation exactly when neither survey owes any. A request's wording, its reason and
+  the order of the list are only tested.
+- Each survey's drafts and water density come from its own readings. Its trim, mean draft, doubts,
+  four corrections and displacement follow from those and the ship's table, by the formulas in
+  src/waterline.stet and src/displacement.stet. No proof can say that those are the right formulas.
+- Each tank has a line in both surveys, with that survey's level and the table's volume at that
+  level. Its density is the table's, or else the one measured in that survey, and only an empty tank
+  goes without. Its weight is the volume times the density.
+- The calculation's weights add up exactly to its cargo. Every figure that's rounded is rounded to
+  the nearest, and the proofs leave open which way a tie goes.
+- For surveys that are within the ship's tables, working out the requests and the calculation can't
+  panic or overflow.
 
-**Checked as each change is saved:** tables and history are never rewritten, only the surveyor changes
-readings, and each party answers only for themselves. A ship's tables are checked as they're loaded.
+**Proved of a job**
+- Any change to its readings clears both answers and makes a new revision.
+- An answer is only taken for the current revision and its cargo weight, and leaves the other
+  party's alone. Such an answer is always taken, unless it confirms a weight of zero or less. Saving
+  it is still subject to the limit on entries, below.
+- It's `agreed` exactly when nothing is owed and both parties confirmed its current revision.
+- It's only handed to a route for one of its parties or a clerk. Anyone else who asks for it is
+  refused just as if it didn't exist.
 
-**Only tested:** the formulas for drafts and corrections, against examples that were worked out
-separately; that good readings are accepted; races between the parties; crashes and disk faults; and
-the largest ship (test/largest.py, and slow/full_quota.sh for the longest job).
+**Proved for every route that saves**
+- Every stored reading and mean draft is within the tables of the job's own ship. Nothing checks
+  this as the server runs, so it doesn't cover data that was put in the store some other way.
+- A ship's tables and a job's history are never rewritten. A job starts blank, is never removed, and
+  keeps its ship and its parties.
+- Only the surveyor changes readings, which clears both answers, and each party answers only for
+  themselves.
+- Each change to a job adds one entry to its history. That says exactly what changed, who changed it
+  and when, and there's no entry for something that didn't happen. That it keeps the reason given
+  for a correction is only tested.
+
+All but the first of those are also checked as each change is saved. The proofs trust sign-in and
+the store, and they stop at the routes: they don't say what a route reads from a request, which ship
+and job it passes to the calculation, or what it sends back.
+
+**Only checked as the server runs:** only a clerk loads a ship or opens a job, and a party adds at
+most 10,000 entries to a job. A ship's tables are checked as they're loaded.
+
+**Only tested**
+- The printed sheet adds up to its cargo, and has the same figures as the JSON, for generated ships
+  and surveys.
+- The formulas match four examples that were worked out separately, with trim both ways, and in
+  water that's lighter and heavier than the table's.
+- The routes save what was sent, and show each answer under the right party. Generated sequences of
+  soundings, corrections, answers and power cuts are compared with a plain model.
+- No reply to an outsider, including their list of jobs, depends on someone else's job.
+- The survey after loading waits for the one before, and then takes readings.
+- Races between the parties, crashes and disk faults, and the largest ship (test/largest.py, and
+  slow/full_quota.sh for the longest job).

@@ -171,12 +171,13 @@ test "neither the officer nor the clerk enters readings" with scenarios {
   })
 }
 
+// A second request with the same key is a retry.
+fn with_key(client: TestClient, key: Int) -> TestClient {
+  client.with_header("idempotency-key", "key-{key}")
+}
+
 fn send_sample(team: Team, key: Int) -> Reply {
-  Team { ..team, surveyor: team.surveyor.with_header("idempotency-key", "key-{key}") }.record(
-    "before",
-    "water_density",
-    1.02,
-  )
+  Team { ..team, surveyor: with_key(team.surveyor, key) }.record("before", "water_density", 1.02)
 }
 
 // A reading that was saved twice would pass for a repeat that agrees.
@@ -266,6 +267,40 @@ test "confirmations that race with a correction never outlive it" with scenarios
     expect replies[2].status() == 201
     job = team.clerk.get(team.job)
     expect job.json_at("surveyor_answer") == "null" and job.json_at("officer_answer") == "null"
+  })
+}
+
+test "a retried confirmation doesn't show answers that have since been cleared" with scenarios {
+  with_server(() => {
+    team = surveyed("sam")
+    (officer, seen) = (with_key(team.officer, 1), team.revision())
+    _ = team.confirm(team.surveyor, seen)
+    expect team.confirm(officer, seen).text_at("status") == "agreed"
+    _ = team.correct("after", "tank_level:Fuel", 1, 3.85)
+
+    retried = team.confirm(officer, seen)
+    expect retried.status() == 201 and retried.text_at("status") == "awaiting_answers"
+    expect retried.json_at("officer_answer") == "null"
+  })
+}
+
+fn stored_bytes() -> Int {
+  scenarios.stored_rows().sum(row => row.key.size + row.value.size)
+}
+
+// How much the store grows for a confirmation that can be retried.
+fn Team.bytes_to_confirm(self, key: Int) -> Int {
+  was = stored_bytes()
+  expect @confirm(with_key(@officer, key), @revision()).status() == 201
+  stored_bytes() - was
+}
+
+test "an answer takes no more room in a long job than in a short one" with scenarios {
+  with_server(() => {
+    team = surveyed("sam")
+    in_short_job = team.bytes_to_confirm(1)
+    for _ in 0..70 { _ = team.record("after", "water_density", 1.02) }
+    expect team.bytes_to_confirm(2) < in_short_job + 100  // Times and hashes vary in length.
   })
 }
 

@@ -42,6 +42,7 @@ fn main() {
 
   http_config = http.Config {
     max_body: 65_536,
+    max_kept_response: 500,  // Each reply that's kept for a retry stays in memory for a day.
     staff_role: clerk_role,
     logged_params: ["id"],  // The log shows each write's :id, so it mustn't be a secret.
   }

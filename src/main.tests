@@ -498,31 +498,88 @@ fn Team.expect_to_match(self, model: Model) {
   }
 }
 
+// Returns the status that the server should give, or none if the action isn't a request.
+fn Model.apply(edit self, action: Action) -> Int? {
+  match action {
+    :sound(stage, level) => @sound(stage, none, level)
+    :correct(stage, number, level) => @sound(stage, number, level)
+    :confirm(party) => @answer(party, "confirmed")
+    :dispute(party) => @answer(party, "disputed")
+    :confirm_late(_) => 409
+    :lose_power => none
+  }
+}
+
+// `seen` is the revision that the parties last saw.
+fn Team.perform(self, action: Action, seen: Int) -> Reply? {
+  (parties, fuel) = ([@surveyor, @officer], "tank_level:Fuel")
+  match action {
+    :sound(stage, level) => @record(stage.name, fuel, level.metres)
+    :correct(stage, number, level) => @correct(stage.name, fuel, number, level.metres)
+    :confirm(party) => @confirm(parties[Int(party)], seen)
+    :dispute(party) => @dispute(parties[Int(party)], seen, "Look again.")
+    :confirm_late(party) => @confirm(parties[Int(party)], seen - 1)
+    :lose_power => {
+      power_loss()
+      start([])
+      none
+    }
+  }
+}
+
 test "the server agrees with a plain account of a job" (actions: Actions) with scenarios {
   with_server(() => {
     team = surveyed("sam")
-    (parties, fuel) = ([team.surveyor, team.officer], "tank_level:Fuel")
     var model = Model {}
     for action in actions {
-      seen = model.revision
-      match action {
-        :sound(stage, level) => expect team.record(stage.name, fuel, level.metres).status()
-          == model.sound(stage, none, level)
-        :correct(stage, number, level) => expect team.correct(
-          stage.name, fuel, number, level.metres,
-        ).status() == model.sound(stage, number, level)
-        :confirm(party) => expect team.confirm(parties[Int(party)], seen).status()
-          == model.answer(party, "confirmed")
-        :dispute(party) => expect team.dispute(parties[Int(party)], seen, "Look again.").status()
-          == model.answer(party, "disputed")
-        :confirm_late(party) => expect team.confirm(parties[Int(party)], seen - 1).status() == 409
-        :lose_power => {
-          power_loss()
-          start([])
-        }
-      }
-
+      reply = team.perform(action, model.revision)
+      expect reply?.status() == model.apply(action)
       team.expect_to_match(model)
     }
+  })
+}
+
+fn Team.with_key(self, key: Int) -> Team {
+  Team { ..self, surveyor: with_key(@surveyor, key), officer: with_key(@officer, key) }
+}
+
+test "a write and its retry both show the job as it is, and the retry changes nothing" (
+  actions: Actions,
+) with scenarios {
+  with_server(() => {
+    team = surveyed("sam")
+    var saved = List<(Int, Int)>()  // each write's key, and the revision that it was sent with
+    for key, action in actions {
+      seen = team.clerk.get(team.job).int_at("revision")
+      if team.with_key(key).perform(action, seen) is some(reply) and reply.status() == 201 {
+        expect reply.body == team.clerk.get(team.job).body
+        saved.push((key, seen))
+      }
+    }
+
+    (job, history) = (team.clerk.get(team.job), team.clerk.get("{team.job}/history"))
+    for (key, seen) in saved {
+      retried = team.with_key(key).perform(actions[key], seen) else panic("it's a request")
+      expect retried.status() == 201 and retried.body == job.body
+      expect retried.header("x-already-done") != ""
+    }
+
+    expect team.clerk.get("{team.job}/history").body == history.body
+  })
+}
+
+test "retries that load a ship or open a job make just one, and show it as it is" with scenarios {
+  with_server(() => {
+    team = open_job("sam")
+    longest_name = heron_json.replace("Heron", "🚢".repeat(80))
+    ship = with_key(team.clerk, 1).post("/ships", longest_name)
+    expect with_key(team.clerk, 1).post("/ships", longest_name).body == ship.body
+
+    terms = new_job(ship.text_at("id"), "sam", "sam-mate")
+    job = "/jobs/{with_key(team.clerk, 2).post("/jobs", terms).text_at("id")}"
+    Team { ..team, job }.record_all("before", before_loading[..1])
+    retried = with_key(team.clerk, 2).post("/jobs", terms)
+    expect retried.status() == 201 and retried.body == team.clerk.get(job).body
+    expect team.clerk.get("/jobs").int_at("items.size") == 2
   })
 }

@@ -74,6 +74,7 @@ send $olga $job/sheet
 A job's status is `surveying_before`, `surveying_after`, `awaiting_answers`, `disputed` or `agreed`.
 Lists take `limit`, and `from` with the `next` of the page before. A refusal has an `error` code and
 a `message`. Send an `idempotency-key` header with a reading, or a retry would count as a repeat.
+A write to a job replies with the job as it is now, and so does its retry.
 
 Lengths are in metres, weights in tonnes, volumes in m³ and densities in t/m³. `length` is between
 perpendiculars. Each of `marks` is measured from its own perpendicular or from midships, and `lcf`
@@ -155,6 +156,7 @@ most 10,000 entries to a job. A ship's tables are checked as they're loaded.
   water that's lighter and heavier than the table's.
 - The routes save what was sent, and show each answer under the right party. Generated sequences of
   soundings, corrections, answers and power cuts are compared with a plain model.
+- A retry with the same key changes nothing, and shows the job as it is now.
 - No reply to an outsider, including their list of jobs, depends on someone else's job.
 - The survey after loading waits for the one before, and then takes readings.
 - Races between the parties, crashes and disk faults, and the largest ship (test/largest.py, and

@@ -1,12 +1,12 @@
 // The worked calculation, and each party's answer to it.
 import format
 import json { Json }
-import server/http { Created, Reply, Request, Response, SignedIn }
+import server/http { Request, Response, SignedIn }
 import server/verbs { Verbs }
 import ./access
 import ./history
 import ./job { Verdict }
-import ./job_view
+import ./receipt
 import ./refusals
 import ./sheet
 import ./state { database }
@@ -64,7 +64,7 @@ fn answer(
   revision: Int,
   verdict: Verdict,
 ) -> Response {
-  database.write(request, caller, (state, tx) => {
+  saved = database.write(request, caller, (state, tx) => {
     var (job, party) = access.job_to_answer(state, tx, id)
     ship = state.ship_of(job)
     given = job.answer(ship, party, revision, verdict, tx.now) catch e {
@@ -72,6 +72,8 @@ fn answer(
     }
 
     state.save_job(tx, id, job, party, history.of_answer(given))
-    Created(job_view.detail(id, job, ship)).respond()
+    receipt.for_job(id)
   })
+
+  receipt.job_as_it_is(caller, request, saved)
 }

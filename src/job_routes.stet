@@ -1,7 +1,7 @@
 // Opening a job, and looking at it.
 import error
 import json { Json }
-import server/http { Created, Reply, Request, Response, SignedIn, Staff }
+import server/http { Request, Response, SignedIn, Staff }
 import server/private_rows { Private }
 import server/saved_state { Tx }
 import server/verbs { Verbs }
@@ -10,6 +10,7 @@ import ./history { Entry }
 import ./job { Job, Person, Terms }
 import ./job_view { Detail, Summary }
 import ./paging { Page, Wanted }
+import ./receipt
 import ./ship { Ship }
 import ./state { database }
 import ./units { Name }
@@ -26,8 +27,8 @@ pub fn add_routes(edit router: http.Router<Text>) {
 data NewJob is Json { ship_id: Text, cargo: Name, surveyor: Text, officer: Text }
 
 fn open(clerk: Staff<Text>, request: Request, new: NewJob) -> Response {
-  database.write(request, clerk, (state, tx) => {
-    ship = error.check_field("ship_id", state.ships.get(new.ship_id), "isn't a ship's id")
+  saved = database.write(request, clerk, (state, tx) => {
+    _ = error.check_field("ship_id", state.ships.get(new.ship_id), "isn't a ship's id")
     surveyor = error.check_field("surveyor", person_named(tx, new.surveyor), "has no account")
     officer = error.check_field("officer", person_named(tx, new.officer), "has no account")
     error.check(
@@ -39,8 +40,10 @@ fn open(clerk: Staff<Text>, request: Request, new: NewJob) -> Response {
     id = tx.new_id()
     job = Job(Terms { ship_id: new.ship_id, cargo: new.cargo, surveyor, officer })
     state.jobs.insert(id, Private(id, job))
-    Created(job_view.detail(id, job, ship)).respond()
+    receipt.for_job(id)
   })
+
+  receipt.job_as_it_is(http.caller_of_staff(clerk), request, saved)
 }
 
 fn person_named(tx: Tx, name: Str) -> Person? {

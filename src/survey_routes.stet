@@ -1,12 +1,12 @@
 // The surveyor's routes, for entering and correcting readings.
 import json { Json }
-import server/http { Created, Reply, Request, Response, SignedIn }
+import server/http { Request, Response, SignedIn }
 import server/verbs { Verbs }
 import ./access
 import ./history { Corrected, Read }
 import ./job { OutOfTurn, Stage }
-import ./job_view
 import ./point { Measure, Point }
+import ./receipt
 import ./refusals
 import ./state { database }
 import ./survey { Refusal }
@@ -21,7 +21,7 @@ data NewReading is Json { stage: Stage, point: Point, value: Measure }
 
 fn record(caller: SignedIn<Text>, request: Request, id: Str, new: NewReading) -> Response {
   NewReading { stage, point, value } = new
-  database.write(request, caller, (state, tx) => {
+  saved = database.write(request, caller, (state, tx) => {
     var job = access.job_to_survey(state, tx, id)
     ship = state.ship_of(job)
     job.record(ship, stage, point, value) catch e {
@@ -32,8 +32,10 @@ fn record(caller: SignedIn<Text>, request: Request, id: Str, new: NewReading) ->
     }
 
     state.save_job(tx, id, job, :surveyor, :read(Read { stage, point, value }))
-    Created(job_view.detail(id, job, ship)).respond()
+    receipt.for_job(id)
   })
+
+  receipt.job_as_it_is(caller, request, saved)
 }
 
 // `number` counts the point's readings in that survey from 1.
@@ -41,12 +43,14 @@ data Correction is Json { stage: Stage, point: Point, number: Int, value: Measur
 
 fn correct(caller: SignedIn<Text>, request: Request, id: Str, new: Correction) -> Response {
   Correction { stage, point, number, value, reason } = new
-  database.write(request, caller, (state, tx) => {
+  saved = database.write(request, caller, (state, tx) => {
     var job = access.job_to_survey(state, tx, id)
     ship = state.ship_of(job)
     was = job.correct(ship, stage, point, number, value) catch e { fail refusals.of_reading(e) }
     corrected = Corrected { stage, point, number, was, value, reason }
     state.save_job(tx, id, job, :surveyor, :corrected(corrected))
-    Created(job_view.detail(id, job, ship)).respond()
+    receipt.for_job(id)
   })
+
+  receipt.job_as_it_is(caller, request, saved)
 }

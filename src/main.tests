@@ -36,6 +36,13 @@ test "only a clerk loads a ship, and only with sound tables" with scenarios {
   })
 }
 
+test "a tank can't be listed twice, with a no-break space after one of its names" with scenarios {
+  with_server(() => {
+    twice = heron_json.replace("Fuel", "Ballast\u{a0}")
+    expect log_in("clerk").post("/ships", twice).status() == 400
+  })
+}
+
 test "a clerk reads back the ships that were loaded, a page at a time" with scenarios {
   with_server(() => {
     clerk = log_in("clerk")
@@ -251,6 +258,13 @@ test "a dispute leads to a correction, and both parties then confirm the new wei
     start([])
     expect team.clerk.get("/jobs").text_at("items.0.status") == "agreed"
     expect team.clerk.get("{team.job}/sheet").contains("sam-mate  confirmed 35760.364 t")
+  })
+}
+
+test "a dispute's reason can't be just a wide space" with scenarios {
+  with_server(() => {
+    team = surveyed("sam")
+    expect team.dispute(team.officer, team.revision(), "\u{3000}").status() == 400
   })
 }
 

@@ -43,6 +43,28 @@ test "a tank can't be listed twice, with a no-break space after one of its names
   })
 }
 
+// Each row has several ways to type one name.
+const spellings: List<List<Text>> = [
+  ["Fuel", "FUEL", "fuel"],
+  ["Caf\u{e9}", "Cafe\u{301}", "CAF\u{c9}"],
+  ["Cafe"],
+  ["\u{411}\u{430}\u{43a}", "\u{431}\u{430}\u{43a}"],
+]
+
+test "two tanks are refused exactly when they have one name, however it's typed" with scenarios {
+  with_server(() => {
+    clerk = log_in("clerk")
+    names = spellings.flat_map(row => row)
+    for first in names {
+      for second in names {
+        is_same = spellings.any(row => row.has(first) and row.has(second))
+        ship = heron_json.replace("Fuel", second).replace("Ballast", first)
+        expect clerk.post("/ships", ship).status() == if is_same { 400 } else { 201 }
+      }
+    }
+  })
+}
+
 test "a clerk reads back the ships that were loaded, a page at a time" with scenarios {
   with_server(() => {
     clerk = log_in("clerk")
@@ -265,6 +287,38 @@ test "a dispute's reason can't be just a wide space" with scenarios {
   with_server(() => {
     team = surveyed("sam")
     expect team.dispute(team.officer, team.revision(), "\u{3000}").status() == 400
+  })
+}
+
+// Sends the text in each field that people write, and returns the statuses.
+fn Team.write_everywhere(self, text: Str) -> List<Int> {
+  ship_id = @clerk.get("/ships").text_at("items.0.id")
+  quoted = json.quote(text)
+  correction = `{"stage":"after","point":"tank_level:Fuel","number":1,"value":3.95,"reason":TEXT}`
+  replies = [
+    @clerk.post("/ships", heron_json.replace(`"Heron"`, quoted)),
+    @clerk.post("/ships", heron_json.replace(`"Fuel"`, quoted)),
+    @clerk.post("/jobs", new_job(ship_id, "sam", "sam-mate").replace(`"Wheat for sam"`, quoted)),
+    @surveyor.post("{@job}/corrections", correction.replace("TEXT", quoted)),
+    @dispute(@officer, @revision(), text),
+  ]
+
+  replies.map(reply => Int(reply.status()))
+}
+
+test "every kind of space is refused around a name or a reason, but not inside one" with scenarios {
+  with_server(() => {
+    team = surveyed("sam")
+    for code in 0..=0xffff {
+      space = Char.of(u32(code)) else continue
+      if not space.is_space() { continue }
+      for padded in ["{space}", "{space}Oil", "Oil{space}"] {
+        expect team.write_everywhere(padded) == [400; 5]
+      }
+
+      inside = if space.is_unsafe_to_print() { 400 } else { 201 }
+      expect team.write_everywhere("Gas{space}oil") == [inside; 5]
+    }
   })
 }
 

@@ -46,5 +46,8 @@
   sent with more is refused. One that's worked out is rounded to the nearest.
 - A ship has at most 200 tanks and 8 MiB of tables. src/ship.stet and src/units.stet have the range
   of each figure. Each party may add 10,000 entries to a job's history.
+- A ship's, a tank's or a cargo's name has up to 80 characters, and a reason up to 500. Each is one
+  line, with no spaces of any kind around it. Two tanks' names have to differ by more than their
+  case or how an accent was typed. A reading names its tank exactly as the tables do.
 - An account's name can't have an @ in it. An account can't be deleted, and there's no route yet to
   change or reset its password.

@@ -10,7 +10,7 @@ import ./receipt
 import ./refusals
 import ./sheet
 import ./state { database }
-import ./units { Remark }
+import ./units { NewRemark }
 import ./weighing { Calculation }
 
 pub fn add_routes(edit router: http.Router<Text>) {
@@ -51,7 +51,7 @@ fn confirm(caller: SignedIn<Text>, request: Request, id: Str, sent: Confirmation
   answer(caller, request, id, sent.revision, :confirmed)
 }
 
-data Dispute is Json { revision: Int, reason: Remark }
+data Dispute is Json { revision: Int, reason: NewRemark }
 
 fn dispute(caller: SignedIn<Text>, request: Request, id: Str, sent: Dispute) -> Response {
   answer(caller, request, id, sent.revision, :disputed(sent.reason))

@@ -13,7 +13,7 @@ import ./paging { Page, Wanted }
 import ./receipt
 import ./ship { Ship }
 import ./state { database }
-import ./units { Name }
+import ./units { NewName }
 
 pub fn add_routes(edit router: http.Router<Text>) {
   router.write("POST /jobs", open)
@@ -24,7 +24,7 @@ pub fn add_routes(edit router: http.Router<Text>) {
 }
 
 // The surveyor and the officer are named by their accounts.
-data NewJob is Json { ship_id: Text, cargo: Name, surveyor: Text, officer: Text }
+data NewJob is Json { ship_id: Text, cargo: NewName, surveyor: Text, officer: Text }
 
 fn open(clerk: Staff<Text>, request: Request, new: NewJob) -> Response {
   saved = database.write(request, clerk, (state, tx) => {

@@ -39,7 +39,8 @@ test "only a clerk loads a ship, and only with sound tables" with scenarios {
 test "a tank can't be listed twice, with a no-break space after one of its names" with scenarios {
   with_server(() => {
     twice = heron_json.replace("Fuel", "Ballast\u{a0}")
-    expect log_in("clerk").post("/ships", twice).status() == 400
+    reply = log_in("clerk").post("/ships", twice)
+    expect reply.status() == 400 and reply.contains("no spaces around them")
   })
 }
 

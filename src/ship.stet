@@ -1,9 +1,11 @@
 // A ship's particulars and tables. The conditions here are tested as a ship is read, so a table
 // that's out of order never gets in.
+import format
 import json { Json }
+import unicode
 import ./units {
   Density, Depth, Metres, Name, Offset, TonneMetresPerCentimetre, Tonnes, TonnesPerCentimetre,
-  Volume, WaterDensity,
+  Volume, WaterDensity, is_unpadded,
 }
 
 pub type Length = Metres where 10 <= it <= 500
@@ -66,3 +68,16 @@ pub data Ship {
     }, "needs a different name for each tank"
 
 pub Ship is Json
+
+// A ship that may be loaded. A tank that's listed twice would have its weight taken off twice.
+// These aren't conditions of `Ship`, since one that's already stored may not meet them.
+pub data NewShip { ship: format.Flat<Ship> }
+  where is_unpadded(ship.value.name) and ship.value.tanks.all(tank => is_unpadded(tank.name)),
+    "needs names with no spaces around them",
+    has_distinct_names(ship.value.tanks), "needs a different name for each tank"
+
+pub NewShip is Json
+
+fn has_distinct_names(tanks: [Tank]) -> Bool {
+  Set.of(tanks.map(tank => unicode.name_key(tank.name))).size == tanks.size
+}

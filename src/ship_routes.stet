@@ -4,7 +4,7 @@ import json { Json }
 import server/http { Created, Reply, Request, Response, Staff }
 import server/verbs { Verbs }
 import ./paging { Page, Wanted }
-import ./ship { Ship }
+import ./ship { NewShip, Ship }
 import ./state { database }
 
 // Tables with a row for each centimetre are far larger than any other request.
@@ -19,8 +19,8 @@ pub fn add_routes(edit router: http.Router<Text>) {
 
 data ShipSummary is Json { id: Text, name: Text }
 
-fn load(clerk: Staff<Text>, request: Request, take ship: Ship) -> Response {
-  shared_ship = Frozen.of(ship)
+fn load(clerk: Staff<Text>, request: Request, take new: NewShip) -> Response {
+  shared_ship = Frozen.of(take new.ship.value)
   database.write(request, clerk, (state, tx) => {
     id = tx.new_id()
     state.ships.insert(id, shared_ship)

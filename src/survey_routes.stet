@@ -10,7 +10,7 @@ import ./receipt
 import ./refusals
 import ./state { database }
 import ./survey { Refusal }
-import ./units { Remark }
+import ./units { NewRemark }
 
 pub fn add_routes(edit router: http.Router<Text>) {
   router.write("POST /jobs/:id/readings", record)
@@ -39,7 +39,13 @@ fn record(caller: SignedIn<Text>, request: Request, id: Str, new: NewReading) ->
 }
 
 // `number` counts the point's readings in that survey from 1.
-data Correction is Json { stage: Stage, point: Point, number: Int, value: Measure, reason: Remark? }
+data Correction is Json {
+  stage: Stage,
+  point: Point,
+  number: Int,
+  value: Measure,
+  reason: NewRemark?,
+}
 
 fn correct(caller: SignedIn<Text>, request: Request, id: Str, new: Correction) -> Response {
   Correction { stage, point, number, value, reason } = new

@@ -1,5 +1,6 @@
 // The units of a draft survey. All are exact decimals, so nothing is rounded unless the code says
 // so. The ranges are well beyond any ship afloat, and keep the arithmetic from overflowing.
+import unicode
 
 pub type Metres = Decimal(4)
 pub type Tonnes = Decimal(3)
@@ -35,3 +36,10 @@ pub type Remark = Text
 fn is_one_trimmed_line(text: Str) -> Bool {
   text == text.trim() and not text.char_list().any(c => c.is_unsafe_to_print() or c is '\n' | '\t')
 }
+
+// Use these two for what a request sends. `trim` only knows ASCII's spaces, so a name or a remark
+// that's already stored may have others around it, and still has to be readable.
+pub type NewName = Name where is_unpadded(it), "must have no spaces around it"
+pub type NewRemark = Remark where is_unpadded(it), "must have no spaces around it"
+
+pub fn is_unpadded(text: Str) -> Bool { text == unicode.trim(text) }

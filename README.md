@@ -123,6 +123,8 @@ the difference between the two surveys. Each figure comes from the rounded figur
   panic or overflow.
 
 **Proved of a job**
+- It takes each reading and correction that its survey would, whatever has been answered. But the
+  survey after loading takes its first reading only once the one before is complete.
 - Any change to its readings clears both answers and makes a new revision.
 - An answer is only taken for the current revision and its cargo weight, and leaves the other
   party's alone. Such an answer is always taken, unless it confirms a weight of zero or less. Saving
@@ -158,6 +160,5 @@ most 10,000 entries to a job. A ship's tables are checked as they're loaded.
   soundings, corrections, answers and power cuts are compared with a plain model.
 - A retry with the same key changes nothing, and shows the job as it is now.
 - No reply to an outsider, including their list of jobs, depends on someone else's job.
-- The survey after loading waits for the one before, and then takes readings.
 - Races between the parties, crashes and disk faults, and the largest ship (test/largest.py, and
   slow/full_quota.sh for the longest job).

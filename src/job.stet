@@ -90,6 +90,11 @@ pub fn Job.record(edit self, ship: Ship, stage: Stage, point: Point, value: Meas
 
   claim if fails { identical(self, old self) }
 
+  spec is_in_turn =
+    stage is :before or not (old @after).readings.is_empty() or guide.is_settled(ship, old @before)
+  claim if succeeds { is_in_turn }
+  claim if is_in_turn and (old self).survey(stage).takes_reading(ship, point, value) { succeeds }
+
   // What's missing from the first survey can't be read once the cargo is on board.
   starts_second = stage is :after and @after.readings.is_empty()
   if starts_second and not guide.requests(ship, @before).is_empty() { fail OutOfTurn {} }
@@ -117,6 +122,7 @@ pub fn Job.correct(
   }
 
   claim if fails { identical(self, old self) }
+  claim if (old self).survey(stage).takes_correction(ship, point, number, value) { succeeds }
 
   revised = @survey(stage).with_correction(ship, point, number, value)
   replaced = @survey(stage).readings_at(point)[number - 1]

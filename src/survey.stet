@@ -106,6 +106,8 @@ pub fn Survey.with_reading(self, ship: Ship, point: Point, value: Measure) -> Su
     succeeds or (point is :draft(_) and fails Refusal.mean_draft_outside_table(_))
   }
 
+  claim if @takes_reading(ship, point, value) { succeeds }
+
   @with_series(ship, point, @readings_at(point) + [admit(ship, point, value)])
 }
 
@@ -131,10 +133,39 @@ pub fn Survey.with_correction(
     succeeds or (point is :draft(_) and fails Refusal.mean_draft_outside_table(_))
   }
 
+  claim if @takes_correction(ship, point, number, value) { succeeds }
+
   var series = copy @readings_at(point)
   if not (1 <= number <= series.size) { fail Refusal.unknown_reading }
   series[number - 1] = admit(ship, point, value)
   @with_series(ship, point, series)
+}
+
+// These two say what mustn't be refused: a welcome value that leaves the mean draft in the table.
+pub spec fn Survey.takes_reading(self, ship: Ship, point: Point, value: Measure) -> Bool {
+  opaque
+  is_welcome(ship, point, value) and any wanted: Survey {
+    wanted.differs_only_at(self, point)
+      and wanted.readings_at(point) == @readings_at(point) + [value]
+      and wanted.has_mean_draft_in_table(ship)
+  }
+}
+
+pub spec fn Survey.takes_correction(
+  self,
+  ship: Ship,
+  point: Point,
+  number: Int,
+  value: Measure,
+) -> Bool {
+  opaque
+  is_welcome(ship, point, value)
+    and 1 <= number <= @readings_at(point).size
+    and any wanted: Survey {
+      wanted.differs_only_at(self, point)
+        and wanted.readings_at(point) == @readings_at(point).with_item_at(number - 1, value)
+        and wanted.has_mean_draft_in_table(ship)
+    }
 }
 
 pub spec fn Survey.differs_only_at(self, other: Survey, changed: Point) -> Bool {

@@ -129,7 +129,10 @@ the difference between the two surveys. Each figure comes from the rounded figur
 - An answer is only taken for the current revision and its cargo weight, and leaves the other
   party's alone. Such an answer is always taken, unless it confirms a weight of zero or less. Saving
   it is still subject to the limit on entries, below.
-- It's `agreed` exactly when nothing is owed and both parties confirmed its current revision.
+- Its requests are those of the first survey that owes any, under that survey's name. Its
+  calculation weighs each of its two surveys in its own place, and is there whenever neither owes any.
+- It's `agreed` exactly when nothing is owed and both parties confirmed its current revision, and
+  `disputed` exactly when nothing is owed and either disputes it.
 - It's only handed to a route for one of its parties or a clerk. Anyone else who asks for it is
   refused just as if it didn't exist.
 

@@ -48,7 +48,7 @@ pub proof fn settled_has_every_figure(ship: Ship, survey: Survey) {
   }
 }
 
-spec fn is_owed(ship: Ship, survey: Survey, point: Point) -> Bool {
+pub spec fn is_owed(ship: Ship, survey: Survey, point: Point) -> Bool {
   is_needed(ship, survey, point) and not is_firm(ship, survey, point)
 }
 

@@ -6,7 +6,7 @@ import ./point { Measure, Point }
 import ./ship { Ship }
 import ./survey { Survey }
 import ./units { Name, Remark, Tonnes }
-import ./weighing { Calculation }
+import ./weighing { Calculation, accounts_for_every_tank, floats_as_read }
 
 pub type Stage = before | after
 pub type Party = surveyor | officer
@@ -59,6 +59,22 @@ pub spec fn Job.fits(self, ship: Ship) -> Bool { @before.fits(ship) and @after.f
 
 // The first survey that isn't complete, and what it needs.
 pub fn Job.work_left(self, ship: Ship) -> (Stage, List<Request>)? {
+  claim result?.0
+    == if not guide.is_settled(ship, @before) {
+      some(Stage.before)
+    } else if not guide.is_settled(ship, @after) {
+      some(Stage.after)
+    } else {
+      none
+    }
+
+  claim if result is some((stage, requests)) {
+    every point: Point {
+      guide.is_owed(ship, @survey(stage), point)
+        == any request in requests { request.point == point }
+    }
+  }
+
   for_before = guide.requests(ship, @before)
   if not for_before.is_empty() { return (:before, for_before) }
   for_after = guide.requests(ship, @after)
@@ -67,6 +83,14 @@ pub fn Job.work_left(self, ship: Ship) -> (Stage, List<Request>)? {
 
 // Returns none while there's work left.
 pub fn Job.calculation(self, ship: Ship) -> Calculation? {
+  claim (result is not none) == (guide.is_settled(ship, @before) and guide.is_settled(ship, @after))
+  claim if result is some(found) {
+    accounts_for_every_tank(ship, @before, found.before)
+      and accounts_for_every_tank(ship, @after, found.after)
+      and floats_as_read(ship, @before, found.before)
+      and floats_as_read(ship, @after, found.after)
+  }
+
   weighing.calculate(ship, @before, @after)
 }
 
@@ -230,6 +254,10 @@ pub fn Job.status(self, ship: Ship) -> Status {
     == (is_complete
       and @surveyor_answer?.verdict == :confirmed
       and @officer_answer?.verdict == :confirmed)
+
+  claim (result is :surveying_before) == not guide.is_settled(ship, @before)
+  claim (result is :disputed)
+    == (is_complete and any party: Party { @answer_of(party)?.verdict is some(:disputed(_)) })
 
   match (@work_left(ship)?.0, @surveyor_answer?.verdict, @officer_answer?.verdict) {
     (some(:before), _, _) => :surveying_before

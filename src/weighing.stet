@@ -64,7 +64,7 @@ pub fn calculate(ship: Ship, before: Survey, after: Survey) -> Calculation? {
 
 // The drafts and the water's density are this survey's, and the doubts and the displacement follow
 // from those and the ship's table.
-spec fn floats_as_read(ship: Ship, survey: Survey, weighing: Weighing) -> Bool {
+pub spec fn floats_as_read(ship: Ship, survey: Survey, weighing: Weighing) -> Bool {
   opaque
   (line, displaced) = (weighing.waterline, weighing.displacement)
   survey.gives_drafts(line.drafts())
@@ -76,7 +76,7 @@ spec fn floats_as_read(ship: Ship, survey: Survey, weighing: Weighing) -> Bool {
 }
 
 // Rule 2. Each of the ship's tanks has its own line, at the level that this survey found.
-spec fn accounts_for_every_tank(ship: Ship, survey: Survey, weighing: Weighing) -> Bool {
+pub spec fn accounts_for_every_tank(ship: Ship, survey: Survey, weighing: Weighing) -> Bool {
   opaque
   weighing.tanks.size == ship.tanks.size
     and every i in 0..ship.tanks.size { accounts_for(ship.tanks[i], survey, weighing.tanks[i]) }

@@ -133,7 +133,7 @@ the difference between the two surveys. Each figure comes from the rounded figur
   calculation weighs each of its two surveys in its own place, and is there whenever neither owes any.
 - It's `agreed` exactly when nothing is owed and both parties confirmed its current revision, and
   `disputed` exactly when nothing is owed and either disputes it.
-- It's only handed to a route for one of its parties or a clerk. Anyone else who asks for it is
+- It's handed to a route for each of its parties and any clerk. Anyone else who asks for it is
   refused just as if it didn't exist.
 
 **Proved for every route that saves**

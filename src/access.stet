@@ -12,13 +12,19 @@ import ./state { State, clerk_role }
 // A job that the caller may see.
 pub check Viewer { pub readonly job: Job, reader: Reader }
 
+spec fn is_party(job: Job, user_id: Str) -> Bool {
+  user_id == job.terms.surveyor.id or user_id == job.terms.officer.id
+}
+
 // Someone else's job gets 404, as if it didn't exist.
 fn admit(state: State, user_id: Str, role: Int, job_id: Str) -> Viewer {
   claim if succeeds { state.holds(job_id, result.job) }
-  claim if succeeds {
-    role >= clerk_role
-      or user_id == result.job.terms.surveyor.id
-      or user_id == result.job.terms.officer.id
+  claim if succeeds { role >= clerk_role or is_party(result.job, user_id) }
+
+  // Whatever `clerk_role` is, it isn't the role that anyone gets by signing up.
+  claim if succeeds and role == 0 { is_party(result.job, user_id) }
+  claim every job: Job {
+    if state.holds(job_id, job) and (role >= clerk_role or is_party(job, user_id)) { succeeds }
   }
 
   reader = private_rows.read_as(job_id)
@@ -46,9 +52,7 @@ pub fn hidden_job_changes_no_outcome(
   hidden: Job,
 ) -> ProofOnly<Bool> fails nothing {
   proved require state.holds(hidden_id, hidden)
-  proved require role < clerk_role
-    and user_id != hidden.terms.surveyor.id
-    and user_id != hidden.terms.officer.id
+  proved require role < clerk_role and not is_party(hidden, user_id)
   claim result
 
   with_it = outcome_of(state, user_id, role, asked_id)
@@ -58,10 +62,12 @@ pub fn hidden_job_changes_no_outcome(
 }
 
 pub fn viewer_for(state: State, caller: SignedIn<Text>, job_id: Str) -> Viewer {
-  claim if succeeds {
-    caller.role >= clerk_role
-      or caller.id == result.job.terms.surveyor.id
-      or caller.id == result.job.terms.officer.id
+  claim if succeeds { state.holds(job_id, result.job) }
+  claim if succeeds { caller.role >= clerk_role or is_party(result.job, caller.id) }
+  claim every job: Job {
+    if state.holds(job_id, job) and (caller.role >= clerk_role or is_party(job, caller.id)) {
+      succeeds
+    }
   }
 
   admit(state, caller.id, caller.role, job_id)
@@ -73,6 +79,9 @@ pub fn Viewer.read_entry(self, stored: Private<Entry>) -> Entry? { stored.read(@
 pub fn job_to_survey(state: State, tx: Tx, job_id: Str) -> Job {
   claim if succeeds { state.holds(job_id, result) }
   claim if succeeds { result.terms.surveyor.id == tx.user_id }
+  claim every job: Job {
+    if state.holds(job_id, job) and job.terms.surveyor.id == tx.user_id { succeeds }
+  }
 
   job = admit(state, tx.user_id, tx.role, job_id).job
   if job.terms.party_of(tx.user_id) != :surveyor {
@@ -88,6 +97,10 @@ pub fn job_to_answer(state: State, tx: Tx, job_id: Str) -> (Job, Party) {
   claim if succeeds {
     tx.user_id
       == if result.1 is :surveyor { result.0.terms.surveyor.id } else { result.0.terms.officer.id }
+  }
+
+  claim every job: Job {
+    if state.holds(job_id, job) and is_party(job, tx.user_id) { succeeds }
   }
 
   job = admit(state, tx.user_id, tx.role, job_id).job

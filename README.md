@@ -10,8 +10,8 @@ then gives the surveyor and the ship's officer a worked calculation to confirm o
     CLERK_NAME=clerk CLERK_PASSWORD='a long password' tmp/main
 
 It listens on `HOST` and `PORT` (127.0.0.1:8080), and keeps its data in the folder `DATA` (data/).
-To add another clerk, start it with another name and password. Surveyors and officers make their own
-accounts, and see nothing until a clerk names them on a job.
+To add another clerk, start it with a password and a name that no account has. Surveyors and officers
+make their own accounts, and see nothing until a clerk names them on a job.
 
 This surveys a barge, with curl and jq:
 
@@ -152,7 +152,8 @@ the store, and they stop at the routes: they don't say what a route reads from a
 and job it passes to the calculation, or what it sends back.
 
 **Only checked as the server runs:** only a clerk loads a ship or opens a job, and a party adds at
-most 10,000 entries to a job. A ship's tables are checked as they're loaded.
+most 10,000 entries to a job. A ship's tables are checked as they're loaded, and names and reasons as
+they're sent.
 
 **Only tested**
 - The printed sheet adds up to its cargo, and has the same figures as the JSON, for generated ships

@@ -1,5 +1,6 @@
 // Signing up and logging in. Anyone may make an account, and it shows them nothing until a clerk
-// names it on a job. So the office never knows a party's password, and can't answer for them.
+// names it on a job. So the office needn't know a party's password. Nothing shows who made an
+// account, though, which NOTES.md puts to the owner.
 import error
 import server/account
 import server/http { Anyone, NoLimit, Request, Response, SignedIn }

@@ -74,7 +74,7 @@ send $olga $job/sheet
 A job's status is `surveying_before`, `surveying_after`, `awaiting_answers`, `disputed` or `agreed`.
 Lists take `limit`, and `from` with the `next` of the page before. A refusal has an `error` code and
 a `message`. Send an `idempotency-key` header with a reading, or a retry would count as a repeat.
-A write to a job replies with the job as it is now, and so does its retry.
+A key lasts a day. A write to a job replies with the job as it is now, and so does its retry.
 
 Lengths are in metres, weights in tonnes, volumes in m³ and densities in t/m³. `length` is between
 perpendiculars. Each of `marks` is measured from its own perpendicular or from midships, and `lcf`

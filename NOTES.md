@@ -5,31 +5,13 @@
   unit, the tanks can outweigh the ship, and the cargo then exceeds the loaded ship's displacement.
   We could refuse to confirm a net weight below zero, but a barge whose table gives deadweight can
   rightly have one.
-- **How does the office know whose account it names?** Anyone may take any free name, even one that
-  looks like another's, and a clerk could make the officer's account too. So the office has to ask
-  each party for their account's name. The alternative is accounts by invitation.
-- **How is access taken away?** It can't be. No password can be changed, and no account disabled, so
-  a clerk who leaves still sees every job. Who should be allowed to do those?
-- **Should an agreed calculation be frozen?** It's worked out afresh from the readings. After a
-  release that changes a formula, a job is still `agreed`, with the old weight in its answers and a
-  new one in its calculation. Settle this before any formula or tolerance changes.
 - **What if a correction calls for repeats before loading, once the cargo is on board?** They're
   still asked for, though they can't be taken, and there's no weight until something is entered. The
   history shows when that was. The alternative is to print the doubt and ask for nothing.
 - **Should water that's layered be averaged?** The second sample is from another depth, yet the last
   two have to agree. So samples of 1.000, 1.020 and 1.020 give 1.020.
-- **Must a reading have an idempotency key?** It needn't, and a retry without one passes for a repeat
-  that agrees. Requiring a key would stop that, but refuse the simplest clients.
-- **When do readings "disagree", and how much tilt is "doubtful"?** The spec gives no figures. The
-  ones in README.md are our choice, and a practising surveyor should look them over.
-- **May a doubt be settled by repeats alone?** We assume so. A ship that really lists can still be
-  surveyed once the repeats agree, and the doubt is printed on the calculation for both parties.
-- **Is one draft outside the table refused even if the mean draft is inside it?** We read the spec
-  literally, and refuse it. So the table has to reach the bow's draft when the ship is in ballast.
 - **Should tank tables have trim and list columns?** The spec has only level against volume, so a
   level isn't corrected for tilt. Tilt only makes the service ask for the level again.
-- **Is an agreed weight ever final?** The spec lets a correction clear confirmations and sets no
-  end to that, so the surveyor can reopen an agreed job at any time.
 - **Is discharge in scope?** The spec speaks only of loading. A cargo weight of zero or less is
   shown, and can be disputed, but can't be confirmed.
 
@@ -44,13 +26,21 @@
    those two and the office sees the job.
 7. The record isn't rewritten: a ship's tables never change, and every reading, correction and
    answer stays in the job's history, in an entry that says what changed, who changed it and when.
+8. Figures that a party has answered change only when a reading does. That revision keeps its
+   figures and its status, whatever a later release does to a formula or a tolerance, and the other
+   party answers the same ones. This includes jobs that were answered under an earlier release.
+9. A disabled account can see and change nothing, and no restart brings it back.
 
 ## Other rules that a user would notice
 - The survey after loading can't begin until the one before is complete. Either can be corrected or
   repeated afterward, and a correction may call for new repeats.
 - A repeat clears both answers just as a correction does, and so does a correction to the same value.
   A dispute is cleared too. All of them stay in the history.
-- A party may change their answer at any time.
+- A party may change their answer at any time, and the surveyor may reopen an agreed job.
+- Repeats that agree settle a doubt, so a ship that really lists can be surveyed. The doubt is still
+  printed on the calculation.
+- Every single draft has to be within the table, even if the mean draft is. So the table has to reach
+  the bow's draft when the ship is in ballast.
 - A job's surveyor and officer are different accounts, and a clerk may be either. Its ship and its
   parties can't be changed. To mend a table or replace a party, open a new job.
 - The hydrostatic table's drafts are to the bottom of the keel, as the marks are. It covers a metre
@@ -70,5 +60,9 @@
 - A ship's, a tank's or a cargo's name has up to 80 characters, and a reason up to 500. Each is one
   line, with no spaces of any kind around it. Two tanks' names have to differ by more than their
   case or how an accent was typed. A reading names its tank exactly as the tables do.
-- An account's name can't have an @ in it. An account can't be deleted, and there's no route yet to
-  change or reset its password.
+- Anyone may take any free account name that has no @ in it, so the office asks each party for theirs.
+- Changing a password takes the old one, and ends the account's earlier tokens. A forgotten password
+  can't be reset, and an account can't be deleted.
+- A clerk may disable or enable any account but their own, even another clerk's. A disabled account
+  keeps its name, its readings and its answers, and a new job can't name it. Enabling it doesn't
+  bring back its old tokens.

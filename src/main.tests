@@ -7,7 +7,9 @@ import server/scenarios { Reply, TestClient, anonymous, as_user, power_loss, sta
 import server/two_worlds
 import ./job { Party, Stage }
 import ./point { Measure }
-import ./samples { Notebook, after_loading, before_loading, heron, heron_json }
+import ./samples {
+  Notebook, after_loading, barge_after, barge_before, barge_json, before_loading, heron, heron_json,
+}
 import ./ship { Ship }
 import ./units { Tonnes }
 
@@ -99,10 +101,10 @@ fn new_job(ship_id: Str, surveyor: Str, officer: Str) -> Text {
     .finish()
 }
 
-// Opens a job on Heron. `job` is its path.
-fn open_job(name: Str) -> Team {
+// Opens a job on a ship with these tables. `job` is its path.
+fn open_job(name: Str, tables: Str = heron_json) -> Team {
   (clerk, surveyor, officer) = (log_in("clerk"), sign_up(name), sign_up("{name}-mate"))
-  ship_id = clerk.post("/ships", heron_json.replace("Heron", "Heron of {name}")).text_at("id")
+  ship_id = clerk.post("/ships", tables.replace("Heron", "Heron of {name}")).text_at("id")
   id = clerk.post("/jobs", new_job(ship_id, name, "{name}-mate")).text_at("id")
   Team { clerk, surveyor, officer, job: "/jobs/{id}" }
 }
@@ -650,5 +652,106 @@ test "retries that load a ship or open a job make just one, and show it as it is
     retried = with_key(team.clerk, 2).post("/jobs", terms)
     expect retried.status() == 201 and retried.body == team.clerk.get(job).body
     expect team.clerk.get("/jobs").int_at("items.size") == 2
+  })
+}
+
+fn surveyed_barge(tables: Str = barge_json) -> Team {
+  team = open_job("sam", tables)
+  team.record_all("before", barge_before)
+  team.record_all("after", barge_after)
+  team
+}
+
+fn Team.calculation(self) -> Reply { @clerk.get("{@job}/calculation") }
+
+fn Team.sheet(self) -> Text { @clerk.get("{@job}/sheet").body }
+
+fn Team.agree(self) {
+  expect @confirm(@surveyor, @revision()).status() == 201
+  expect @confirm(@officer, @revision()).text_at("status") == "agreed"
+}
+
+// The point and the reason of each item of the list at `path`.
+fn points_in(reply: Reply, path: Str) -> List<Text> {
+  List.filled_by(reply.int_at("{path}.size"), i => {
+    "{reply.text_at("{path}.{i}.point")} {reply.text_at("{path}.{i}.reason")}"
+  })
+}
+
+const repeats_for_list: List<Text> = [
+  "draft:midships_port list",
+  "draft:midships_starboard list",
+  "tank_level:Forepeak list",
+]
+
+test "with the cargo aboard, repeats for a list before loading are shown and not asked for"
+    with scenarios {
+  with_server(() => {
+    team = surveyed_barge()
+    team.agree()
+    job = team.correct("before", "draft:midships_port", 1, 1.32)
+    expect job.text_at("status") == "awaiting_answers" and job.json_at("requests") == "[]"
+    expect job.json_at("surveyor_answer") == "null" and job.json_at("officer_answer") == "null"
+
+    found = team.calculation()
+    expect found.json_at("before.net") == "1050.473" and found.json_at("cargo") == "2673.759"
+    expect found.json_at("before.doubts") == `["list"]`
+    expect points_in(found, "before.unrepeated") == repeats_for_list
+    expect found.json_at("after.unrepeated") == "[]"
+
+    sheet = team.sheet()
+    for repeat in repeats_for_list { expect sheet.contains(repeat.cut(' ').0) }
+    expect sheet.contains("The ship lists") and not sheet.contains("AFTER REPEATS")
+    team.agree()
+  })
+}
+
+test "those repeats are asked for until the survey after loading has a reading" with scenarios {
+  with_server(() => {
+    team = open_job("sam", barge_json)
+    team.record_all("before", barge_before)
+    expect points_in(team.correct("before", "draft:midships_port", 1, 1.32), "requests")
+      == repeats_for_list
+    expect team.record("after", "draft:forward_port", 3.9).text_at("error") == "out_of_turn"
+
+    _ = team.correct("before", "draft:midships_port", 1, 1.2)
+    team.record_all("after", barge_after[..1])
+    expect team.correct("before", "draft:midships_port", 1, 1.32).text_at("status")
+      == "surveying_after"
+  })
+}
+
+test "with the cargo aboard, the last of two readings that disagree before loading counts"
+    with scenarios {
+  with_server(() => {
+    team = surveyed_barge()
+    expect team.correct("before", "water_density", 2, 1.022).json_at("requests") == "[]"
+    found = team.calculation()
+    expect found.json_at("before.displacement.water_density") == "1.0220"
+    expect found.json_at("cargo") == "2713.286"
+    expect found.json_at("before.unrepeated")
+      == `[{"point":"water_density","reason":"disagreement"}]`
+
+    _ = team.correct("before", "water_density", 1, 1.022)
+    expect team.calculation().json_at("cargo") == "2713.286"
+    expect team.calculation().json_at("before.unrepeated") == "[]"
+  })
+}
+
+test "with the cargo aboard, a tank's missing density before loading is still owed" with scenarios {
+  with_server(() => {
+    team = open_job("sam", barge_json)
+    team.record_all("before", barge_before[..8])
+    team.record_all("before", [("tank_level:Forepeak", 0)])
+    team.record_all("after", barge_after)
+
+    job = team.correct("before", "tank_level:Forepeak", 1, 2.5)
+    expect job.text_at("status") == "surveying_before"
+    expect points_in(job, "requests") == ["tank_density:Forepeak unread"]
+    expect team.calculation().status() == 409
+      and team.calculation().text_at("error") == "incomplete"
+
+    team.record_all("before", [("tank_density:Forepeak", 1.02)])
+    expect team.calculation().json_at("cargo") == "2717.142"
   })
 }

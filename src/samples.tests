@@ -57,6 +57,43 @@ pub const after_loading: Notebook = [
   ("tank_level:Fuel", 3.95),
 ]
 
+// The barge and the readings of README.md's example, which gives 2717.142 t.
+pub const barge_json = `
+  {
+    "name": "Barge 7", "length": 80, "breadth": 12, "table_density": 1.025,
+    "marks": {"forward": 1.5, "midships": 0, "aft": -2},
+    "hydrostatics": [
+      {"draft": 0.5, "displacement": 450, "tpc": 9.5, "lcf": -0.4, "mtc": 58},
+      {"draft": 4.5, "displacement": 4330, "tpc": 9.9, "lcf": 0.6, "mtc": 65}],
+    "tanks": [{"name": "Forepeak", "rows": [{"level": 0, "volume": 0}, {"level": 4, "volume": 180}]}]
+  }
+  `
+
+pub const barge_before: Notebook = [
+  ("draft:forward_port", 1.2),
+  ("draft:forward_starboard", 1.2),
+  ("draft:midships_port", 1.2),
+  ("draft:midships_starboard", 1.2),
+  ("draft:aft_port", 1.2),
+  ("draft:aft_starboard", 1.2),
+  ("water_density", 1.018),
+  ("water_density", 1.019),
+  ("tank_level:Forepeak", 2.5),
+  ("tank_density:Forepeak", 1.02),
+]
+
+pub const barge_after: Notebook = [
+  ("draft:forward_port", 3.9),
+  ("draft:forward_starboard", 3.9),
+  ("draft:midships_port", 3.9),
+  ("draft:midships_starboard", 3.9),
+  ("draft:aft_port", 3.9),
+  ("draft:aft_starboard", 3.9),
+  ("water_density", 1.018),
+  ("water_density", 1.019),
+  ("tank_level:Forepeak", 0),
+]
+
 pub fn point_named(name: Str) -> Point { Point.read(name) else panic("that's a point's name") }
 
 // A survey of Heron with these readings.

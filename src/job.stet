@@ -75,6 +75,11 @@ pub fn Job.work_left(self, ship: Ship) -> (Stage, List<Request>)? {
     }
   }
 
+  // Nobody is sent to read the unloaded ship again once the cargo is aboard.
+  claim if result is some((:before, requests)) and not @after.readings.is_empty() {
+    every request in requests { request.reason is :unread | :second_sample }
+  }
+
   for_before = guide.requests(ship, @before)
   if not for_before.is_empty() { return (:before, for_before) }
   for_after = guide.requests(ship, @after)

@@ -5,9 +5,6 @@
   unit, the tanks can outweigh the ship, and the cargo then exceeds the loaded ship's displacement.
   We could refuse to confirm a net weight below zero, but a barge whose table gives deadweight can
   rightly have one.
-- **What if a correction calls for repeats before loading, once the cargo is on board?** They're
-  still asked for, though they can't be taken, and there's no weight until something is entered. The
-  history shows when that was. The alternative is to print the doubt and ask for nothing.
 - **Should water that's layered be averaged?** The second sample is from another depth, yet the last
   two have to agree. So samples of 1.000, 1.020 and 1.020 give 1.020.
 - **Should tank tables have trim and list columns?** The spec has only level against volume, so a
@@ -30,10 +27,12 @@
    figures and its status, whatever a later release does to a formula or a tolerance, and the other
    party answers the same ones. This includes jobs that were answered under an earlier release.
 9. A disabled account can see and change nothing, and no restart brings it back.
+10. No request asks for a repeat before loading once the survey after has begun, and each repeat
+    that's waived is shown.
 
 ## Other rules that a user would notice
 - The survey after loading can't begin until the one before is complete. Either can be corrected or
-  repeated afterward, and a correction may call for new repeats.
+  repeated afterward, and a correction may call for a tank's density or, but for rule 10, new repeats.
 - A repeat clears both answers just as a correction does, and so does a correction to the same value.
   A dispute is cleared too. All of them stay in the history.
 - A party may change their answer at any time, and the surveyor may reopen an agreed job.

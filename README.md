@@ -94,6 +94,11 @@ needs its density too, unless the tables give it. Then come the repeats:
 | Midships is out of line with the ends by more than 0.1% of the length | All six drafts |
 | One end leans against midships, or further than it, by more than 0.05 m | That end's drafts and midships |
 
+Once the survey after loading has its first reading, the one before owes no repeats, though a tank's
+missing density is still owed. A point whose last two readings disagree then counts as its last
+reading. Each survey in the calculation has `unrepeated`, with the `point` and `reason` of each
+repeat that would have been requested, and the sheet lists those too.
+
 Two readings in a row that agree settle a point, and the calculation uses their mean. It corrects the
 drafts to the perpendiculars, and looks up their quarter mean. It then makes the two trim
 corrections, the list correction and the density correction, and takes off the tanks. The cargo is
@@ -109,8 +114,9 @@ the difference between the two surveys. Each figure comes from the rounded figur
   between the two rows around it.
 - The surveyor's requests for a survey are exactly the points that are owed under "What the surveyor
   is asked for", with those tolerances and limits, the repeats for tilt and the tanks' densities.
-  There's a calculation exactly when neither survey owes any. A request's wording, its reason and
-  the order of the list are only tested.
+  None is for a repeat before loading once the survey after has begun, and `unrepeated` has exactly
+  the points that were waived. There's a calculation exactly when neither survey owes any. A
+  request's wording, which reason a repeat is given and the order of both lists are only tested.
 - Each survey's drafts and water density come from its own readings. Its trim, mean draft, doubts,
   four corrections and displacement follow from those and the ship's table, by the formulas in
   src/waterline.stet and src/displacement.stet. No proof can say that those are the right formulas.

@@ -13,11 +13,16 @@ pub data Request { point: Point, reason: Reason }
 // survey is complete when there are none.
 pub fn requests(ship: Ship, survey: Survey) -> List<Request> {
   claim result.is_empty() == is_settled(ship, survey)
+  claim if result.is_empty() { is_fully_read(ship, survey) }
   claim every request in result { is_owed(ship, survey, request.point) }
   claim every point: Point {
     if is_owed(ship, survey, point) {
       any request in result { request.point == point }
     }
+  }
+
+  claim every request in result {
+    (request.reason is :unread | :second_sample) == is_missing(ship, survey, request.point)
   }
 
   doubts = doubts_in(ship, survey)
@@ -33,12 +38,32 @@ pub spec fn is_settled(ship: Ship, survey: Survey) -> Bool {
   every point: Point { not is_owed(ship, survey, point) }
 }
 
-pub proof fn settled_has_every_figure(ship: Ship, survey: Survey) {
-  claim if is_settled(ship, survey) {
+// The requests that are left if every repeat is waived.
+pub fn missing(ship: Ship, survey: Survey) -> List<Request> {
+  claim result.is_empty() == is_fully_read(ship, survey)
+  claim every request in result { is_missing(ship, survey, request.point) }
+  claim every request in result { request.reason is :unread | :second_sample }
+  claim every point: Point {
+    if is_missing(ship, survey, point) {
+      any request in result { request.point == point }
+    }
+  }
+
+  requests(ship, survey).filter(request => request.reason is :unread | :second_sample)
+}
+
+// The survey can be weighed, though it may still call for repeats.
+pub spec fn is_fully_read(ship: Ship, survey: Survey) -> Bool {
+  opaque
+  every point: Point { not is_missing(ship, survey, point) }
+}
+
+pub proof fn fully_read_has_every_figure(ship: Ship, survey: Survey) {
+  claim if is_fully_read(ship, survey) {
     survey.drafts() is not none and survey.value(:water_density) is not none
   }
 
-  claim if is_settled(ship, survey) {
+  claim if is_fully_read(ship, survey) {
     every tank in ship.tanks {
       survey.depth(:tank_level(tank.name)) is some(level)
         and (tank.density is not none
@@ -50,6 +75,12 @@ pub proof fn settled_has_every_figure(ship: Ship, survey: Survey) {
 
 pub spec fn is_owed(ship: Ship, survey: Survey, point: Point) -> Bool {
   is_needed(ship, survey, point) and not is_firm(ship, survey, point)
+}
+
+// The point lacks its first reading, or one of the water's two samples.
+pub spec fn is_missing(ship: Ship, survey: Survey, point: Point) -> Bool {
+  is_needed(ship, survey, point)
+    and survey.readings_at(point).size < if point is :water_density { 2 } else { 1 }
 }
 
 // Each mark, the water, each tank's level, and the density of whatever a tank holds, unless the

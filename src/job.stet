@@ -6,7 +6,7 @@ import ./point { Measure, Point }
 import ./ship { Ship }
 import ./survey { Survey }
 import ./units { Name, Remark, Tonnes }
-import ./weighing { Calculation, accounts_for_every_tank, floats_as_read }
+import ./weighing { Calculation, accounts_for_every_tank, floats_as_read, shows_waived_repeats }
 
 pub type Stage = before | after
 pub type Party = surveyor | officer
@@ -57,12 +57,37 @@ pub fn Job.new(take terms: Terms) -> Job {
 // Rule 1, for both surveys.
 pub spec fn Job.fits(self, ship: Ship) -> Bool { @before.fits(ship) and @after.fits(ship) }
 
+// Rule 10. The unloaded ship can't be read again once the survey after loading has begun.
+spec fn Job.waives_repeats(self, stage: Stage) -> Bool {
+  stage is :before and not @after.readings.is_empty()
+}
+
+spec fn Job.owes(self, ship: Ship, stage: Stage, point: Point) -> Bool {
+  if @waives_repeats(stage) {
+    guide.is_missing(ship, @survey(stage), point)
+  } else {
+    guide.is_owed(ship, @survey(stage), point)
+  }
+}
+
+spec fn Job.has_finished(self, ship: Ship, stage: Stage) -> Bool {
+  if @waives_repeats(stage) {
+    guide.is_fully_read(ship, @survey(stage))
+  } else {
+    guide.is_settled(ship, @survey(stage))
+  }
+}
+
+spec fn Job.is_complete(self, ship: Ship) -> Bool {
+  @has_finished(ship, :before) and @has_finished(ship, :after)
+}
+
 // The first survey that isn't complete, and what it needs.
 pub fn Job.work_left(self, ship: Ship) -> (Stage, List<Request>)? {
   claim result?.0
-    == if not guide.is_settled(ship, @before) {
+    == if not @has_finished(ship, :before) {
       some(Stage.before)
-    } else if not guide.is_settled(ship, @after) {
+    } else if not @has_finished(ship, :after) {
       some(Stage.after)
     } else {
       none
@@ -70,8 +95,7 @@ pub fn Job.work_left(self, ship: Ship) -> (Stage, List<Request>)? {
 
   claim if result is some((stage, requests)) {
     every point: Point {
-      guide.is_owed(ship, @survey(stage), point)
-        == any request in requests { request.point == point }
+      @owes(ship, stage, point) == any request in requests { request.point == point }
     }
   }
 
@@ -80,7 +104,12 @@ pub fn Job.work_left(self, ship: Ship) -> (Stage, List<Request>)? {
     every request in requests { request.reason is :unread | :second_sample }
   }
 
-  for_before = guide.requests(ship, @before)
+  for_before = if @after.readings.is_empty() {
+    guide.requests(ship, @before)
+  } else {
+    guide.missing(ship, @before)
+  }
+
   if not for_before.is_empty() { return (:before, for_before) }
   for_after = guide.requests(ship, @after)
   if for_after.is_empty() { none } else { (:after, for_after) }
@@ -88,12 +117,14 @@ pub fn Job.work_left(self, ship: Ship) -> (Stage, List<Request>)? {
 
 // Returns none while there's work left.
 pub fn Job.calculation(self, ship: Ship) -> Calculation? {
-  claim (result is not none) == (guide.is_settled(ship, @before) and guide.is_settled(ship, @after))
+  claim (result is not none) == @is_complete(ship)
   claim if result is some(found) {
     accounts_for_every_tank(ship, @before, found.before)
       and accounts_for_every_tank(ship, @after, found.after)
       and floats_as_read(ship, @before, found.before)
       and floats_as_read(ship, @after, found.after)
+      and shows_waived_repeats(ship, @before, found.before)
+      and found.after.unrepeated.is_empty()
   }
 
   weighing.calculate(ship, @before, @after)
@@ -253,14 +284,14 @@ pub fn Job.status(self, ship: Ship) -> Status {
     }
   }
 
-  spec is_complete = guide.is_settled(ship, @before) and guide.is_settled(ship, @after)
+  spec is_complete = @is_complete(ship)
   claim (result is :surveying_before | :surveying_after) == not is_complete
   claim (result is :agreed)
     == (is_complete
       and @surveyor_answer?.verdict == :confirmed
       and @officer_answer?.verdict == :confirmed)
 
-  claim (result is :surveying_before) == not guide.is_settled(ship, @before)
+  claim (result is :surveying_before) == not @has_finished(ship, :before)
   claim (result is :disputed)
     == (is_complete and any party: Party { @answer_of(party)?.verdict is some(:disputed(_)) })
 

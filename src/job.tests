@@ -41,11 +41,55 @@ test "a refused correction leaves the confirmations" {
 }
 
 test "a correction can reopen the first survey, and the second still takes readings" {
-  var job = agreed_job()
-  _ = job.correct(heron(), :before, :water_density, 1, 1.01)
+  var job = Job(terms())
+  for (name, value) in after_loading { job.record(heron(), :before, point_named(name), value) }
+  job.record(heron(), :after, :water_density, 1.02)
+  _ = job.correct(heron(), :before, :tank_level("Ballast"), 1, 2)
   job.record(heron(), :after, :water_density, 1.02)
   expect job.status(heron()) == :surveying_before
   expect job.say(:officer, :confirmed) fails :incomplete
+}
+
+type Line = Int where 0 <= it < 11
+type Steps = Int where -25 <= it <= 25
+
+// Corrects or repeats a line of `before_loading`. A step is 0.02 m or 0.001 t/m3.
+data Afterthought { line: Line, steps: Steps, is_repeat: Bool }
+
+fn Job.think_again(edit self, thought: Afterthought) {
+  (name, first) = before_loading[thought.line]
+  step: Measure = if name.contains("density") { 0.001 } else { 0.02 }
+  value = first + step * thought.steps
+  if thought.is_repeat {
+    @record(heron(), :before, point_named(name), value)
+  } else {
+    _ = @correct(heron(), :before, point_named(name), 1, value)
+  }
+}
+
+test "with the cargo aboard, the repeats that would have been requested are listed instead" (
+  thoughts: List<Afterthought>,
+) {
+  var unloaded = Job(terms()), loaded = surveyed_job()
+  for (name, value) in before_loading {
+    unloaded.record(heron(), :before, point_named(name), value)
+  }
+
+  for thought in thoughts {
+    unloaded.think_again(thought)
+    loaded.think_again(thought)
+  }
+
+  requested: List<Request> = if unloaded.work_left(heron()) is some((:before, requests)) {
+    requests
+  } else {
+    []
+  }
+
+  found = loaded.calculation(heron()) else panic("only repeats are left")
+  expect loaded.work_left(heron()) is none
+  expect found.before.unrepeated.map(it => "{it.point} {it.reason}")
+    == requested.map(it => "{it.point} {it.reason.code()}")
 }
 
 test "a ship that's no heavier has no cargo to confirm" {

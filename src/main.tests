@@ -500,7 +500,7 @@ data Model {
   entries: Int = 21,
 }
 
-fn Model.owes_repeat(self, stage: Stage) -> Bool {
+fn Model.disagrees(self, stage: Stage) -> Bool {
   @levels[Int(stage)] is [.., previous, latest] and (latest - previous).abs() > 0.02
 }
 
@@ -516,23 +516,23 @@ fn Model.sound(edit self, stage: Stage, number: Int?, level: Level) -> Int {
 }
 
 fn Model.answer(edit self, party: Party, verdict: Str) -> Int {
-  if Stage.all.any(stage => @owes_repeat(stage)) { return 409 }
+  if @disagrees(:after) { return 409 }
   @verdicts[Int(party)] = verdict
   @entries += 1
   201
 }
 
+// The cargo is aboard, so only the survey after loading can owe a repeat.
 fn Model.status(self) -> Str {
-  if @owes_repeat(:before) { return "surveying_before" }
-  if @owes_repeat(:after) { return "surveying_after" }
+  if @disagrees(:after) { return "surveying_after" }
   if @verdicts.has("disputed") { return "disputed" }
   if @verdicts.has("") { "awaiting_answers" } else { "agreed" }
 }
 
 // A metre of fuel weighs 142.5 t. Each survey's weight is rounded to the kilogram.
 fn Model.fuel(self, stage: Stage) -> Tonnes {
-  last_two = @levels[Int(stage)].last_items(2)
-  Tonnes.from_ratio(last_two.sum().units * 285, last_two.size * 20_000, :half_up)
+  counted = @levels[Int(stage)].last_items(if @disagrees(stage) { 1 } else { 2 })
+  Tonnes.from_ratio(counted.sum().units * 285, counted.size * 20_000, :half_up)
     else panic("it's small")
 }
 

@@ -11,6 +11,7 @@ pub fn text(job: Job, ship: Ship, calculation: Calculation) -> Text {
     workings(ship, calculation),
     cargo(calculation),
     remarks(calculation),
+    waived_repeats(calculation),
     answers(job),
   ]
   sections.filter(section => not section.is_empty()).join("\n")
@@ -105,7 +106,23 @@ fn remarks(calculation: Calculation) -> Text {
   lines = calculation.before.doubts.map(doubt => "  Before loading: {doubt.explanation}\n")
     + calculation.after.doubts.map(doubt => "  After loading: {doubt.explanation}\n")
 
-  if lines.is_empty() { "" } else { "DOUBTS THAT REMAINED AFTER REPEATS\n" + lines.join("") }
+  heading = if calculation.before.unrepeated.is_empty() {
+    "DOUBTS THAT REMAINED AFTER REPEATS"
+  } else {
+    "DOUBTS"
+  }
+
+  section_if_any(heading, lines)
+}
+
+// Only the survey before loading can have any.
+fn waived_repeats(calculation: Calculation) -> Text {
+  lines = calculation.before.unrepeated.map(it => "  Before loading: {it.point} ({it.reason})\n")
+  section_if_any("REPEATS NOT TAKEN, AS THE CARGO WAS ABOARD", lines)
+}
+
+fn section_if_any(heading: Str, lines: [Text]) -> Text {
+  if lines.is_empty() { "" } else { "{heading}\n" + lines.join("") }
 }
 
 fn answers(job: Job) -> Text {

@@ -152,6 +152,25 @@ test "a doubt that the repeats bore out is printed" {
     .contains("REPEATS\n  After loading: The ship lists by more than half a degree.\n")
 }
 
+test "repeats that were waived are printed, and no doubt is said to have outlasted them" {
+  var job = surveyed_job()
+  _ = job.correct(heron(), :before, :draft(:midships_starboard), 1, 5.3)
+  job.record(heron(), :before, :tank_level("Fuel"), 4.2)
+  expect printed(job).contains("""
+
+    DOUBTS
+      Before loading: The ship lists by more than half a degree.
+
+    REPEATS NOT TAKEN, AS THE CARGO WAS ABOARD
+      Before loading: draft:midships_port (list)
+      Before loading: draft:midships_starboard (list)
+      Before loading: tank_level:Ballast (list)
+      Before loading: tank_level:Fuel (disagreement)
+
+    ANSWERS
+    """)
+}
+
 test "a whole page" {
   expect printed(surveyed_job()) == """
     DRAFT SURVEY

@@ -37,7 +37,7 @@ pub fn Survey.disagrees(self, point: Point) -> Bool {
 }
 
 // The figure that the calculation uses, which is the mean of the last two readings if they agree.
-// Otherwise the latest stands in until it's been repeated.
+// Otherwise the latest stands in until it's been repeated, and counts if that repeat is waived.
 pub fn Survey.value(self, point: Point) -> Reading? {
   claim (result is none) == @readings_at(point).is_empty()
   claim if result is some(figure) { @gives(point, figure.units) }

@@ -3,6 +3,7 @@ import json { Json }
 import ./displacement { Displacement }
 import ./guide
 import ./lookup
+import ./point { Point }
 import ./rounding { is_nearest }
 import ./ship { Ship, Tank }
 import ./survey { Survey, as_density, figures_fit }
@@ -20,10 +21,14 @@ pub data TankWeight {
   weight: Contents,
 }
 
+// A repeat that was waived, and the reason that its request would have given.
+pub data Unrepeated { point: Point, reason: Text }
+
 // The ship's weight at one survey.
 pub type Weighing {
   pub readonly waterline: Waterline,
-  pub readonly doubts: List<Doubt>,  // those that the repeats bore out
+  pub readonly doubts: List<Doubt>,
+  pub readonly unrepeated: List<Unrepeated>,
   pub readonly displacement: Displacement,
   pub readonly tanks: List<TankWeight>,
   pub readonly tanks_total: Tonnes,
@@ -42,11 +47,12 @@ pub type Calculation {
 pub Weighing is Json { writes_null = true }
 pub Calculation is Json
 
-// Returns none until both surveys are complete.
+// Returns none until both surveys are complete. The cargo is aboard by then, so the one before
+// loading owes no repeats.
 pub fn calculate(ship: Ship, before: Survey, after: Survey) -> Calculation? {
-  claim never panics except [guide.needs_density, weigh_settled, weigh_tank, measured_density]
+  claim never panics except [guide.needs_density, weigh, weigh_tank, measured_density]
   claim (result is not none)
-    == (guide.requests(ship, before).is_empty() and guide.requests(ship, after).is_empty())
+    == (guide.missing(ship, before).is_empty() and guide.requests(ship, after).is_empty())
   claim if result is some(found) {
     accounts_for_every_tank(ship, before, found.before)
       and accounts_for_every_tank(ship, after, found.after)
@@ -56,9 +62,16 @@ pub fn calculate(ship: Ship, before: Survey, after: Survey) -> Calculation? {
     floats_as_read(ship, before, found.before) and floats_as_read(ship, after, found.after)
   }
 
-  claim (result is not none) == (guide.is_settled(ship, before) and guide.is_settled(ship, after))
+  claim if result is some(found) {
+    shows_waived_repeats(ship, before, found.before) and found.after.unrepeated.is_empty()
+  }
 
-  (light, loaded) = (try weigh(ship, before), try weigh(ship, after))
+  claim (result is not none)
+    == (guide.is_fully_read(ship, before) and guide.is_settled(ship, after))
+
+  if not guide.missing(ship, before).is_empty() { return none }
+  if not guide.requests(ship, after).is_empty() { return none }
+  (light, loaded) = (weigh(ship, before), weigh(ship, after))
   Calculation { before: light, after: loaded, cargo: loaded.net - light.net }
 }
 
@@ -73,6 +86,15 @@ pub spec fn floats_as_read(ship: Ship, survey: Survey, weighing: Weighing) -> Bo
     and (every doubt: Doubt { weighing.doubts.has(doubt) == line.raises(ship, doubt) })
     and displaced.is_looked_up(ship, line)
     and displaced.follows_formulas(ship, line)
+}
+
+// Rule 10. The points that are listed are exactly those that the survey would otherwise owe.
+pub spec fn shows_waived_repeats(ship: Ship, survey: Survey, weighing: Weighing) -> Bool {
+  opaque
+  every point: Point {
+    guide.is_owed(ship, survey, point)
+      == any waived in weighing.unrepeated { waived.point == point }
+  }
 }
 
 // Rule 2. Each of the ship's tanks has its own line, at the level that this survey found.
@@ -103,27 +125,23 @@ spec fn is_density_of(tank: Tank, survey: Survey, density: Density) -> Bool {
   }
 }
 
-fn weigh(ship: Ship, survey: Survey) -> Weighing? {
-  claim (result is not none) == guide.requests(ship, survey).is_empty()
-  claim if result is some(found) { accounts_for_every_tank(ship, survey, found) }
-  claim if result is some(found) { floats_as_read(ship, survey, found) }
-
-  if guide.requests(ship, survey).is_empty() { weigh_settled(ship, survey) } else { none }
-}
-
-fn weigh_settled(ship: Ship, survey: Survey) -> Weighing {
-  proved require guide.is_settled(ship, survey)
+fn weigh(ship: Ship, survey: Survey) -> Weighing {
+  proved require guide.is_fully_read(ship, survey)
   claim accounts_for_every_tank(ship, survey, result)
   claim floats_as_read(ship, survey, result)
+  claim shows_waived_repeats(ship, survey, result)
 
   line = waterline.of(ship, survey.drafts() else panic("a complete survey has six drafts"))
   water = survey.value(:water_density) else panic("a complete survey has the water's density")
   displaced = displacement.of(ship, line, WaterDensity(as_density(water)))
   tanks = ship.tanks.map(tank => weigh_tank(tank, survey))
   tanks_total = tanks.sum(tank => tank.weight)
+  unrepeated = guide.requests(ship, survey)
+    .map(request => Unrepeated { point: request.point, reason: request.reason.code() })
   Weighing {
     waterline: line,
     doubts: line.doubts(ship),
+    unrepeated,
     displacement: displaced,
     tanks,
     tanks_total,
@@ -164,10 +182,10 @@ pub fn requests_within_tables(ship: Ship, survey: Survey) -> List<guide.Request>
 }
 
 pub fn weigh_within_tables(ship: Ship, survey: Survey) -> Weighing {
-  proved require survey.fits(ship) and guide.is_settled(ship, survey)
+  proved require survey.fits(ship) and guide.is_fully_read(ship, survey)
   claim never panics
 
   proof figures_fit(ship, survey)
-  proof guide.settled_has_every_figure(ship, survey)
-  weigh_settled(ship, survey)
+  proof guide.fully_read_has_every_figure(ship, survey)
+  weigh(ship, survey)
 }

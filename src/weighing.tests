@@ -38,9 +38,17 @@ test "there's no weight if any reading after loading is left out, even an empty 
   expect calculate(heron(), survey_of(before_loading), after) is none
 }
 
-test "there's no weight while a tank's densities disagree" {
+test "there's no weight while a tank's densities disagree after loading" {
+  after = survey_of(before_loading).with_reading(heron(), :tank_density("Ballast"), 1.01)
+  expect calculate(heron(), survey_of(before_loading), after) is none
+}
+
+test "if they disagree before loading, the last one counts" {
   before = survey_of(before_loading).with_reading(heron(), :tank_density("Ballast"), 1.01)
-  expect calculate(heron(), before, survey_of(after_loading)) is none
+  found = calculate(heron(), before, survey_of(after_loading)) else panic("it's complete")
+  expect found.before.tanks[0].density == 1.01
+  expect found.before.unrepeated
+    == [Unrepeated { point: :tank_density("Ballast"), reason: "disagreement" }]
 }
 
 test "there's no weight until every repeat that a list calls for is in" {

@@ -755,3 +755,23 @@ test "with the cargo aboard, a tank's missing density before loading is still ow
     expect team.calculation().json_at("cargo") == "2717.142"
   })
 }
+
+test "a weight from tanks that outweigh the ship can be read and disputed, but not confirmed"
+    with scenarios {
+  with_server(() => {
+    team = surveyed_barge(barge_json.replace("180", "18000"))
+    found = team.calculation()
+    expect found.json_at("before.net") == "-10353.160" and found.json_at("cargo") == "14077.392"
+
+    history = team.clerk.get("{team.job}/history").body
+    for party in [team.surveyor, team.officer] {
+      refusal = team.confirm(party, team.revision())
+      expect refusal.status() == 409 and refusal.text_at("error") == "impossible_weight"
+    }
+
+    expect team.clerk.get("{team.job}/history").body == history
+    expect team.sheet()
+      .contains("CAN'T BE CONFIRMED\n  The net weight before loading is zero or less")
+    expect team.dispute(team.officer, team.revision(), "Too heavy.").text_at("status") == "disputed"
+  })
+}

@@ -249,6 +249,7 @@ pub fn Job.answer(
   }
 
   claim if succeeds and verdict is :confirmed { result.cargo > 0 }
+  claim if succeeds and verdict is :confirmed { @displaces_more_than(ship, result.cargo) }
   claim every other: Party {
     other == party or @answer_of(other) == (old self).answer_of(other)
   }
@@ -271,6 +272,12 @@ pub fn Job.answer(
 spec fn Job.weighs(self, ship: Ship, cargo: Tonnes) -> Bool {
   opaque
   @calculation(ship)?.cargo == cargo
+}
+
+// No ship carries as much as it weighs with its cargo aboard.
+spec fn Job.displaces_more_than(self, ship: Ship, cargo: Tonnes) -> Bool {
+  opaque
+  @calculation(ship) is some(found) and found.after.displacement.total > cargo
 }
 
 pub type Status = surveying_before | surveying_after | awaiting_answers | disputed | agreed

@@ -1,10 +1,6 @@
 # Notes
 
 ## Open questions about the spec
-- **Should an impossible weight be confirmable?** Today it is. If a tank's table is in the wrong
-  unit, the tanks can outweigh the ship, and the cargo then exceeds the loaded ship's displacement.
-  We could refuse to confirm a net weight below zero, but a barge whose table gives deadweight can
-  rightly have one.
 - **Should water that's layered be averaged?** The second sample is from another depth, yet the last
   two have to agree. So samples of 1.000, 1.020 and 1.020 give 1.020.
 - **Should tank tables have trim and list columns?** The spec has only level against volume, so a

@@ -81,6 +81,10 @@ perpendiculars. Each of `marks` is measured from its own perpendicular or from m
 from midships. All four are **positive aft**. `tpc` is tonnes per centimetre of draft, and `mtc` is
 the moment in tonne-metres that changes the trim by a centimetre. A tank may have a fixed `density`.
 
+The hydrostatic table must give **full displacement, and not deadweight**. If either survey's net
+weight is zero or less, confirming gets 409 `impossible_weight`, and the sheet says why. The
+calculation can still be read and disputed, and answers that were already given stand.
+
 ## What the surveyor is asked for
 
 The six drafts, two samples of the water's density, and every tank's level. A tank that isn't empty
@@ -133,8 +137,9 @@ the difference between the two surveys. Each figure comes from the rounded figur
   survey after loading takes its first reading only once the one before is complete.
 - Any change to its readings clears both answers and makes a new revision.
 - An answer is only taken for the current revision and its cargo weight, and leaves the other
-  party's alone. Such an answer is always taken, unless it confirms a weight of zero or less. Saving
-  it is still subject to the limit on entries, below.
+  party's alone. Such an answer is always taken, unless it confirms a cargo or a net weight of zero
+  or less, which is always refused. Saving it is still subject to the limit on entries, below.
+- A confirmation is only taken for a cargo that weighs less than the loaded ship displaces.
 - Its requests are those of the first survey that owes any, under that survey's name. Its
   calculation weighs each of its two surveys in its own place, and is there whenever neither owes any.
 - It's `agreed` exactly when nothing is owed and both parties confirmed its current revision, and

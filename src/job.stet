@@ -221,7 +221,7 @@ pub fn Job.answer_of(self, party: Party) -> Answer? {
   }
 }
 
-pub type AnswerRefusal = stale_revision | incomplete | no_cargo
+pub type AnswerRefusal = stale_revision | incomplete | impossible_weight | no_cargo
 
 // `revision` is that of the calculation which the party saw. They may change their answer later.
 pub fn Job.answer(
@@ -243,13 +243,17 @@ pub fn Job.answer(
   claim every cargo: Tonnes {
     if revision == old @revision
         and (old self).weighs(ship, cargo)
-        and (cargo > 0 or verdict is :disputed(_)) {
+        and ((cargo > 0 and not (old self).is_impossible(ship)) or verdict is :disputed(_)) {
       succeeds
     }
   }
 
   claim if succeeds and verdict is :confirmed { result.cargo > 0 }
   claim if succeeds and verdict is :confirmed { @displaces_more_than(ship, result.cargo) }
+  claim if revision == old @revision and verdict is :confirmed and (old self).is_impossible(ship) {
+    fails AnswerRefusal.impossible_weight
+  }
+
   claim every other: Party {
     other == party or @answer_of(other) == (old self).answer_of(other)
   }
@@ -257,9 +261,16 @@ pub fn Job.answer(
   claim if fails { identical(self, old self) }
 
   if revision != @revision { fail AnswerRefusal.stale_revision }
-  cargo = @calculation(ship)?.cargo else fail AnswerRefusal.incomplete
-  if verdict is :confirmed and cargo <= 0 { fail AnswerRefusal.no_cargo }
-  answer = Answer { verdict, revision, cargo, at: now }
+  found = @calculation(ship) else fail AnswerRefusal.incomplete
+  if verdict is :confirmed {
+    if found.before.is_impossible() or found.after.is_impossible() {
+      fail AnswerRefusal.impossible_weight
+    }
+
+    if found.cargo <= 0 { fail AnswerRefusal.no_cargo }
+  }
+
+  answer = Answer { verdict, revision, cargo: found.cargo, at: now }
   match party {
     :surveyor => @surveyor_answer = answer
     :officer => @officer_answer = answer
@@ -272,6 +283,11 @@ pub fn Job.answer(
 spec fn Job.weighs(self, ship: Ship, cargo: Tonnes) -> Bool {
   opaque
   @calculation(ship)?.cargo == cargo
+}
+
+spec fn Job.is_impossible(self, ship: Ship) -> Bool {
+  opaque
+  @calculation(ship) is some(found) and min(found.before.net, found.after.net) <= 0
 }
 
 // No ship carries as much as it weighs with its cargo aboard.

@@ -756,6 +756,29 @@ test "with the cargo aboard, a tank's missing density before loading is still ow
   })
 }
 
+test "a net weight of zero in either survey is impossible, and one of a kilogram isn't"
+    with scenarios {
+  with_server(() => {
+    // The full tank holds as much as the barge displaces, or a kilogram less.
+    (stage, volume, net, refusal) = each(
+      ("before", "1121.840", "0.000", "impossible_weight"),
+      ("before", "1121.839", "0.001", ""),
+      ("after", "3724.232", "0.000", "impossible_weight"),
+      ("after", "3724.231", "0.001", "no_cargo"),
+    )
+
+    team = surveyed_barge(barge_json.replace("180", volume))
+    _ = team.correct("before", "tank_level:Forepeak", 1, 0)
+    _ = team.correct(stage, "tank_level:Forepeak", 1, 4)
+    for _ in 0..2 { _ = team.record(stage, "tank_density:Forepeak", 1) }
+    expect team.calculation().json_at("{stage}.net") == net
+
+    reply = team.confirm(team.officer, team.revision())
+    expect refusal == if reply.status() == 201 { "" } else { reply.text_at("error") }
+    expect team.sheet().contains("{stage} loading is zero or less") == (net == "0.000")
+  })
+}
+
 test "a weight from tanks that outweigh the ship can be read and disputed, but not confirmed"
     with scenarios {
   with_server(() => {

@@ -43,6 +43,10 @@ pub fn of_answer(refusal: AnswerRefusal) -> Error {
       code: "stale_revision",
     )
     :incomplete => incomplete()
+    :impossible_weight => error.conflict(
+      "a survey's net weight is zero or less, so check the readings and the ship's tables",
+      code: "impossible_weight",
+    )
     :no_cargo => error.conflict("the ship is no heavier after loading", code: "no_cargo")
   }
 }

@@ -10,6 +10,7 @@ pub fn text(job: Job, ship: Ship, calculation: Calculation) -> Text {
     particulars(job, ship),
     workings(ship, calculation),
     cargo(calculation),
+    impossible_weights(calculation),
     remarks(calculation),
     waived_repeats(calculation),
     answers(job),
@@ -100,6 +101,14 @@ fn cargo(calculation: Calculation) -> Text {
   ]
 
   "CARGO (t)\n" + unicode.format_table(rows, [:left, :right])
+}
+
+fn impossible_weights(calculation: Calculation) -> Text {
+  why = "is zero or less, so a reading or one of the ship's tables is wrong."
+  var lines = List<Text>()
+  if calculation.before.is_impossible() { lines.push("  The net weight before loading {why}\n") }
+  if calculation.after.is_impossible() { lines.push("  The net weight after loading {why}\n") }
+  section_if_any("AN IMPOSSIBLE WEIGHT, WHICH CAN'T BE CONFIRMED", lines)
 }
 
 fn remarks(calculation: Calculation) -> Text {

@@ -37,6 +37,9 @@ pub type Weighing {
   claim @tanks_total == @tanks.sum(tank => tank.weight)
   claim @net == @displacement.total - @tanks_total
 
+// Even an empty ship weighs something, so a table or a reading must be wrong.
+pub fn Weighing.is_impossible(self) -> Bool { @net <= 0 }
+
 pub type Calculation {
   pub readonly before: Weighing,
   pub readonly after: Weighing,

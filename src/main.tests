@@ -798,3 +798,20 @@ test "a weight from tanks that outweigh the ship can be read and disputed, but n
     expect team.dispute(team.officer, team.revision(), "Too heavy.").text_at("status") == "disputed"
   })
 }
+
+test "each sample of the water is asked for at half the midships draft" with scenarios {
+  with_server(() => {
+    team = open_job("sam", barge_json)
+    replies = [
+      team.surveyor.get(team.job),
+      team.record("before", "water_density", 1),
+      team.record("before", "water_density", 1.02),
+    ]
+
+    for reply in replies {
+      expect reply.text_at("requests.6.point") == "water_density"
+      prompt = reply.text_at("requests.6.prompt")
+      expect prompt.contains("half the midships draft") and not prompt.contains("another depth")
+    }
+  })
+}

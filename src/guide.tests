@@ -37,6 +37,10 @@ test "the water is sampled twice" {
   expect owed(survey_of(before_loading[..7]))[0] == "water_density second_sample"
 }
 
+test "whatever its reason, a request for the water names the same depth" (reason: Reason) {
+  expect Request { point: :water_density, reason }.prompt().contains("half the midships draft")
+}
+
 test "a tank's density is asked for unless it's empty or the tables give it" {
   expect owed(survey_of(before_loading[..9]))
     == ["tank_density:Ballast unread", "tank_level:Fuel unread"]

@@ -1,8 +1,6 @@
 # Notes
 
 ## Open questions about the spec
-- **Should water that's layered be averaged?** The second sample is from another depth, yet the last
-  two have to agree. So samples of 1.000, 1.020 and 1.020 give 1.020.
 - **Should tank tables have trim and list columns?** The spec has only level against volume, so a
   level isn't corrected for tilt. Tilt only makes the service ask for the level again.
 - **Is discharge in scope?** The spec speaks only of loading. A cargo weight of zero or less is

@@ -88,7 +88,8 @@ calculation can still be read and disputed, and answers that were already given 
 ## What the surveyor is asked for
 
 The six drafts, two samples of the water's density, and every tank's level. A tank that isn't empty
-needs its density too, unless the tables give it. Then come the repeats:
+needs its density too, unless the tables give it. Every sample of the water is taken at half the
+midships draft, so layered water isn't averaged. Then come the repeats:
 
 | If | Read again |
 |-|-|

@@ -187,14 +187,15 @@ pub fn Reason.code(self) -> Str {
 pub fn Request.prompt(self) -> Text {
   task = match @point {
     :draft(mark) => "Read the draft {mark.words}"
-    :water_density => "Measure the density of the water alongside"
+    :water_density =>
+      "Sample the water alongside at half the midships draft, and measure its density"
     :tank_level(tank) => "Sound the tank {tank}"
     :tank_density(tank) => "Measure the density of what's in the tank {tank}"
   }
 
   match @reason {
     :unread => "{task}."
-    :second_sample => "{task} again, with a sample from another depth."
+    :second_sample => "{task} again. It takes two samples that agree."
     :disagreement => {
       tolerance = @point.tolerance().text().without_trailing_zeros()
       "{task} again. The last two readings differ by more than {tolerance} {@point.unit()}."

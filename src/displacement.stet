@@ -2,6 +2,7 @@
 // code. Each figure is rounded once, and the next is worked out from the rounded one. So anyone can
 // repeat the calculation from what's printed.
 import json { Json }
+import server/store
 import ./lookup
 import ./rounding { is_nearest }
 import ./ship { HydrostaticRow, Immersion, Ship, TrimMoment }
@@ -31,6 +32,7 @@ pub type Displacement {
       + @density_correction
 
 pub Displacement is Json
+pub Displacement is store.Row
 
 // The MTC at two drafts that are a metre apart.
 pub data MtcSpan { low_draft: Depth, low_mtc: TrimMoment, high_draft: Depth, high_mtc: TrimMoment }

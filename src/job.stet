@@ -33,6 +33,7 @@ pub type Job {
   pub readonly revision: Int = 0,  // counts the readings and corrections
   pub readonly surveyor_answer: Answer? = none,
   pub readonly officer_answer: Answer? = none,
+  pub readonly kept: Calculation? = none,  // as it was when this revision was first answered
 }
   // Rule 5. An answer is always to the current revision, and any change to a reading makes a new
   // one.
@@ -43,6 +44,17 @@ pub type Job {
         and identical(@after, old @after)
         and @revision == old @revision)
       or (@revision > old @revision and @surveyor_answer is none and @officer_answer is none)
+  }
+
+  // Rule 8. Both answers are to the kept figures, which last as long as their revision.
+  claim if @kept is some(figures) {
+    (@surveyor_answer is not none or @officer_answer is not none)
+      and (if @surveyor_answer is some(answer) { answer.cargo == figures.cargo })
+      and (if @officer_answer is some(answer) { answer.cargo == figures.cargo })
+  }
+
+  claim every method {
+    (old @kept) is none or @revision > old @revision or identical(@kept, old @kept)
   }
 
 pub Job is store.Row
@@ -57,25 +69,29 @@ pub fn Job.new(take terms: Terms) -> Job {
 // Rule 1, for both surveys.
 pub spec fn Job.fits(self, ship: Ship) -> Bool { @before.fits(ship) and @after.fits(ship) }
 
+pub fn Job.is_answered(self) -> Bool { @surveyor_answer is not none or @officer_answer is not none }
+
 // Rule 10. The unloaded ship can't be read again once the survey after loading has begun.
 spec fn Job.waives_repeats(self, stage: Stage) -> Bool {
   stage is :before and not @after.readings.is_empty()
 }
 
 spec fn Job.owes(self, ship: Ship, stage: Stage, point: Point) -> Bool {
-  if @waives_repeats(stage) {
-    guide.is_missing(ship, @survey(stage), point)
-  } else {
-    guide.is_owed(ship, @survey(stage), point)
-  }
+  not @is_answered()
+    and if @waives_repeats(stage) {
+      guide.is_missing(ship, @survey(stage), point)
+    } else {
+      guide.is_owed(ship, @survey(stage), point)
+    }
 }
 
 spec fn Job.has_finished(self, ship: Ship, stage: Stage) -> Bool {
-  if @waives_repeats(stage) {
-    guide.is_fully_read(ship, @survey(stage))
-  } else {
-    guide.is_settled(ship, @survey(stage))
-  }
+  @is_answered()
+    or if @waives_repeats(stage) {
+      guide.is_fully_read(ship, @survey(stage))
+    } else {
+      guide.is_settled(ship, @survey(stage))
+    }
 }
 
 spec fn Job.is_complete(self, ship: Ship) -> Bool {
@@ -104,6 +120,9 @@ pub fn Job.work_left(self, ship: Ship) -> (Stage, List<Request>)? {
     every request in requests { request.reason is :unread | :second_sample }
   }
 
+  // An answered revision stays complete, even if this release's tolerances are tighter.
+  if @is_answered() { return none }
+
   for_before = if @after.readings.is_empty() {
     guide.requests(ship, @before)
   } else {
@@ -117,8 +136,9 @@ pub fn Job.work_left(self, ship: Ship) -> (Stage, List<Request>)? {
 
 // Returns none while there's work left.
 pub fn Job.calculation(self, ship: Ship) -> Calculation? {
-  claim (result is not none) == @is_complete(ship)
-  claim if result is some(found) {
+  claim if @is_answered() { identical(result, @kept) }
+  claim if not @is_answered() { (result is not none) == @is_complete(ship) }
+  claim if not @is_answered() and result is some(found) {
     accounts_for_every_tank(ship, @before, found.before)
       and accounts_for_every_tank(ship, @after, found.after)
       and floats_as_read(ship, @before, found.before)
@@ -127,7 +147,7 @@ pub fn Job.calculation(self, ship: Ship) -> Calculation? {
       and found.after.unrepeated.is_empty()
   }
 
-  weighing.calculate(ship, @before, @after)
+  if @is_answered() { @kept } else { weighing.calculate(ship, @before, @after) }
 }
 
 pub fn Job.survey(self, stage: Stage) -> read Survey {
@@ -190,13 +210,14 @@ pub fn Job.correct(
   replaced
 }
 
-// This is the next revision of `was`. It has no answers, and the same readings at every other
-// point.
+// This is the next revision of `was`. It has no answers or kept figures, and the same readings at
+// every other point.
 pub spec fn Job.revises(self, was: Job, stage: Stage, point: Point) -> Bool {
   identical(@terms, was.terms)
     and @revision == was.revision + 1
     and @surveyor_answer is none
     and @officer_answer is none
+    and @kept is none
     and match stage {
       :before => @before.differs_only_at(was.before, point) and identical(@after, was.after)
       :after => @after.differs_only_at(was.after, point) and identical(@before, was.before)
@@ -212,6 +233,7 @@ fn Job.revise(edit self, stage: Stage, take revised: Survey) {
   @revision += 1
   @surveyor_answer = none
   @officer_answer = none
+  @kept = none
 }
 
 pub fn Job.answer_of(self, party: Party) -> Answer? {
@@ -240,6 +262,7 @@ pub fn Job.answer(
   claim identical(@terms, old @terms) and @revision == old @revision
   claim if succeeds { result.revision == revision and result.at == now }
   claim if succeeds { @weighs(ship, result.cargo) }
+  claim if succeeds { @kept is some(figures) and (old self).shows(ship, figures) }
   claim every cargo: Tonnes {
     if revision == old @revision
         and (old self).weighs(ship, cargo)
@@ -271,6 +294,7 @@ pub fn Job.answer(
   }
 
   answer = Answer { verdict, revision, cargo: found.cargo, at: now }
+  @kept = found
   match party {
     :surveyor => @surveyor_answer = answer
     :officer => @officer_answer = answer
@@ -279,7 +303,12 @@ pub fn Job.answer(
   answer
 }
 
-// It's opaque so that the proofs of `State.rules` don't search the whole calculation.
+// These are opaque so that the proofs of `State.rules` don't search the whole calculation.
+spec fn Job.shows(self, ship: Ship, figures: Calculation) -> Bool {
+  opaque
+  identical(@calculation(ship), some(figures))
+}
+
 spec fn Job.weighs(self, ship: Ship, cargo: Tonnes) -> Bool {
   opaque
   @calculation(ship)?.cargo == cargo

@@ -100,3 +100,32 @@ test "a ship that's no heavier has no cargo to confirm" {
   expect job.say(:officer, :confirmed) fails :no_cargo
   job.say(:officer, :disputed("The surveys are the wrong way round."))
 }
+
+// Other tables stand in for a later release. These change the cargo, as a new formula would.
+fn heron_in_fresher_water() -> Ship { Ship { ..heron(), table_density: 1.02 } }
+
+// By these the loaded ship lists, as it might under a tighter tolerance.
+fn narrow_heron() -> Ship { Ship { ..heron(), breadth: 1 } }
+
+test "either party's answer keeps the figures and the status, and the other answers the same" {
+  (first, second) = each((Party.surveyor, Party.officer), (Party.officer, Party.surveyor))
+  later = each(heron_in_fresher_water(), narrow_heron())
+  var job = surveyed_job()
+  seen = job.calculation(heron())
+  expect job.calculation(later) != seen
+
+  job.say(first, each(Verdict.confirmed, Verdict.disputed("Too light.")))
+  expect job.calculation(later) == seen and job.status(later) == job.status(heron())
+  expect job.answer(later, second, job.revision, :confirmed, Moment.epoch()).cargo == seen?.cargo
+  expect job.calculation(later) == seen
+}
+
+test "a reading or a correction has the figures worked out afresh, even with the same value" {
+  later = each(heron_in_fresher_water(), narrow_heron())
+  var repeated = agreed_job(), corrected = agreed_job()
+  repeated.record(later, :after, :water_density, 1.02)
+  _ = corrected.correct(later, :after, :water_density, 1, 1.02)
+  for job in [repeated, corrected] {
+    expect job.calculation(later) == surveyed_job().calculation(later)
+  }
+}

@@ -361,6 +361,7 @@ fn stored_bytes() -> Int {
 
 // How much the store grows for a confirmation that can be retried.
 fn Team.bytes_to_confirm(self, key: Int) -> Int {
+  _ = @confirm(@surveyor, @revision())  // A revision's first answer also saves its figures.
   was = stored_bytes()
   expect @confirm(with_key(@officer, key), @revision()).status() == 201
   stored_bytes() - was

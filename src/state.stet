@@ -136,6 +136,13 @@ pub State is saved_state.Stored {
     kept_own_answers = tx.keeps_rule("each party answers only for themselves", own_answers)
     proved require kept_own_answers
 
+    same_figures = all_job_edits(before, after, (was, now) => {
+      was.kept is none or is_cleared(was, now) or now.kept == was.kept
+    })
+
+    kept_same_figures = tx.keeps_rule("answered figures last until the next revision", same_figures)
+    proved require kept_same_figures
+
     fixed_history = history.all_old_rows(before.history, _ => false)
     kept_fixed_history = tx.keeps_rule("history is never rewritten", fixed_history)
     proved require kept_fixed_history

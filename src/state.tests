@@ -120,6 +120,25 @@ test "changing a reading clears both answers" {
   expect broken.contains("clears both answers")
 }
 
+test "answered figures last until the next revision" {
+  var before = sample_state()
+  confirm_as(edit before, :officer)
+  expect broken_rule_from(before, "sam", state => confirm_as(edit state, :surveyor)) == ""
+  expect broken_rule_from(before, "sam", add_reading) == ""
+
+  var reworked = surveyed_job()
+  _ = reworked.answer(
+    Ship { ..heron(), table_density: 1.02 },
+    :officer,
+    21,
+    :confirmed,
+    Moment.epoch(),
+  )
+  broken =
+    broken_rule_from(before, "olga", state => state.jobs.put("wheat", Private("wheat", reworked)))
+  expect broken.contains("answered figures last")
+}
+
 test "history is never rewritten" {
   expect broken_rule("clerk", state => state.history.remove(("wheat", 0)))
     .contains("never rewritten")

@@ -1,5 +1,6 @@
 // The worked calculation. Its types can't hold figures that don't add up.
 import json { Json }
+import server/store
 import ./displacement { Displacement }
 import ./guide
 import ./lookup
@@ -49,6 +50,10 @@ pub type Calculation {
 
 pub Weighing is Json { writes_null = true }
 pub Calculation is Json
+
+// A job keeps the calculation that was answered.
+pub Weighing is store.Row
+pub Calculation is store.Row
 
 // Returns none until both surveys are complete. The cargo is aboard by then, so the one before
 // loading owes no repeats.

@@ -13,6 +13,10 @@ It listens on `HOST` and `PORT` (127.0.0.1:8080), and keeps its data in the fold
 To add another clerk, start it with a password and a name that no account has. Surveyors and officers
 make their own accounts, and see nothing until a clerk names them on a job.
 
+Back up the data before you upgrade from a release that didn't save answered figures. The first start
+saves them for each job that's already answered, and that release then can't open the data. If a job's
+readings no longer come to the cargo that was answered, the server says so and doesn't start.
+
 This surveys a barge, with curl and jq:
 
 ```sh
@@ -109,6 +113,9 @@ drafts to the perpendiculars, and looks up their quarter mean. It then makes the
 corrections, the list correction and the density correction, and takes off the tanks. The cargo is
 the difference between the two surveys. Each figure comes from the rounded figures above it.
 
+A revision's first answer saves its calculation. It then keeps those figures and its status, whatever
+a later release does to a formula or a tolerance, until there's a new reading or a correction.
+
 ## How the rules are checked
 
 **Proved of the calculation**
@@ -141,8 +148,11 @@ the difference between the two surveys. Each figure comes from the rounded figur
   party's alone. Such an answer is always taken, unless it confirms a cargo or a net weight of zero
   or less, which is always refused. Saving it is still subject to the limit on entries, below.
 - A confirmation is only taken for a cargo that weighs less than the loaded ship displaces.
-- Its requests are those of the first survey that owes any, under that survey's name. Its
-  calculation weighs each of its two surveys in its own place, and is there whenever neither owes any.
+- Until it's answered, its requests are those of the first survey that owes any, under that survey's
+  name. Its calculation weighs each of its two surveys in its own place, and is there whenever
+  neither owes any.
+- An answer keeps the calculation as it stood. Until the next revision the job owes nothing, that's
+  its calculation, and both answers are to its cargo.
 - It's `agreed` exactly when nothing is owed and both parties confirmed its current revision, and
   `disputed` exactly when nothing is owed and either disputes it.
 - It's handed to a route for each of its parties and any clerk. Anyone else who asks for it is
@@ -155,9 +165,10 @@ the difference between the two surveys. Each figure comes from the rounded figur
   keeps its ship and its parties.
 - Only the surveyor changes readings, which clears both answers, and each party answers only for
   themselves.
-- Each change to a job adds one entry to its history. That says exactly what changed, who changed it
-  and when, and there's no entry for something that didn't happen. That it keeps the reason given
-  for a correction is only tested.
+- A job's kept figures don't change until its next revision.
+- Each change to a job adds one entry to its history, except for saving an old job's figures. That
+  says exactly which reading or answer changed, who changed it and when, and there's no entry for
+  something that didn't happen. That it keeps the reason given for a correction is only tested.
 
 All but the first of those are also checked as each change is saved. The proofs trust sign-in and
 the store, and they stop at the routes: they don't say what a route reads from a request, which ship
@@ -174,6 +185,9 @@ they're sent.
   water that's lighter and heavier than the table's.
 - The routes save what was sent, and show each answer under the right party. Generated sequences of
   soundings, corrections, answers and power cuts are compared with a plain model.
+- Jobs that were answered before figures were kept get the ones that were answered. test/upgrade.py
+  starts on that release's data, and src/old_jobs.tests compares 500 calculations with that
+  release's, to catch an edit to a formula or a tolerance.
 - A retry with the same key changes nothing, and shows the job as it is now.
 - No reply to an outsider, including their list of jobs, depends on someone else's job.
 - Races between the parties, crashes and disk faults, and the largest ship (test/largest.py, and

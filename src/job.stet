@@ -303,6 +303,20 @@ pub fn Job.answer(
   answer
 }
 
+// For a job that was answered before figures were kept. Returns none unless its readings still come
+// to the cargo that was answered.
+pub fn Job.with_answered_figures(self, ship: Ship) -> Job? {
+  require @is_answered()
+  claim if result is some(job) {
+    job.kept is not none and identical(job, Job { ..self, kept: job.kept })
+  }
+
+  figures = try weighing.calculate(ship, @before, @after)
+  if @surveyor_answer is some(answer) and answer.cargo != figures.cargo { return none }
+  if @officer_answer is some(answer) and answer.cargo != figures.cargo { return none }
+  Job { ..self, kept: figures }
+}
+
 // These are opaque so that the proofs of `State.rules` don't search the whole calculation.
 spec fn Job.shows(self, ship: Ship, figures: Calculation) -> Bool {
   opaque

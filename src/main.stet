@@ -14,12 +14,18 @@ import ./access
 import ./accounts
 import ./calculation_routes
 import ./job_routes
+import ./old_jobs
 import ./ship_routes
 import ./state { clerk_role, database }
 import ./survey_routes
 
-// A stored job can only be read by way of the test in access.stet, or by the rules on a change.
-claim never uses private_rows.read_as except [access.admit, state.State.rules]
+// A stored job can only be read by way of the test in access.stet, by the rules on a change, or to
+// give it its figures as the server starts.
+claim never uses private_rows.read_as except [
+  access.admit,
+  state.State.rules,
+  old_jobs.keep_figures,
+]
 
 fn add_routes(edit router: http.Router<Text>) {
   accounts.add_routes(edit router)
@@ -50,6 +56,7 @@ fn main() {
   // Check the settings first, since opening the data may upgrade it, and that can't be undone.
   http_config.validate(host)
   with saved_state.Store = database.open() {
+    old_jobs.keep_figures()
     members.add_admin_from_env("CLERK_NAME", "CLERK_PASSWORD", database, role: clerk_role)
     cores.each(config.core_count(port), _ => {
       http.serve(

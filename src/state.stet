@@ -147,8 +147,13 @@ pub State is saved_state.Stored {
     kept_fixed_history = tx.keeps_rule("history is never rewritten", fixed_history)
     proved require kept_fixed_history
 
-    is_recorded = jobs.all_changes(before.jobs, (id, was, _) => {
-      was is none or history.count_under(id) > before.history.count_under(id)
+    is_recorded = jobs.all_changes(before.jobs, (id, was, now) => {
+      reader = private_rows.read_as(id)
+      was is none
+        or history.count_under(id) > before.history.count_under(id)
+        or (was?.read(reader) is some(old_job)
+          and now?.read(reader) is some(new_job)
+          and only_gains_figures(old_job, new_job))
     })
 
     kept_is_recorded = tx.keeps_rule("each edit of a job adds to its history", is_recorded)
@@ -204,6 +209,16 @@ inline fn all_job_edits(before: State, after: State, rule: fn(Job, Job) -> Bool)
 
 fn has_same_readings(was: Job, now: Job) -> Bool {
   now.before == was.before and now.after == was.after
+}
+
+// What old_jobs.stet does to a job. Nothing was read or answered, so there's no entry for it.
+fn only_gains_figures(was: Job, now: Job) -> Bool {
+  was.kept is none
+    and now.kept is not none
+    and has_same_readings(was, now)
+    and now.revision == was.revision
+    and now.surveyor_answer == was.surveyor_answer
+    and now.officer_answer == was.officer_answer
 }
 
 fn id_of(terms: Terms, party: Party) -> Str {

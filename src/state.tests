@@ -153,6 +153,15 @@ test "each edit of a job adds to its history" {
   expect broken.contains("adds to its history")
 }
 
+test "so does a first answer, though it also gives the job its figures" {
+  broken = broken_rule("olga", state => {
+    confirm_as(edit state, :officer)
+    state.history.remove(("wheat", 1))
+  })
+
+  expect broken.contains("adds to its history")
+}
+
 test "a job starts with no readings or answers" {
   expect broken_rule("clerk", state => state.jobs.insert("other", Private("other", surveyed_job())))
     .contains("starts with no readings")

@@ -1,50 +1,14 @@
 #!/usr/bin/env python3
 """Surveys the largest ship through the built server, and checks that the agreed weight is still
 there after a kill. With --fill-quota, the surveyor also makes as many entries as they may."""
-import http.client
-import json
-import os
-import subprocess
 import sys
-import time
 from decimal import Decimal
+
+from built_server import call, call_json, encode, slowest, start
 
 TANKS, TANK_ROWS, DRAFT_ROWS = 200, 1_440, 2_501
 MAX_BODY, MAX_ENTRIES = 8 << 20, 10_000
 FILLS_QUOTA = "--fill-quota" in sys.argv
-slowest = {}
-
-
-def start():
-    settings = {**os.environ, "CLERK_NAME": "clerk", "CLERK_PASSWORD": "clerk password"}
-    server = subprocess.Popen([os.environ["PROGRAM"]], env=settings, stdout=subprocess.PIPE)
-    assert server.stdout.readline(), "the server didn't start"
-    return server
-
-
-def encode(body):
-    return json.dumps(body, separators=(",", ":"))
-
-
-def call(token, path, body=None, status=None):
-    connection = http.client.HTTPConnection("127.0.0.1", int(os.environ["PORT"]), timeout=60)
-    headers = {"Content-Type": "application/json"}
-    if token:
-        headers["Authorization"] = f"Bearer {token}"
-    method, sent = ("GET", None) if body is None else ("POST", encode(body))
-    began = time.monotonic()
-    connection.request(method, path, sent, headers)
-    reply = connection.getresponse()
-    text = reply.read().decode()
-    connection.close()
-    route = f"{method} " + "/".join(":id" if len(part) == 32 else part for part in path.split("/"))
-    slowest[route] = max(slowest.get(route, 0), time.monotonic() - began)
-    assert reply.status == status if status else reply.status < 300, (route, reply.status, text[:300])
-    return text
-
-
-def call_json(*arguments):
-    return json.loads(call(*arguments), parse_float=Decimal)
 
 
 def largest_ship():

@@ -1,0 +1,2 @@
+
+4148542203 52040 84 2 4190

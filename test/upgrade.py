@@ -1,0 +1,54 @@
+#!/usr/bin/env python3
+"""Starts the built server on data from the last release that kept no figures. old_release/ has that
+data, and the sheet that the release printed for each of its jobs. Parties answered those sheets, so
+don't update them. src/old_jobs.tests says what to do if a formula or a tolerance has changed.
+
+Gravel is README.md's example, and only its surveyor has confirmed it. Sand has every doubt, and is
+disputed. Slate has an impossible weight, which both parties confirmed."""
+import shutil
+from decimal import Decimal
+from pathlib import Path
+
+from built_server import call, call_json, start
+
+OLD_RELEASE = Path(__file__).parent / "old_release"
+WARNING = """
+AN IMPOSSIBLE WEIGHT, WHICH CAN'T BE CONFIRMED
+  The net weight before loading is zero or less, so a reading or one of the ship's tables is wrong.
+"""
+
+
+def expect_old_jobs(officer):
+    jobs = {job["cargo"]: job for job in call_json(officer, "/jobs")["items"]}
+    for cargo, status, answers in (("Gravel", "awaiting_answers", 1), ("Sand", "disputed", 1), ("Slate", "agreed", 2)):
+        path = f"/jobs/{jobs[cargo]['id']}"
+        job = call_json(officer, path)
+        assert job["status"] == status and not job["requests"], job
+        assert len(call_json(officer, f"{path}/history")["items"]) == job["revision"] + answers
+
+        sheet = (OLD_RELEASE / f"{cargo}.txt").read_text()
+        if cargo == "Slate":
+            sheet = sheet.replace("\nANSWERS", f"{WARNING}\nANSWERS")
+        assert call(officer, f"{path}/sheet") == sheet, f"the sheet for {cargo} has changed"
+    return f"/jobs/{jobs['Gravel']['id']}"
+
+
+def main():
+    shutil.copytree(OLD_RELEASE / "data", "data")
+    server = start()
+    try:
+        officer = call_json(None, "/login", {"name": "olga", "password": "a long password"})["token"]
+        expect_old_jobs(officer)
+
+        server.kill()
+        server.wait()
+        server = start()
+
+        gravel = expect_old_jobs(officer)
+        job = call_json(officer, f"{gravel}/confirm", {"revision": 19})
+        assert job["status"] == "agreed" and job["officer_answer"]["cargo"] == Decimal("2717.142")
+    finally:
+        server.kill()
+
+
+main()

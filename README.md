@@ -63,6 +63,7 @@ send $olga $job/sheet
 | Route | Who | Body or reply |
 |-|-|-|
 | `POST /join`, `/login` | anyone | `name` and `password`. The reply has a `token`, which `POST /logout` ends |
+| `POST /password` | signed in | `old_password` and `new_password`. The reply has a `token`, and the account's earlier ones end |
 | `POST /ships` | clerk | A ship, as above |
 | `GET /ships`, `/ships/:id` | clerk | The list, or one ship's tables |
 | `POST /jobs` | clerk | `ship_id`, `cargo`, and the account names `surveyor` and `officer` |

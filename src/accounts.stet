@@ -1,6 +1,6 @@
 // Signing up and logging in. Anyone may make an account, and it shows them nothing until a clerk
 // names it on a job. So the office needn't know a party's password. Nothing shows who made an
-// account, though, which NOTES.md puts to the owner.
+// account, though, so the office asks each party for theirs.
 import error
 import server/account
 import server/http { Anyone, NoLimit, Request, Response, SignedIn }
@@ -15,6 +15,7 @@ pub fn add_routes(edit router: http.Router<Text>) {
   router.with(members.slow, group => {
     group.write("POST /join", join)
     group.write("POST /login", log_in)
+    group.write("POST /password", change_password)
   })
 }
 
@@ -32,4 +33,18 @@ fn log_in(_: Anyone<NoLimit>, request: Request) -> Response {
 
 fn log_out(caller: SignedIn<Text>, request: Request) -> Response {
   members.log_out(request, caller, database)
+}
+
+// The library ends the account's tokens, and adds a new one to the reply.
+fn change_password(caller: SignedIn<Text>, request: Request) -> Response {
+  old_password = account.password_in(request, "old_password")
+  new_password = account.password_in(request, "new_password")
+  members.new_password(
+    request,
+    caller,
+    old_password,
+    new_password,
+    database,
+    (_, member) => http.json_of(200, member),
+  )
 }

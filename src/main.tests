@@ -21,9 +21,12 @@ fn sign_up(name: Str) -> TestClient {
   as_user(name).with_login(anonymous().post("/join", "name={name}&password={name}+password", :form))
 }
 
+fn try_log_in(name: Str, password: Str) -> Reply {
+  anonymous().post("/login", "name={name}&password={password}", :form)
+}
+
 fn log_in(name: Str) -> TestClient {
-  as_user(name)
-    .with_login(anonymous().post("/login", "name={name}&password={name}+password", :form))
+  as_user(name).with_login(try_log_in(name, "{name}+password"))
 }
 
 test "only a clerk loads a ship, and only with sound tables" with scenarios {
@@ -412,9 +415,11 @@ fn set_up_customer(name: Str) -> Customer {
   for stage in ["before", "after"] { _ = team.correct(stage, "tank_level:Fuel", 1, 4.2) }
   _ = team.dispute(team.officer, team.revision(), "Ask {name} to look again.")
   _ = team.confirm(team.surveyor, team.revision())
+  password = "{name} password"
+  surveyor = as_user(name).with_login(change_password(team.surveyor, password, password))
   spare = log_in(name)
   Customer {
-    people: [team.surveyor, team.officer],
+    people: [surveyor, team.officer],
     staff: [team.clerk],
     staff_only: ["/ships/*", "POST /jobs"],
     leavers: [(spare, spare.new_request("POST", "/logout", ""))],
@@ -437,6 +442,7 @@ fn Team.probe(self, outsider: TestClient) {
   _ = impostor.correct("after", "tank_level:Fuel", 2, 3)
   _ = @confirm(outsider, 21)
   _ = @dispute(outsider, 21, "Too light.")
+  _ = change_password(outsider, "sam password", "a-new-secret")
 }
 
 test "an outsider can't tell what's read or answered in a job" with scenarios {
@@ -814,5 +820,57 @@ test "each sample of the water is asked for at half the midships draft" with sce
       prompt = reply.text_at("requests.6.prompt")
       expect prompt.contains("half the midships draft") and not prompt.contains("another depth")
     }
+  })
+}
+
+fn change_password(client: TestClient, from: Str, to: Str) -> Reply {
+  client.post("/password", json.object().put("old_password", from).put("new_password", to).finish())
+}
+
+test "a new password ends the old one and its tokens, and a refused one changes nothing"
+    with scenarios {
+  with_server(() => {
+    team = open_job("sam")
+    earlier = [team.officer, log_in("sam-mate")]
+    expect change_password(anonymous(), "sam-mate password", "a-new-secret").status() == 401
+    expect change_password(team.officer, "a wrong guess", "a-new-secret").status() == 403
+    for weak in ["short", "password"] {
+      expect anonymous().post("/join", "name=kim&password={weak}", :form).status() == 400
+      expect change_password(team.officer, "sam-mate password", weak).status() == 400
+    }
+
+    for client in earlier { expect client.get(team.job).status() == 200 }
+    expect try_log_in("sam-mate", "a-new-secret").status() == 401
+
+    changed = change_password(team.officer, "sam-mate password", "a-new-secret")
+    expect changed.status() == 200 and changed.text_at("token") != ""
+    if each(false, true) { restart([]) }
+
+    for client in earlier { expect client.get(team.job).status() == 401 }
+    expect as_user("sam-mate").with_login(changed).get(team.job).status() == 200
+    expect team.surveyor.get(team.job).status() == 200
+    expect try_log_in("sam-mate", "sam-mate+password").status() == 401
+    expect try_log_in("sam-mate", "a-new-secret").status() == 200
+  })
+}
+
+fn restart(changed_settings: [Text]) {
+  power_loss()
+  start(changed_settings)
+}
+
+test "a login with the old password that races with its change doesn't outlive it" with scenarios {
+  with_server(() => {
+    sam = sign_up("sam")
+    (changed, login) = simulate(
+      only: [],
+      () => tasks.all(
+        () => change_password(sam, "sam password", "a-new-secret"),
+        () => try_log_in("sam", "sam+password"),
+      ),
+    )
+
+    expect changed.status() == 200
+    expect login.status() == 401 or as_user("thief").with_login(login).get("/jobs").status() == 401
   })
 }

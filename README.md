@@ -64,6 +64,7 @@ send $olga $job/sheet
 |-|-|-|
 | `POST /join`, `/login` | anyone | `name` and `password`. The reply has a `token`, which `POST /logout` ends |
 | `POST /password` | signed in | `old_password` and `new_password`. The reply has a `token`, and the account's earlier ones end |
+| `POST /accounts/disable`, `/accounts/enable` | clerk | The `name` of any account but their own. Disabling ends its tokens for good, and until it's enabled it can't log in or be named on a new job |
 | `POST /ships` | clerk | A ship, as above |
 | `GET /ships`, `/ships/:id` | clerk | The list, or one ship's tables |
 | `POST /jobs` | clerk | `ship_id`, `cargo`, and the account names `surveyor` and `officer` |
@@ -159,6 +160,9 @@ a later release does to a formula or a tolerance, until there's a new reading or
 - It's handed to a route for each of its parties and any clerk. Anyone else who asks for it is
   refused just as if it didn't exist.
 
+**Proved of accounts:** an account is only handed to a route to disable or enable if the caller is a
+clerk, and it isn't their own.
+
 **Proved for every route that saves**
 - Every stored reading and mean draft is within the tables of the job's own ship. Nothing checks
   this as the server runs, so it doesn't cover data that was put in the store some other way.
@@ -190,6 +194,9 @@ they're sent.
   starts on that release's data, and src/old_jobs.tests compares 500 calculations with that
   release's, to catch an edit to a formula or a tolerance.
 - A retry with the same key changes nothing, and shows the job as it is now.
+- A new password ends the old one and the account's tokens. A disabled account can see and change
+  nothing, even after a restart, and two clerks can't disable each other at once.
+- The sheet lists waived repeats, and says why an impossible weight can't be confirmed.
 - No reply to an outsider, including their list of jobs, depends on someone else's job.
 - Races between the parties, crashes and disk faults, and the largest ship (test/largest.py, and
   slow/full_quota.sh for the longest job).

@@ -1,6 +1,7 @@
-// Who may do what with a job. Handlers get one only through these functions.
+// Who may do what with a job or an account. Handlers get one only through these functions.
 import error
 import server/http { SignedIn }
+import server/members { Member, Permission }
 import server/private_rows { Private, Reader }
 import server/saved_state { Tx }
 import server/store
@@ -117,4 +118,18 @@ pub fn job_ids(state: State, caller: SignedIn<Text>, wanted: Wanted) -> store.Pa
     own = state.jobs.all_with_key(it => it.party, caller.id)
     own.reversed().page<Text>(wanted.from, wanted.limit, (id, _) => id)
   }
+}
+
+// A clerk may disable or enable any account but their own. `members.as_staff` would leave out the
+// other clerks.
+pub fn account_to_manage(tx: Tx, name: Str) -> (Member, Permission) {
+  claim if succeeds { tx.role >= clerk_role and result.0.id != tx.user_id }
+
+  if tx.role < clerk_role { fail error.forbidden() }
+  member = error.found(tx.members.by_name(name))
+  if member.id == tx.user_id {
+    fail error.conflict("a clerk can't disable or enable their own account", code: "own_account")
+  }
+
+  (member, members.allowed_by_app())
 }

@@ -1,15 +1,18 @@
-// Signing up and logging in. Anyone may make an account, and it shows them nothing until a clerk
-// names it on a job. So the office needn't know a party's password. Nothing shows who made an
-// account, though, so the office asks each party for theirs.
+// Signing up, logging in, and taking access away. Anyone may make an account, and it shows them
+// nothing until a clerk names it on a job. So the office needn't know a party's password. Nothing
+// shows who made an account, though, so the office asks each party for their account's name.
 import error
 import server/account
-import server/http { Anyone, NoLimit, Request, Response, SignedIn }
+import server/http { Anyone, NoLimit, Request, Response, SignedIn, Staff }
 import server/members
 import server/verbs { Verbs }
+import ./access
 import ./state { database }
 
 pub fn add_routes(edit router: http.Router<Text>) {
   router.write("POST /logout", log_out)
+  router.write("POST /accounts/disable", disable)
+  router.write("POST /accounts/enable", enable)
 
   // These hash a password, so they get a longer time limit.
   router.with(members.slow, group => {
@@ -47,4 +50,23 @@ fn change_password(caller: SignedIn<Text>, request: Request) -> Response {
     database,
     (_, member) => http.json_of(200, member),
   )
+}
+
+fn disable(clerk: Staff<Text>, request: Request) -> Response {
+  name = account.text_in(request, "name")
+  database.write(request, clerk, (_, tx) => {
+    (member, permission) = access.account_to_manage(tx, name)
+    tx.allow_when_full()
+    members.disable(edit tx, member.id, permission, database)
+    http.json_of(200, members.Member { ..member, disabled: true })
+  })
+}
+
+fn enable(clerk: Staff<Text>, request: Request) -> Response {
+  name = account.text_in(request, "name")
+  database.write(request, clerk, (_, tx) => {
+    (member, permission) = access.account_to_manage(tx, name)
+    members.enable(edit tx, member.id, permission, database)
+    http.json_of(200, members.Member { ..member, disabled: false })
+  })
 }

@@ -29,8 +29,8 @@ data NewJob is Json { ship_id: Text, cargo: NewName, surveyor: Text, officer: Te
 fn open(clerk: Staff<Text>, request: Request, new: NewJob) -> Response {
   saved = database.write(request, clerk, (state, tx) => {
     _ = error.check_field("ship_id", state.ships.get(new.ship_id), "isn't a ship's id")
-    surveyor = error.check_field("surveyor", person_named(tx, new.surveyor), "has no account")
-    officer = error.check_field("officer", person_named(tx, new.officer), "has no account")
+    surveyor = person_named(tx, "surveyor", new.surveyor)
+    officer = person_named(tx, "officer", new.officer)
     error.check(
       surveyor.id != officer.id,
       "the surveyor and the officer must be different people",
@@ -46,8 +46,12 @@ fn open(clerk: Staff<Text>, request: Request, new: NewJob) -> Response {
   receipt.job_as_it_is(http.caller_of_staff(clerk), request, saved)
 }
 
-fn person_named(tx: Tx, name: Str) -> Person? {
-  member = try tx.members.by_name(name)
+fn person_named(tx: Tx, field: Str, name: Str) -> Person {
+  member = error.check_field(field, tx.members.by_name(name), "has no account")
+  if member.disabled {
+    fail error.with_field(error.bad_request("that account is disabled", code: "disabled"), field)
+  }
+
   Person { id: member.id, name: member.name }
 }
 

@@ -44,6 +44,11 @@ def survey(clerk, surveyor, officer):
         stage, point = job["requests"][0]["stage"], job["requests"][0]["point"]
         job = call_json(surveyor, f"{path}/readings", {"stage": stage, "point": point, "value": value_for(stage, point)})
 
+    # A list that's found with the cargo aboard waives a repeat of every level. The mean draft stays.
+    for side, draft in (("port", 7.5), ("starboard", 8.5)):
+        correction = {"stage": "before", "point": f"draft:midships_{side}", "number": 1, "value": draft}
+        job = call_json(surveyor, f"{path}/corrections", correction)
+
     # Repeats use up the surveyor's entries, apart from one correction and the confirmation.
     repeat = {"stage": "after", "point": "water_density", "value": 1.025}
     if FILLS_QUOTA:
@@ -74,7 +79,8 @@ def main():
 
         # The ship sank by 15 m, and pumped 380 m3 out of each tank.
         cargo = Decimal(1_500 * 200) + TANKS * 380 * Decimal("1.025")
-        assert call_json(officer, f"{path}/calculation")["cargo"] == cargo
+        calculation = call_json(officer, f"{path}/calculation")
+        assert calculation["cargo"] == cargo and len(calculation["before"]["unrepeated"]) == 2 + TANKS
         assert f"confirmed {cargo} t" in call(officer, f"{path}/sheet")
         assert call_json(officer, path)["status"] == "agreed"
         assert call_json(officer, "/jobs")["items"][0]["status"] == "agreed"

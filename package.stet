@@ -9,3 +9,6 @@ limits src/main.stet
   nobody may use saved_state.Tx.skip_proof
   // Any other caller could work out new figures for a job that's been answered.
   only src/job may use src/weighing.calculate
+  only src/old_jobs may use src/job.Job.with_answered_figures
+  // This permission covers every account, so it stays behind the test of who the caller is.
+  only src/access may use members.allowed_by_app

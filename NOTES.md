@@ -26,7 +26,8 @@
 
 ## Other rules that a user would notice
 - The survey after loading can't begin until the one before is complete. Either can be corrected or
-  repeated afterward, and a correction may call for a tank's density or, but for rule 10, new repeats.
+  repeated afterward, and a correction may call for a tank's density, or for repeats that rule 10
+  doesn't waive.
 - A repeat clears both answers just as a correction does, and so does a correction to the same value.
   A dispute is cleared too. All of them stay in the history.
 - A party may change their answer at any time, and the surveyor may reopen an agreed job.

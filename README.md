@@ -120,7 +120,7 @@ a later release does to a formula or a tolerance, until there's a new reading or
 
 ## How the rules are checked
 
-**Proved of the calculation**
+**Proved of the calculation,** as it's worked out for a revision that has no answer yet
 - A survey only takes a reading or a correction that's within the ship's tables, and that leaves the
   mean draft within them. It does take one that is, unless it's a density that the tables give or
   a correction to a reading that isn't there. No other point's readings change.
@@ -171,8 +171,8 @@ clerk, and it isn't their own.
 - Only the surveyor changes readings, which clears both answers, and each party answers only for
   themselves.
 - A job's kept figures don't change until its next revision.
-- Each change to a job adds one entry to its history, except for saving an old job's figures. That
-  says exactly which reading or answer changed, who changed it and when, and there's no entry for
+- Each change to a job adds one entry to its history, except for saving an old job's figures. The
+  entry says exactly which reading or answer changed, who changed it and when, and there's none for
   something that didn't happen. That it keeps the reason given for a correction is only tested.
 
 All but the first of those are also checked as each change is saved. The proofs trust sign-in and

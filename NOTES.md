@@ -1,14 +1,17 @@
 # Notes
 
 ## Open questions about the spec
-- **Should tank tables have trim and list columns?** The spec has only level against volume, so a
-  level isn't corrected for tilt. Tilt only makes the service ask for the level again.
+- **Should a surveyor be able to correct several drafts at once?** Each correction has to leave the
+  trim and the list within the tanks' columns. So two drafts that are both far out, such as both
+  midships ones by a metre, have to be corrected by turns, in steps that the columns allow.
 - **Is discharge in scope?** The spec speaks only of loading. A cargo weight of zero or less is
   shown, and can be disputed, but can't be confirmed.
 
 ## Rules that must always hold
-1. A reading outside the ship's tables is refused. No figure is guessed beyond a table's ends.
-2. Every tank is accounted for in both surveys.
+1. A reading outside the ship's tables is refused, as is a draft that puts the trim or the list
+   beyond a tank's columns. No figure is guessed beyond a table's rows or columns.
+2. Every tank is accounted for in both surveys. Its volume comes from its own table, at the level,
+   trim and list of that same survey, and is never below zero or above the tank's largest.
 3. The printed figures add up exactly to the stated cargo weight.
 4. No weight is stated while a reading or a repeat is still owed.
 5. Correcting a reading clears both parties' confirmations. Nobody is shown as confirming figures
@@ -39,15 +42,19 @@
   parties can't be changed. To mend a table or replace a party, open a new job.
 - The hydrostatic table's drafts are to the bottom of the keel, as the marks are. It covers a metre
   or more, and its drafts and displacements rise from row to row.
-- A tank's table starts at level 0, and its volumes never fall, so a table of ullages has to be
-  turned into levels first. A tank is empty only if its table gives no volume at its level, so a dry
+- A table of soundings starts at level 0, and no column of its volumes falls. One of ullages may
+  start above 0, and none rises. A tank is empty only if its volume is zero once corrected, so a dry
   tank whose table has some volume at level 0 still needs a density.
+- A survey has a list once both midships drafts are in, and a trim once the four at the ends are.
+  From then on, a draft that puts either beyond a tank's columns is refused, even before the sixth.
+- A column's trim is within 100 m, its angle within 3,000°, and a correction within 100,000 m³. No
+  drafts can give a greater trim or list, and no tank holds more.
 - Within half a metre of an end of the hydrostatic table, the second trim correction uses the MTCs
   of the table's last metre. The sheet prints which drafts those were.
 - The water alongside has a density of 0.99 to 1.05 t/m³, and what's in a tank 0.4 to 1.5. Anything
   else is refused, as is a density for a tank whose table gives one.
-- Lengths and densities have up to four decimal places, and other figures three. A figure that's
-  sent with more is refused. One that's worked out is rounded to the nearest.
+- Lengths and densities have up to four decimal places, angles two, and other figures three. A figure
+  that's sent with more is refused. One that's worked out is rounded to the nearest.
 - A ship has at most 200 tanks and 8 MiB of tables. src/ship.stet and src/units.stet have the range
   of each figure. Each party may add 10,000 entries to a job's history, and after that can't even
   confirm or dispute.

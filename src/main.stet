@@ -15,6 +15,7 @@ import ./accounts
 import ./calculation_routes
 import ./job_routes
 import ./old_jobs
+import ./refusals
 import ./ship_routes
 import ./state { clerk_role, database }
 import ./survey_routes
@@ -64,7 +65,7 @@ fn main() {
         port,
         http_config,
         sign_in,
-        http.coded_errors,
+        refusals.respond,
         add_routes,
         store: database.upkeep(),
       )

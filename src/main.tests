@@ -41,6 +41,18 @@ test "only a clerk loads a ship, and only with sound tables" with scenarios {
   })
 }
 
+test "a faulty tank's refusal names it as it was written, and its row" with scenarios {
+  with_server(() => {
+    name = each("Ballast", `No. 2 "Café" {message}`)
+    ship = heron_json.replace("11000", "2999").replace(`"Ballast"`, json.quote(name))
+    reply = log_in("clerk").post("/ships", ship)
+    expect reply.status() == 400 and reply.text_at("error") == "bad_request"
+    expect reply.text_at("field") == "tanks[0]"
+    expect reply.text_at("message")
+      == "in the table of the tank {name}, row 3: the volumes must not fall"
+  })
+}
+
 test "a tank can't be listed twice, with a no-break space after one of its names" with scenarios {
   with_server(() => {
     twice = heron_json.replace("Fuel", "Ballast\u{a0}")

@@ -1,7 +1,34 @@
 // What a caller is told when the rules refuse them.
 import error { Error }
+import json { Json }
+import server/http { Request, Response }
 import ./job { AnswerRefusal }
 import ./survey
+import ./tank_faults
+
+// An error's own message is logged, so it can't have a tank's name. This one is only for the
+// caller.
+fn with_message(take e: Error, message: Str) -> Error {
+  error.with_sentence(e, `{message}`, [("message", message)])
+}
+
+// The response to any failure. It's the library's, but for a message from `with_message`.
+pub fn respond(request: Request, failure: Error) -> Response {
+  usual = http.coded_errors(request, failure)
+  some((_, [("message", message)])) = failure.sentence() else return usual
+  text = usual.bytes()?.utf8() else panic("an error's body is text")
+  body = json.try_decode<Body>(text) else panic("an error's body has a code")
+  http.json(failure.status, json.encode(Body { ..body, message }))
+}
+
+data Body is Json { error: Text, message: Text, field: Text? }
+
+// `e` is why the ship in `sent` couldn't be read.
+pub fn of_tables(take e: Error, sent: [u8]) -> Error {
+  if not error.field_of(e).starts_with("tanks[") { return e }
+  message = tank_faults.explain(sent) else return e
+  with_message(e, message)
+}
 
 pub fn of_reading(refusal: survey.Refusal) -> Error {
   match refusal {

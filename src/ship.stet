@@ -68,6 +68,8 @@ pub data Ship {
     }, "needs a different name for each tank"
 
 pub Ship is Json
+pub Tank is Json
+pub TankRow is Json
 
 // A ship that may be loaded. A tank that's listed twice would have its weight taken off twice.
 // These aren't conditions of `Ship`, since one that's already stored may not meet them.

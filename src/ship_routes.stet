@@ -4,6 +4,7 @@ import json { Json }
 import server/http { Created, Reply, Request, Response, Staff }
 import server/verbs { Verbs }
 import ./paging { Page, Wanted }
+import ./refusals
 import ./ship { NewShip, Ship }
 import ./state { database }
 
@@ -11,7 +12,6 @@ import ./state { database }
 const for_tables = http.Options { max_body: 8 << 20, cpu: 5s }
 
 pub fn add_routes(edit router: http.Router<Text>) {
-  // allow(mass-assignment): the clerk supplies every field of a ship.
   router.with(for_tables, group => group.write("POST /ships", load))
   router.read("GET /ships", list)
   router.read("GET /ships/:id", show)
@@ -19,7 +19,14 @@ pub fn add_routes(edit router: http.Router<Text>) {
 
 data ShipSummary is Json { id: Text, name: Text }
 
-fn load(clerk: Staff<Text>, request: Request, take new: NewShip) -> Response {
+fn load(
+  clerk: Staff<Text>,
+  request: Request,
+  sent: http.Body,
+  tables: http.Later<NewShip>,
+) -> Response {
+  // allow(mass-assignment): the clerk supplies every field of a ship.
+  new = tables.read() catch e { fail refusals.of_tables(e, sent.bytes) }
   shared_ship = Frozen.of(take new.ship.value)
   database.write(request, clerk, (state, tx) => {
     id = tx.new_id()

@@ -1,0 +1,39 @@
+import ./samples { heron_json }
+
+// What the clerk is told once each part of the ship has been replaced.
+fn told(ship: Str, changes: [(Str, Str)]) -> Text {
+  var sent = copy ship
+  for (part, replacement) in changes {
+    expect sent.contains(part)
+    sent = sent.replace(part, replacement)
+  }
+
+  (explain(sent) else "nothing").trim_prefix("in the table of the tank ")
+}
+
+test "a row that's out of order is named, counting from 1" {
+  expect told(heron_json, [(`"level": 0,`, `"level": 0.1,`)])
+    == "Ballast, row 1: the first level must be 0"
+  expect told(heron_json, [(`"level": 10`, `"level": 2`)]) == "Ballast, row 3: the levels must rise"
+  expect told(heron_json, [("905", "4")]) == "Fuel, row 2: the volumes must not fall"
+}
+
+test "so is one that can't be read" {
+  figure = each("-1", "100000.001", "905.0001", "null", `"full"`, `905, "depth": 6`)
+  expect told(heron_json, [("905", figure)]).starts_with("Fuel, row 2: ")
+}
+
+test "the first faulty row of the first faulty tank is named, whatever is wrong later" {
+  expect told(heron_json, [(`"level": 2,`, `"level": 0,`), ("11000", "-1"), ("905", "-1")])
+    == "Ballast, row 2: the levels must rise"
+}
+
+test "a fault that's in no row names just the tank" {
+  expect told(heron_json, [("0.95", "9.5")]) == `Fuel, "density": must be 0.4 to 1.5`
+  expect told(heron_json, [(`, {"level": 6, "volume": 905}`, "")])
+    == "Fuel, needs two rows or more, starting at level 0"
+}
+
+test "a fault that's in no tank, or in a tank's name, is left as the reader put it" {
+  expect told(heron_json, [each(("35750", "1"), (`"Fuel"`, "7"))]) == "nothing"
+}

@@ -184,11 +184,13 @@ pub fn Reason.code(self) -> Str {
 }
 
 // The request as a sentence or two for the surveyor.
-pub fn Request.prompt(self) -> Text {
+pub fn Request.prompt(self, ship: Ship) -> Text {
   task = match @point {
     :draft(mark) => "Read the draft {mark.words}"
     :water_density =>
       "Sample the water alongside at half the midships draft, and measure its density"
+    :tank_level(name) if ship.tanks.any(tank => tank.is_by_ullage() and tank.name == name) =>
+      "Measure the ullage of the tank {name}"
     :tank_level(tank) => "Sound the tank {tank}"
     :tank_density(tank) => "Measure the density of what's in the tank {tank}"
   }

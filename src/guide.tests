@@ -1,5 +1,9 @@
+import json
 import ./point { Measure }
-import ./samples { after_loading, before_loading, heron, point_named, survey_of }
+import ./samples {
+  after_loading, barge_with, before_loading, fuel_json, heron, plain_forepeak_json, point_named,
+  survey_of,
+}
 
 fn owed(survey: Survey) -> List<Text> {
   requests(heron(), survey).map(request => "{request.point} {request.reason.code()}")
@@ -38,7 +42,8 @@ test "the water is sampled twice" {
 }
 
 test "whatever its reason, a request for the water names the same depth" (reason: Reason) {
-  expect Request { point: :water_density, reason }.prompt().contains("half the midships draft")
+  expect Request { point: :water_density, reason }.prompt(heron())
+    .contains("half the midships draft")
 }
 
 test "a tank's density is asked for unless it's empty or the tables give it" {
@@ -51,7 +56,7 @@ test "a tank's density is asked for unless it's empty or the tables give it" {
 test "a repeat that disagrees is asked for until two in a row agree" {
   second = survey_of(before_loading).and_then("tank_level:Fuel", 4.2)
   expect owed(second) == ["tank_level:Fuel disagreement"]
-  expect requests(heron(), second)[0].prompt()
+  expect requests(heron(), second)[0].prompt(heron())
     == "Sound the tank Fuel again. The last two readings differ by more than 0.02 m."
 
   third = second.and_then("tank_level:Fuel", 4.1)
@@ -119,4 +124,14 @@ test "a steady surveyor finishes in three rounds, however the ship sits" (
   }
 
   expect owed(survey) == []
+}
+
+test "whatever its reason, a request for an ullage says so, and one for a sounding doesn't" (
+  reason: Reason,
+) {
+  ship = json.decode<Ship>(barge_with([plain_forepeak_json, fuel_json]))
+  expect Request { point: :tank_level("Fuel"), reason }.prompt(ship)
+    .starts_with("Measure the ullage of the tank Fuel")
+  expect Request { point: :tank_level("Forepeak"), reason }.prompt(ship)
+    .starts_with("Sound the tank Forepeak")
 }

@@ -83,6 +83,6 @@ fn requests(job: Job, ship: Ship) -> List<RequestView> {
     point: request.point,
     unit: request.point.unit(),
     reason: request.reason.code(),
-    prompt: request.prompt(),
+    prompt: request.prompt(ship),
   })
 }

@@ -72,11 +72,12 @@ spec fn is_between_rows(
 
 pub fn volume_at(tank: Tank, level: Metres) -> Volume? {
   claim never panics
-  claim (result is not none) == (0 <= level <= tank.rows[tank.rows.size - 1].level)
+  claim (result is not none) == (tank.rows[0].level <= level <= tank.rows[tank.rows.size - 1].level)
   claim if result is some(volume) {
     any i in 1..tank.rows.size {
       tank.rows[i - 1].level <= level <= tank.rows[i].level
-        and tank.rows[i - 1].volume <= volume <= tank.rows[i].volume
+        and min(tank.rows[i - 1].volume, tank.rows[i].volume) <= volume
+        and volume <= max(tank.rows[i - 1].volume, tank.rows[i].volume)
     }
   }
 

@@ -8,7 +8,8 @@ import server/two_worlds
 import ./job { Party, Stage }
 import ./point { Measure }
 import ./samples {
-  Notebook, after_loading, barge_after, barge_before, barge_json, before_loading, heron, heron_json,
+  Notebook, after_loading, barge_after, barge_before, barge_json, barge_with, before_loading,
+  fuel_json, heron, heron_json, plain_forepeak_json,
 }
 import ./ship { Ship }
 import ./units { Tonnes }
@@ -844,6 +845,35 @@ test "each sample of the water is asked for at half the midships draft" with sce
       prompt = reply.text_at("requests.6.prompt")
       expect prompt.contains("half the midships draft") and not prompt.contains("another depth")
     }
+  })
+}
+
+// Whether the sheet has a line with these words and figures, however they're spaced.
+fn Team.prints(self, words: Str) -> Bool {
+  @sheet().lines().any(line => line.words().list().join(" ") == words)
+}
+
+test "fuel is read by ullage" with scenarios {
+  with_server(() => {
+    team = open_job("sam", barge_with([plain_forepeak_json, fuel_json]))
+    team.record_all("before", barge_before)
+    job = team.surveyor.get(team.job)
+    expect points_in(job, "requests") == ["tank_level:Fuel unread"]
+    expect job.text_at("requests.0.prompt") == "Measure the ullage of the tank Fuel."
+    beyond: List<Measure> = [0.49, 3.51]
+    for ullage in beyond {
+      refusal = team.record("before", "tank_level:Fuel", ullage)
+      expect refusal.status() == 422 and refusal.text_at("error") == "outside_tables"
+    }
+
+    team.record_all("before", [("tank_level:Fuel", 1)])
+    team.record_all("after", barge_after + [("tank_level:Fuel", 3)])
+    found = team.calculation()
+    expect found.json_at("before.tanks.1.volume") == "50.000"
+    expect found.json_at("after.tanks.1.volume") == "10.000"
+    expect found.json_at("cargo") == "2753.142"
+    expect team.prints("Fuel, ullage (m) 1.0000 3.0000")
+    expect team.prints("Forepeak, level (m) 2.5000 0.0000")
   })
 }
 

@@ -69,6 +69,20 @@ pub const barge_json = `
   }
   `
 
+pub const fuel_json = `
+  {"name": "Fuel", "ullage": true, "density": 0.9, "rows": [
+    {"level": 0.5, "volume": 60}, {"level": 2.5, "volume": 20}, {"level": 3.5, "volume": 0}]}
+  `
+
+pub const plain_forepeak_json = `
+  {"name": "Forepeak", "rows": [{"level": 0, "volume": 0}, {"level": 4, "volume": 180}]}
+  `
+
+// The barge, with these tanks in place of its own.
+pub fn barge_with(tanks: [Str]) -> Text {
+  barge_json.replace(plain_forepeak_json.trim(), tanks.join(", "))
+}
+
 pub const barge_before: Notebook = [
   ("draft:forward_port", 1.2),
   ("draft:forward_starboard", 1.2),

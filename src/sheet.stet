@@ -73,7 +73,8 @@ fn workings(ship: Ship, calculation: Calculation) -> Text {
 
   if not ship.tanks.is_empty() { columns.heading("TANKS") }
   for i, tank in ship.tanks {
-    columns.add("  {tank.name}, level (m)", it => "{it.tanks[i].level}")
+    level = if tank.is_by_ullage() { "ullage" } else { "level" }
+    columns.add("  {tank.name}, {level} (m)", it => "{it.tanks[i].level}")
     columns.add("  {tank.name}, volume (m3)", it => "{it.tanks[i].volume}")
     columns.add(
       "  {tank.name}, density (t/m3)",

@@ -24,15 +24,24 @@ pub data HydrostaticRow {
 
 pub data TankRow { level: Depth, volume: Volume }
 
+// Whether the volume goes the right way from the row before.
+pub fn TankRow.follows(self, previous: TankRow, is_by_ullage: Bool) -> Bool {
+  if is_by_ullage { @volume <= previous.volume } else { @volume >= previous.volume }
+}
+
 pub data Tank {
   name: Name,
   density: Density? = none,  // If it's left out, the surveyor is asked for it.
+  ullage: Bool? = none,      // If it's true, a level is the distance down to the liquid.
   rows: List<TankRow>,
 }
-  where rows.size >= 2 and rows[0].level == 0, "needs two rows or more, starting at level 0",
-    every i in 1..rows.size {
-      rows[i - 1].level < rows[i].level and rows[i - 1].volume <= rows[i].volume
-    }, "needs levels that rise, and volumes that don't fall"
+  where rows.size >= 2, "needs two rows or more",
+    ullage == true or rows[0].level == 0, "needs rows starting at level 0",
+    every i in 1..rows.size { rows[i - 1].level < rows[i].level }, "needs levels that rise",
+    every i in 1..rows.size { rows[i].follows(rows[i - 1], ullage == true) },
+    "needs volumes that don't fall, or by ullage that don't rise"
+
+pub fn Tank.is_by_ullage(self) -> Bool { @ullage == true }
 
 // Where the draft marks are painted, from the forward perpendicular, midships and the aft
 // perpendicular.

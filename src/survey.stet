@@ -227,7 +227,9 @@ pub spec fn is_within_tables(ship: Ship, point: Point, value: Measure) -> Bool {
     :draft(_) => (any row in ship.hydrostatics { row.draft.units <= value.units })
       and (any row in ship.hydrostatics { value.units <= row.draft.units })
     :tank_level(name) => any tank in ship.tanks {
-      tank.name == name and value >= 0 and (any row in tank.rows { value.units <= row.level.units })
+      tank.name == name
+        and (any row in tank.rows { row.level.units <= value.units })
+        and (any row in tank.rows { value.units <= row.level.units })
     }
     :water_density => 0.99 <= value <= 1.05
     :tank_density(_) => 0.4 <= value <= 1.5

@@ -8,7 +8,12 @@ data SentShip is Json { tanks: List<RawJson> }
 data Named is Json { name: Name }
 
 // A tank whose rows haven't been read yet.
-data SentTank is Json { name: Name, density: Density? = none, rows: List<RawJson> }
+data SentTank is Json {
+  name: Name,
+  density: Density? = none,
+  ullage: Bool? = none,
+  rows: List<RawJson>,
+}
 
 // `sent` is a ship's JSON. Returns none unless its first faulty tank has a name to call it by.
 pub fn explain(sent: [u8]) -> Text? {
@@ -40,8 +45,12 @@ fn first_fault(sent: RawJson) -> Text? {
 }
 
 fn SentTank.fault_in(self, row: TankRow, previous: TankRow?) -> Str? {
-  above = previous else return if row.level == 0 { none } else { "the first level must be 0" }
+  is_by_ullage = @ullage == true
+  above = previous else {
+    return if is_by_ullage or row.level == 0 { none } else { "the first level must be 0" }
+  }
+
   if row.level <= above.level { return "the levels must rise" }
-  if row.volume < above.volume { return "the volumes must not fall" }
-  none
+  if row.follows(above, is_by_ullage) { return none }
+  if is_by_ullage { "the volumes must not rise" } else { "the volumes must not fall" }
 }

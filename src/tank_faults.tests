@@ -1,4 +1,4 @@
-import ./samples { heron_json }
+import ./samples { barge_with, fuel_json, heron_json }
 
 // What the clerk is told once each part of the ship has been replaced.
 fn told(ship: Str, changes: [(Str, Str)]) -> Text {
@@ -30,10 +30,17 @@ test "the first faulty row of the first faulty tank is named, whatever is wrong 
 
 test "a fault that's in no row names just the tank" {
   expect told(heron_json, [("0.95", "9.5")]) == `Fuel, "density": must be 0.4 to 1.5`
-  expect told(heron_json, [(`, {"level": 6, "volume": 905}`, "")])
-    == "Fuel, needs two rows or more, starting at level 0"
+  expect told(heron_json, [(`, {"level": 6, "volume": 905}`, "")]) == "Fuel, needs two rows or more"
 }
 
 test "a fault that's in no tank, or in a tank's name, is left as the reader put it" {
   expect told(heron_json, [each(("35750", "1"), (`"Fuel"`, "7"))]) == "nothing"
+}
+
+test "ullages rise from any level, and their volumes never do" {
+  ship = barge_with([fuel_json])
+  expect told(ship, [each((`"level": 0.5`, `"level": 0`), ("20}", "60}"))]) == "nothing"
+  expect told(ship, [("20}", "60.001}")]) == "Fuel, row 2: the volumes must not rise"
+  expect told(ship, [("3.5", "2.5")]) == "Fuel, row 3: the levels must rise"
+  expect told(ship, [("true", "false")]) == "Fuel, row 1: the first level must be 0"
 }

@@ -3,7 +3,7 @@ import ./lookup
 import ./point { Mark, Point }
 import ./ship { Ship, Tank }
 import ./survey { Survey, agree }
-import ./waterline { Doubt }
+import ./waterline { Doubt, Tilt }
 
 pub type Reason = unread | second_sample | disagreement | doubt(Doubt)
 
@@ -67,7 +67,7 @@ pub proof fn fully_read_has_every_figure(ship: Ship, survey: Survey) {
     every tank in ship.tanks {
       survey.depth(:tank_level(tank.name)) is some(level)
         and (tank.density is not none
-          or lookup.volume_at(tank, level) is none | some(0)
+          or lookup.volume_at(tank, level, survey.tilt(ship)) is none | some(0)
           or survey.value(:tank_density(tank.name)) is not none)
     }
   }
@@ -90,14 +90,16 @@ spec fn is_needed(ship: Ship, survey: Survey, point: Point) -> Bool {
     :draft(_) | :water_density => true
     :tank_level(name) => any tank in ship.tanks { tank.name == name }
     :tank_density(name) => any tank in ship.tanks {
-      tank.name == name and tank.density is none and holds_something(tank, survey)
+      tank.name == name and tank.density is none and holds_something(ship, tank, survey)
     }
   }
 }
 
-spec fn holds_something(tank: Tank, survey: Survey) -> Bool {
-  survey.depth(:tank_level(tank.name)) is some(level)
-    and lookup.volume_at(tank, level) is some(volume)
+// If the tank has columns, that isn't decided until all six drafts are in.
+spec fn holds_something(ship: Ship, tank: Tank, survey: Survey) -> Bool {
+  (tank.trims is none or survey.drafts() is not none)
+    and survey.depth(:tank_level(tank.name)) is some(level)
+    and lookup.volume_at(tank, level, survey.tilt(ship)) is some(volume)
     and volume != 0
 }
 
@@ -136,20 +138,21 @@ fn points(ship: Ship, survey: Survey) -> List<Point> {
 
   var all = Mark.all.map(mark => Point.draft(mark))
   all.push(:water_density)
+  (tilt, has_drafts) = (survey.tilt(ship), survey.drafts() is not none)
   for tank in ship.tanks {
     all.push(:tank_level(tank.name))
-    if needs_density(tank, survey) { all.push(:tank_density(tank.name)) }
+    if tank.has_columns() and not has_drafts { continue }
+    if needs_density(tank, survey, tilt) { all.push(:tank_density(tank.name)) }
   }
 
   all
 }
 
 // An empty tank has nothing to sample.
-fn needs_density(tank: Tank, survey: Survey) -> Bool {
-  claim result == (tank.density is none and holds_something(tank, survey))
-
+fn needs_density(tank: Tank, survey: Survey, tilt: Tilt) -> Bool {
   level = survey.depth(:tank_level(tank.name)) else return false
-  volume = lookup.volume_at(tank, level) else panic("a survey's levels are in the tables")
+  volume =
+    lookup.volume_at(tank, level, tilt) else panic("a survey's levels and tilt are in the tables")
   tank.density is none and volume > 0
 }
 

@@ -9,7 +9,7 @@ import ./job { Party, Stage }
 import ./point { Measure }
 import ./samples {
   Notebook, after_loading, barge_after, barge_before, barge_json, barge_with, before_loading,
-  fuel_json, heron, heron_json, plain_forepeak_json,
+  fuel_json, heron, heron_json, plain_forepeak_json, trimmed_forepeak_json,
 }
 import ./ship { Ship }
 import ./units { Tonnes }
@@ -874,6 +874,52 @@ test "fuel is read by ullage" with scenarios {
     expect found.json_at("cargo") == "2753.142"
     expect team.prints("Fuel, ullage (m) 1.0000 3.0000")
     expect team.prints("Forepeak, level (m) 2.5000 0.0000")
+  })
+}
+
+// Readings of the marks, in the order forward, midships and aft, each port and then starboard.
+fn drafts(values: [Measure]) -> List<(Str, Measure)> {
+  List.filled_by(values.size, i => (barge_before[i].0, values[i]))
+}
+
+test "a draft that would trim the ship beyond a tank's columns is refused" with scenarios {
+  with_server(() => {
+    team = open_job("sam", barge_with([trimmed_forepeak_json]))
+    team.record_all("before", [("tank_level:Forepeak", 2.5)])
+    team.record_all("before", drafts([0.7, 0.7, 1.6, 1.6, 2.6]))
+    (job, history) = (team.clerk.get(team.job), team.clerk.get("{team.job}/history"))
+    expect not job.contains("tank_density:Forepeak")
+
+    refusal = team.record("before", "draft:aft_starboard", 2.7)
+    expect refusal.status() == 422 and refusal.text_at("error") == "outside_tables"
+    expect refusal.text_at("message")
+      == "the trim would be 2.0392 m, but the table of the tank Forepeak only covers -1.0000 to 2.0000 m, so check the other drafts too"
+    expect team.clerk.get(team.job).body == job.body
+    expect team.clerk.get("{team.job}/history").body == history.body
+
+    taken = team.record("before", "draft:aft_starboard", 2.625)
+    expect points_in(taken, "requests").has("tank_density:Forepeak unread")
+  })
+}
+
+test "a corrected draft can show that a dry tank isn't empty, even with the cargo aboard"
+    with scenarios {
+  with_server(() => {
+    team = open_job("sam", barge_with([trimmed_forepeak_json]))
+    team.record_all("before", barge_before[..8] + [("tank_level:Forepeak", 0)])
+    team.record_all("after", barge_after)
+    expect team.calculation().json_at("cargo") == "2602.392"
+    team.agree()
+
+    job = team.correct("before", "draft:aft_port", 1, 1.24)
+    expect job.json_at("surveyor_answer") == "null" and job.json_at("officer_answer") == "null"
+    expect job.text_at("status") == "surveying_before"
+    expect points_in(job, "requests") == ["tank_density:Forepeak unread"]
+
+    team.record_all("before", [("tank_density:Forepeak", 1.02)])
+    expect team.calculation().json_at("before.tanks.0.volume") == "0.063"
+    expect team.calculation().json_at("cargo") == "2600.102"
+    expect team.sheet().contains("\nTANKS CORRECTED FOR TRIM\n  Forepeak\n\n")
   })
 }
 

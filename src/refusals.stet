@@ -3,7 +3,7 @@ import error { Error }
 import json { Json }
 import server/http { Request, Response }
 import ./job { AnswerRefusal }
-import ./survey
+import ./survey { BeyondColumns }
 import ./tank_faults
 
 // An error's own message is logged, so it can't have a tank's name. This one is only for the
@@ -42,6 +42,7 @@ pub fn of_reading(refusal: survey.Refusal) -> Error {
       "the mean draft would be {draft} m, which is outside the ship's table, so check the other drafts too",
       code: "outside_tables",
     )
+    :trim_outside_table(beyond) => beyond_columns("trim", "m", beyond)
     :impossible_density => error.new(
       422,
       "a density is 0.99 to 1.05 t/m3 for the water alongside, and 0.4 to 1.5 in a tank",
@@ -53,6 +54,14 @@ pub fn of_reading(refusal: survey.Refusal) -> Error {
     :unknown_reading =>
       error.new(422, "that point has no reading with that number", code: "unknown_reading")
   }
+}
+
+fn beyond_columns<D: Decimal>(what: Literal, unit: Str, beyond: BeyondColumns<D>) -> Error {
+  BeyondColumns { tank, value, least, most } = beyond
+  with_message(
+    error.new(422, "the {what} would be outside a tank's table", code: "outside_tables"),
+    "the {what} would be {value} {unit}, but the table of the tank {tank} only covers {least} to {most} {unit}, so check the other drafts too",
+  )
 }
 
 pub fn out_of_turn() -> Error {

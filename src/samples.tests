@@ -78,6 +78,13 @@ pub const plain_forepeak_json = `
   {"name": "Forepeak", "rows": [{"level": 0, "volume": 0}, {"level": 4, "volume": 180}]}
   `
 
+pub const trimmed_forepeak_json = `
+  {"name": "Forepeak", "trims": [-1, 0, 2], "rows": [
+    {"level": 0, "volumes": [0, 0, 6]},
+    {"level": 2, "volumes": [84, 90, 102]},
+    {"level": 4, "volumes": [174, 180, 180]}]}
+  `
+
 // The barge, with these tanks in place of its own.
 pub fn barge_with(tanks: [Str]) -> Text {
   barge_json.replace(plain_forepeak_json.trim(), tanks.join(", "))

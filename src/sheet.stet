@@ -11,6 +11,7 @@ pub fn text(job: Job, ship: Ship, calculation: Calculation) -> Text {
     workings(ship, calculation),
     cargo(calculation),
     impossible_weights(calculation),
+    corrected_for_trim(ship),
     remarks(calculation),
     waived_repeats(calculation),
     answers(job),
@@ -110,6 +111,11 @@ fn impossible_weights(calculation: Calculation) -> Text {
   if calculation.before.is_impossible() { lines.push("  The net weight before loading {why}\n") }
   if calculation.after.is_impossible() { lines.push("  The net weight after loading {why}\n") }
   section_if_any("AN IMPOSSIBLE WEIGHT, WHICH CAN'T BE CONFIRMED", lines)
+}
+
+fn corrected_for_trim(ship: Ship) -> Text {
+  lines = ship.tanks.filter_map(tank => tank.trims.map(_ => "  {tank.name}\n"))
+  section_if_any("TANKS CORRECTED FOR TRIM", lines)
 }
 
 fn remarks(calculation: Calculation) -> Text {

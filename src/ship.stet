@@ -22,26 +22,52 @@ pub data HydrostaticRow {
   mtc: TrimMoment,  // the moment that changes the trim by one centimetre
 }
 
-pub data TankRow { level: Depth, volume: Volume }
+// The headings of a tank's columns of volumes. They're positive by the stern.
+pub type Trims = List<Metres>
+  where 2 <= it.size <= 20, "must have 2 to 20 trims",
+    every trim in it { -100 <= trim <= 100 }, "must each be -100 to 100",
+    every i in 1..it.size { it[i - 1] < it[i] }, "must rise"
 
-// Whether the volume goes the right way from the row before.
+pub data TankRow { level: Depth, volume: Volume? = none, volumes: List<Volume>? = none }
+
+pub fn TankRow.has_volumes_for(self, trims: Trims?) -> Bool {
+  (@volume is none) == (trims is not none) and @volumes?.size == trims?.size
+}
+
+// A row that has a single `volume` has it in column 0.
+pub fn TankRow.volume_in(self, column: Int) -> Volume? {
+  if @volumes is some(all) { all.get(column) } else if column == 0 { @volume } else { none }
+}
+
+pub fn TankRow.column_count(self) -> Size { @volumes?.size else 1 }
+
+// Whether each volume goes the right way from the row before.
 pub fn TankRow.follows(self, previous: TankRow, is_by_ullage: Bool) -> Bool {
-  if is_by_ullage { @volume <= previous.volume } else { @volume >= previous.volume }
+  every column in 0..@column_count() {
+    @volume_in(column) is some(here)
+      and previous.volume_in(column) is some(above)
+      and if is_by_ullage { here <= above } else { here >= above }
+  }
 }
 
 pub data Tank {
   name: Name,
   density: Density? = none,  // If it's left out, the surveyor is asked for it.
   ullage: Bool? = none,      // If it's true, a level is the distance down to the liquid.
+  trims: Trims? = none,
   rows: List<TankRow>,
 }
   where rows.size >= 2, "needs two rows or more",
     ullage == true or rows[0].level == 0, "needs rows starting at level 0",
+    every row in rows { row.has_volumes_for(trims) },
+    "needs a volume in each row, or one for each trim",
     every i in 1..rows.size { rows[i - 1].level < rows[i].level }, "needs levels that rise",
     every i in 1..rows.size { rows[i].follows(rows[i - 1], ullage == true) },
     "needs volumes that don't fall, or by ullage that don't rise"
 
 pub fn Tank.is_by_ullage(self) -> Bool { @ullage == true }
+
+pub fn Tank.has_columns(self) -> Bool { @trims is not none }
 
 // Where the draft marks are painted, from the forward perpendicular, midships and the aft
 // perpendicular.

@@ -5,8 +5,8 @@ import ./lookup { Extent }
 import ./point { Mark, Measure, Point }
 import ./rounding { is_nearest }
 import ./ship { Ship, Tank }
-import ./units { Density, Depth, Metres, TonnesPerCubicMetre, WaterDensity }
-import ./waterline { Drafts, Sides }
+import ./units { Density, Depth, Metres, Name, TonnesPerCubicMetre, WaterDensity }
+import ./waterline { Drafts, Height, Sides, Tilt }
 
 pub type Reading = Measure where 0 <= it <= 50
 
@@ -15,9 +15,13 @@ pub type Survey { pub readonly readings: Map<Point, List<Reading>> = Map() }
 pub Survey is store.Row
 pub Survey is Equal
 
+// A value that a tank's columns don't reach, and the headings of the first and the last.
+pub data BeyondColumns<D> { tank: Name, value: D, least: D, most: D }
+
 pub type Refusal =
   | outside_table(Extent)
   | mean_draft_outside_table(Metres)
+  | trim_outside_table(BeyondColumns<Metres>)
   | impossible_density
   | unknown_tank
   | density_in_tables
@@ -92,6 +96,18 @@ pub spec fn Survey.gives_drafts(self, drafts: Drafts) -> Bool {
     and @gives(:draft(:aft_starboard), drafts.aft.starboard.units)
 }
 
+pub fn Survey.tilt(self, ship: Ship) -> Tilt {
+  claim never panics
+  claim if @drafts() is some(drafts) { result.trim == waterline.of(ship, drafts).trim }
+
+  Tilt { trim: @trim(ship) }
+}
+
+fn Survey.trim(self, ship: Ship) -> Height? {
+  forward = try @sides(:forward_port, :forward_starboard)
+  waterline.trim_of(ship, forward, try @sides(:aft_port, :aft_starboard))
+}
+
 fn Survey.sides(self, port: Mark, starboard: Mark) -> Sides? {
   Sides { port: try @depth(:draft(port)), starboard: try @depth(:draft(starboard)) }
 }
@@ -103,7 +119,9 @@ pub fn Survey.with_reading(self, ship: Ship, point: Point, value: Measure) -> Su
   claim if succeeds { result.differs_only_at(self, point) }
   claim if succeeds and @fits(ship) { result.fits(ship) }
   claim if @fits(ship) and is_welcome(ship, point, value) {
-    succeeds or (point is :draft(_) and fails Refusal.mean_draft_outside_table(_))
+    succeeds
+      or (point is :draft(_)
+        and (fails Refusal.mean_draft_outside_table(_) or fails Refusal.trim_outside_table(_)))
   }
 
   claim if @takes_reading(ship, point, value) { succeeds }
@@ -130,7 +148,9 @@ pub fn Survey.with_correction(
   claim if @fits(ship)
       and is_welcome(ship, point, value)
       and 1 <= number <= @readings_at(point).size {
-    succeeds or (point is :draft(_) and fails Refusal.mean_draft_outside_table(_))
+    succeeds
+      or (point is :draft(_)
+        and (fails Refusal.mean_draft_outside_table(_) or fails Refusal.trim_outside_table(_)))
   }
 
   claim if @takes_correction(ship, point, number, value) { succeeds }
@@ -141,13 +161,14 @@ pub fn Survey.with_correction(
   @with_series(ship, point, series)
 }
 
-// These two say what mustn't be refused: a welcome value that leaves the mean draft in the table.
+// These two say what mustn't be refused: a welcome value that leaves the mean draft and the tilt
+// within the tables.
 pub spec fn Survey.takes_reading(self, ship: Ship, point: Point, value: Measure) -> Bool {
   opaque
   is_welcome(ship, point, value) and any wanted: Survey {
     wanted.differs_only_at(self, point)
       and wanted.readings_at(point) == @readings_at(point) + [value]
-      and wanted.has_mean_draft_in_table(ship)
+      and wanted.floats_within_tables(ship)
   }
 }
 
@@ -164,7 +185,7 @@ pub spec fn Survey.takes_correction(
     and any wanted: Survey {
       wanted.differs_only_at(self, point)
         and wanted.readings_at(point) == @readings_at(point).with_item_at(number - 1, value)
-        and wanted.has_mean_draft_in_table(ship)
+        and wanted.floats_within_tables(ship)
     }
 }
 
@@ -177,7 +198,7 @@ pub spec fn Survey.differs_only_at(self, other: Survey, changed: Point) -> Bool 
 // Rule 1, for a whole survey. The calculation's lookups rely on it.
 pub spec fn Survey.fits(self, ship: Ship) -> Bool {
   opaque
-  @has_mean_draft_in_table(ship) and every point: Point {
+  @floats_within_tables(ship) and every point: Point {
     every reading in @readings_at(point) { is_within_tables(ship, point, reading) }
   }
 }
@@ -213,6 +234,17 @@ pub proof fn figures_fit(ship: Ship, survey: Survey) {
   }
 
   prove every row in ship.hydrostatics { lookup.drafts_of(ship).has(row.draft) }
+}
+
+spec fn Survey.floats_within_tables(self, ship: Ship) -> Bool {
+  @has_mean_draft_in_table(ship) and every tank in ship.tanks { reaches(tank, @tilt(ship)) }
+}
+
+// The tank's columns reach as much of the tilt as is known.
+spec fn reaches(tank: Tank, tilt: Tilt) -> Bool {
+  if tank.trims is some(trims) and tilt.trim is some(trim) {
+    trims[0] <= trim <= trims[trims.size - 1]
+  }
 }
 
 spec fn Survey.has_mean_draft_in_table(self, ship: Ship) -> Bool {
@@ -274,21 +306,23 @@ fn check_extent(extent: Extent, value: Measure) {
 }
 
 // Six drafts that are each in the table can still have a mean outside it, once they've been carried
-// to the perpendiculars.
+// to the perpendiculars, or tilt the ship beyond a tank's columns.
 fn Survey.with_series(self, ship: Ship, point: Point, take series: List<Reading>) -> Survey {
   claim if succeeds { result.readings_at(point) == series }
   claim if succeeds {
-    result.differs_only_at(self, point) and result.has_mean_draft_in_table(ship)
+    result.differs_only_at(self, point) and result.floats_within_tables(ship)
   }
 
-  claim if point is not :draft(_) and @has_mean_draft_in_table(ship) { succeeds }
-  claim if fails { fails Refusal.mean_draft_outside_table(_) }
+  claim if point is not :draft(_) and @floats_within_tables(ship) { succeeds }
+  claim if fails {
+    fails Refusal.mean_draft_outside_table(_) or fails Refusal.trim_outside_table(_)
+  }
 
-  // It's only refused if the mean draft really would be outside the table.
+  // It's only refused if the mean draft or the tilt really would be outside the tables.
   claim every wanted: Survey {
     if wanted.differs_only_at(self, point)
         and wanted.readings_at(point) == old series
-        and wanted.has_mean_draft_in_table(ship) {
+        and wanted.floats_within_tables(ship) {
       succeeds
     }
   }
@@ -312,7 +346,20 @@ fn Survey.with_series(self, ship: Ship, point: Point, take series: List<Reading>
     }
   }
 
+  tilt = changed.tilt(ship)
+  for tank in ship.tanks {
+    if beyond_columns(tank, tank.trims, tilt.trim) is some(it) {
+      fail Refusal.trim_outside_table(it)
+    }
+  }
+
   changed
+}
+
+fn beyond_columns<D: Decimal>(tank: Tank, columns: [D]?, known: D?) -> BeyondColumns<D>? {
+  (headings, value) = (try columns, try known)
+  if lookup.covers(headings, value) { return none }
+  BeyondColumns { tank: tank.name, value, least: headings[0], most: headings[headings.size - 1] }
 }
 
 proof fn drafts_follow_marks(first: Survey, second: Survey) {

@@ -1,7 +1,7 @@
 // Finds what's wrong with a tank's table, so that the clerk can look it up in the sounding book.
 // Only `Tank`'s own conditions decide what's refused, but they can't say which row broke them.
 import json { Json, RawJson }
-import ./ship { Tank, TankRow }
+import ./ship { Tank, TankRow, Trims }
 import ./units { Density, Name }
 
 data SentShip is Json { tanks: List<RawJson> }
@@ -12,6 +12,7 @@ data SentTank is Json {
   name: Name,
   density: Density? = none,
   ullage: Bool? = none,
+  trims: Trims? = none,
   rows: List<RawJson>,
 }
 
@@ -45,6 +46,14 @@ fn first_fault(sent: RawJson) -> Text? {
 }
 
 fn SentTank.fault_in(self, row: TankRow, previous: TankRow?) -> Str? {
+  if not row.has_volumes_for(@trims) {
+    if @trims is none {
+      return "needs a volume, and no volumes unless the tank has trims"
+    }
+
+    return "needs volumes, one for each trim, in place of a volume"
+  }
+
   is_by_ullage = @ullage == true
   above = previous else {
     return if is_by_ullage or row.level == 0 { none } else { "the first level must be 0" }

@@ -1,4 +1,4 @@
-import ./samples { barge_with, fuel_json, heron_json }
+import ./samples { barge_with, fuel_json, heron_json, trimmed_forepeak_json }
 
 // What the clerk is told once each part of the ship has been replaced.
 fn told(ship: Str, changes: [(Str, Str)]) -> Text {
@@ -43,4 +43,24 @@ test "ullages rise from any level, and their volumes never do" {
   expect told(ship, [("20}", "60.001}")]) == "Fuel, row 2: the volumes must not rise"
   expect told(ship, [("3.5", "2.5")]) == "Fuel, row 3: the levels must rise"
   expect told(ship, [("true", "false")]) == "Fuel, row 1: the first level must be 0"
+}
+
+test "each row has a volume for each trim, and each column keeps the rules for volumes" {
+  ship = barge_with([trimmed_forepeak_json])
+  expect told(ship, [("[84, 90, 102]", each("[84, 90]", `[84, 90, 102], "volume": 90`, "null"))])
+    == "Forepeak, row 2: needs volumes, one for each trim, in place of a volume"
+  expect told(ship, [("[174, 180, 180]", "[174, 180, 101]")])
+    == "Forepeak, row 3: the volumes must not fall"
+  expect told(ship, [(`"trims"`, `"ullage": true, "trims"`)])
+    == "Forepeak, row 2: the volumes must not rise"
+  expect told(ship, [("[0, 0, 6]", "[-1, 0, 6]")]).starts_with("Forepeak, row 1: ")
+  expect told(ship, [(`"trims": [-1, 0, 2],`, "")])
+    == "Forepeak, row 1: needs a volume, and no volumes unless the tank has trims"
+}
+
+test "a tank has 2 to 20 trims, which rise" {
+  ship = barge_with([trimmed_forepeak_json])
+  expect told(ship, [("[-1, 0, 2]", "[0, 0, 2]")]) == `Forepeak, "trims": must rise`
+  expect told(ship, [("[-1, 0, 2]", json.encode(List.filled_by(each(0, 1, 21), i => i)))])
+    == `Forepeak, "trims": must have 2 to 20 trims`
 }

@@ -32,12 +32,9 @@ pub fn of(ship: Ship, drafts: Drafts) -> Waterline {
   claim never panics
   claim identical(result.drafts(), drafts)
   claim result.follows_formulas(ship)
+  claim result.trim == trim_of(ship, drafts.forward, drafts.aft)
 
-  slope = Slope {
-    rise: drafts.aft.mean() - drafts.forward.mean(),
-    run: ship.length - ship.marks.forward + ship.marks.aft,
-  }
-
+  slope = slope_of(ship, drafts.forward, drafts.aft)
   forward = station(drafts.forward, ship.marks.forward, slope)
   midships = station(drafts.midships, ship.marks.midships, slope)
   aft = station(drafts.aft, ship.marks.aft, slope)
@@ -48,6 +45,18 @@ pub fn of(ship: Ship, drafts: Drafts) -> Waterline {
     trim: aft.corrected - forward.corrected,
     mean_draft: (forward.corrected + midships.corrected * 6 + aft.corrected).div(8, :half_up),
   }
+}
+
+// What a tank's columns are looked up by. A figure is none until the drafts that give it are in.
+pub data Tilt { trim: Height? }
+
+// The waterline's trim, which doesn't have to wait for the midships drafts.
+pub fn trim_of(ship: Ship, forward: Sides, aft: Sides) -> Height {
+  claim never panics
+
+  slope = slope_of(ship, forward, aft)
+  station(aft, ship.marks.aft, slope).corrected
+    - station(forward, ship.marks.forward, slope).corrected
 }
 
 // The six drafts that it was worked out from.
@@ -82,6 +91,13 @@ spec fn is_carried(station: Station, offset: Offset, rise: Int, run: Int) -> Boo
 
 // How much deeper the aft marks are than the forward ones, and how far apart they are.
 data Slope { rise: Metres, run: Metres } where -50 <= rise <= 50, run > 0
+
+fn slope_of(ship: Ship, forward: Sides, aft: Sides) -> Slope {
+  Slope {
+    rise: aft.mean() - forward.mean(),
+    run: ship.length - ship.marks.forward + ship.marks.aft,
+  }
+}
 
 fn Sides.mean(self) -> Depth { (@port + @starboard).div(2, :half_up) }
 

@@ -9,7 +9,7 @@ import ./rounding { is_nearest }
 import ./ship { Ship, Tank }
 import ./survey { Survey, as_density, figures_fit }
 import ./units { Density, Depth, Name, Tonnes, Volume, WaterDensity }
-import ./waterline { Doubt, Waterline }
+import ./waterline { Doubt, Tilt, Waterline }
 
 // The largest volume at the highest density.
 pub type Contents = Tonnes where 0 <= it <= 150_000
@@ -105,20 +105,23 @@ pub spec fn shows_waived_repeats(ship: Ship, survey: Survey, weighing: Weighing)
   }
 }
 
-// Rule 2. Each of the ship's tanks has its own line, at the level that this survey found.
+// Rule 2. Each of the ship's tanks has its own line, at the level that this survey found and the
+// tilt that's printed for it.
 pub spec fn accounts_for_every_tank(ship: Ship, survey: Survey, weighing: Weighing) -> Bool {
   opaque
-  weighing.tanks.size == ship.tanks.size
-    and every i in 0..ship.tanks.size { accounts_for(ship.tanks[i], survey, weighing.tanks[i]) }
+  tilt = Tilt { trim: weighing.waterline.trim }
+  weighing.tanks.size == ship.tanks.size and every i in 0..ship.tanks.size {
+    accounts_for(ship.tanks[i], survey, tilt, weighing.tanks[i])
+  }
 }
 
-// The volume is the table's at that level, and the density is the table's, or else the one that
-// this survey measured. Only an empty tank goes without. The weight is their product.
-spec fn accounts_for(tank: Tank, survey: Survey, line: TankWeight) -> Bool {
+// The volume is the table's at that level and tilt, and the density is the table's, or else the one
+// that this survey measured. Only an empty tank goes without. The weight is their product.
+spec fn accounts_for(tank: Tank, survey: Survey, tilt: Tilt, line: TankWeight) -> Bool {
   line.name == tank.name
     and survey.depth(:tank_level(tank.name)) == line.level
     and survey.gives(:tank_level(tank.name), line.level.units)
-    and lookup.is_volume_at(tank, line.level, line.volume)
+    and lookup.is_volume_at(tank, line.level, tilt, line.volume)
     and match line.density {
       some(density) => is_density_of(tank, survey, density)
         and is_nearest(line.weight.units, line.volume.units * density.units, 10_000)
@@ -142,7 +145,8 @@ fn weigh(ship: Ship, survey: Survey) -> Weighing {
   line = waterline.of(ship, survey.drafts() else panic("a complete survey has six drafts"))
   water = survey.value(:water_density) else panic("a complete survey has the water's density")
   displaced = displacement.of(ship, line, WaterDensity(as_density(water)))
-  tanks = ship.tanks.map(tank => weigh_tank(tank, survey))
+  tilt = survey.tilt(ship)
+  tanks = ship.tanks.map(tank => weigh_tank(tank, survey, tilt))
   tanks_total = tanks.sum(tank => tank.weight)
   unrepeated = guide.requests(ship, survey)
     .map(request => Unrepeated { point: request.point, reason: request.reason.code() })
@@ -157,12 +161,13 @@ fn weigh(ship: Ship, survey: Survey) -> Weighing {
   }
 }
 
-fn weigh_tank(tank: Tank, survey: Survey) -> TankWeight {
-  claim accounts_for(tank, survey, result)
-  claim lookup.volume_at(tank, result.level) == result.volume
+fn weigh_tank(tank: Tank, survey: Survey, tilt: Tilt) -> TankWeight {
+  claim accounts_for(tank, survey, tilt, result)
+  claim lookup.volume_at(tank, result.level, tilt) == result.volume
 
   level = survey.depth(:tank_level(tank.name)) else panic("a complete survey has every level")
-  volume = lookup.volume_at(tank, level) else panic("a survey's levels are in the tables")
+  volume =
+    lookup.volume_at(tank, level, tilt) else panic("a survey's levels and tilt are in the tables")
   if tank.density is none and volume == 0 {
     return TankWeight { name: tank.name, level, volume, density: none, weight: 0 }
   }

@@ -27,7 +27,7 @@ pub fn requests(ship: Ship, survey: Survey) -> List<Request> {
 
   doubts = doubts_in(ship, survey)
   owed = points(ship, survey)
-    .filter_map(point => Request { point, reason: try reason_to_read(survey, doubts, point) })
+    .filter_map(point => Request { point, reason: try reason_to_read(ship, survey, doubts, point) })
   prove if owed.first() is some(first) { is_owed(ship, survey, first.point) }
   owed
 }
@@ -123,7 +123,9 @@ spec fn is_in_doubt(ship: Ship, survey: Survey, point: Point) -> Bool {
     :draft(:forward_port | :forward_starboard) => trims or bends or bow_twists
     :draft(:midships_port | :midships_starboard) => lists or bends or bow_twists or stern_twists
     :draft(:aft_port | :aft_starboard) => trims or bends or stern_twists
-    :tank_level(_) => lists or trims
+    :tank_level(name) => any tank in ship.tanks {
+      tank.name == name and (lists or (trims and tank.trims is none))
+    }
     :water_density | :tank_density(_) => false
   }
 }
@@ -158,11 +160,15 @@ fn needs_density(tank: Tank, survey: Survey, tilt: Tilt) -> Bool {
 
 // Two readings that agree settle a point, whatever the doubts. Otherwise a ship that really does
 // list could never be surveyed.
-fn reason_to_read(survey: Survey, doubts: [Doubt], point: Point) -> Reason? {
+fn reason_to_read(ship: Ship, survey: Survey, doubts: [Doubt], point: Point) -> Reason? {
   match survey.readings_at(point).size {
     0 => :unread
     1 if point is :water_density => :second_sample
-    1 => :doubt(try doubts.first_where(doubt => casts_on(doubt, point)))
+    1 => :doubt(
+      try doubts.first_where(
+        doubt => casts_on(doubt, point) and not is_corrected_for(ship, doubt, point)
+      )
+    )
     else => if survey.disagrees(point) { :disagreement } else { none }
   }
 }
@@ -175,6 +181,12 @@ table casts_on(doubt: Doubt, point: Point) -> Bool {
   :trim or :forward_twist               | :draft(:forward_port | :forward_starboard) => true
   :trim or :aft_twist                   | :draft(:aft_port | :aft_starboard) => true
   _                                     | _                                  => false
+}
+
+// A repeat would change nothing if the tank's table already allows for that tilt.
+fn is_corrected_for(ship: Ship, doubt: Doubt, point: Point) -> Bool {
+  :tank_level(name) = point else return false
+  ship.tanks.any(tank => doubt is :trim and tank.trims is not none and tank.name == name)
 }
 
 pub fn Reason.code(self) -> Str {

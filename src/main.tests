@@ -882,6 +882,58 @@ fn drafts(values: [Measure]) -> List<(Str, Measure)> {
   List.filled_by(values.size, i => (barge_before[i].0, values[i]))
 }
 
+// Surveys the barge with these drafts before loading, and returns the repeats that they called for.
+// Each repeat has the same value as its first reading.
+fn Team.survey_tilted(self, values: [Measure], level: Measure = 2.5) -> List<Text> {
+  notebook = drafts(values) + barge_before[6..8] + [("tank_level:Forepeak", level)]
+  @record_all("before", notebook)
+  if level > 0 { @record_all("before", barge_before[9..]) }
+  repeats = points_in(@surveyor.get(@job), "requests").filter(it => not it.ends_with("unread"))
+  @record_all("before", notebook.filter(it => repeats.any(repeat => repeat.cut(' ').0 == it.0)))
+  @record_all("after", barge_after)
+  repeats
+}
+
+const trimmed: [Measure] = [0.7, 0.7, 1.2, 1.2, 1.7, 1.7]
+const trimmed_and_listing: [Measure] = [0.6, 0.8, 1.1, 1.3, 1.6, 1.8]
+
+const repeats_for_trim: List<Text> = [
+  "draft:forward_port trim",
+  "draft:forward_starboard trim",
+  "draft:aft_port trim",
+  "draft:aft_starboard trim",
+]
+
+test "a tank with trims is corrected for trim, and isn't sounded again for it" with scenarios {
+  with_server(() => {
+    team = open_job("sam", barge_with([trimmed_forepeak_json]))
+    expect team.survey_tilted(trimmed) == repeats_for_trim
+    found = team.calculation()
+    expect found.json_at("before.waterline.trim") == "1.0457"
+    expect found.json_at("before.tanks.0.volume") == "117.206"
+    expect found.json_at("before.doubts") == `["trim"]` and found.json_at("cargo") == "2722.776"
+    expect found.json_at("before.unrepeated") == "[]"
+  })
+}
+
+test "a tank without them is sounded again, and isn't corrected" with scenarios {
+  with_server(() => {
+    team = open_job("sam", barge_json)
+    expect team.survey_tilted(trimmed) == repeats_for_trim + ["tank_level:Forepeak trim"]
+    expect team.calculation().json_at("before.tanks.0.volume") == "112.500"
+    expect team.calculation().json_at("cargo") == "2717.976"
+    expect not team.sheet().contains("CORRECTED FOR TRIM")
+  })
+}
+
+test "a tank with only trims is still sounded again for a list" with scenarios {
+  with_server(() => {
+    team = open_job("sam", barge_with([trimmed_forepeak_json]))
+    expect team.survey_tilted(trimmed_and_listing)[6..] == ["tank_level:Forepeak list"]
+    expect team.calculation().json_at("cargo") == "2722.752"
+  })
+}
+
 test "a draft that would trim the ship beyond a tank's columns is refused" with scenarios {
   with_server(() => {
     team = open_job("sam", barge_with([trimmed_forepeak_json]))

@@ -97,7 +97,7 @@ spec fn is_needed(ship: Ship, survey: Survey, point: Point) -> Bool {
 
 // If the tank has columns, that isn't decided until all six drafts are in.
 spec fn holds_something(ship: Ship, tank: Tank, survey: Survey) -> Bool {
-  (tank.trims is none or survey.drafts() is not none)
+  ((tank.trims is none and tank.lists is none) or survey.drafts() is not none)
     and survey.depth(:tank_level(tank.name)) is some(level)
     and lookup.volume_at(tank, level, survey.tilt(ship)) is some(volume)
     and volume != 0
@@ -124,7 +124,7 @@ spec fn is_in_doubt(ship: Ship, survey: Survey, point: Point) -> Bool {
     :draft(:midships_port | :midships_starboard) => lists or bends or bow_twists or stern_twists
     :draft(:aft_port | :aft_starboard) => trims or bends or stern_twists
     :tank_level(name) => any tank in ship.tanks {
-      tank.name == name and (lists or (trims and tank.trims is none))
+      tank.name == name and ((lists and tank.lists is none) or (trims and tank.trims is none))
     }
     :water_density | :tank_density(_) => false
   }
@@ -186,7 +186,11 @@ table casts_on(doubt: Doubt, point: Point) -> Bool {
 // A repeat would change nothing if the tank's table already allows for that tilt.
 fn is_corrected_for(ship: Ship, doubt: Doubt, point: Point) -> Bool {
   :tank_level(name) = point else return false
-  ship.tanks.any(tank => doubt is :trim and tank.trims is not none and tank.name == name)
+  match doubt {
+    :trim => ship.tanks.any(tank => tank.trims is not none and tank.name == name)
+    :list => ship.tanks.any(tank => tank.lists is not none and tank.name == name)
+    :bend | :forward_twist | :aft_twist => false
+  }
 }
 
 pub fn Reason.code(self) -> Str {

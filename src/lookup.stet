@@ -3,7 +3,7 @@
 import ./rounding { is_nearest }
 import ./ship { HydrostaticRow, Ship, Tank, TankRow }
 import ./units { CubicMetres, Depth, Metres, Volume }
-import ./waterline { Tilt }
+import ./waterline { Angle, Height, Tilt }
 
 // The depths that a table covers, including both ends.
 pub data Extent { least: Depth, most: Depth }
@@ -76,69 +76,167 @@ pub fn covers<D: Decimal>(headings: [D], value: D) -> Bool {
   headings[0] <= value <= headings[headings.size - 1]
 }
 
-// Returns none beyond the table's rows or columns, or if it needs a part of `tilt` that's missing.
+// The volume once it's corrected for trim and list. Returns none beyond the table's rows or
+// columns, or if it needs a part of `tilt` that's missing.
 pub fn volume_at(tank: Tank, level: Metres, tilt: Tilt) -> Volume? {
   claim never panics
-  claim (result is not none) == (is_within_rows(tank, level) and is_within_columns(tank, tilt))
-  claim if result is some(volume) { is_volume_at(tank, level, tilt, volume) }
+  claim (result is not none)
+    == (is_within_rows(tank, level)
+      and is_within_columns(tank.trims, tilt.trim)
+      and is_within_columns(tank.lists, tilt.list))
+  claim if result is some(volume) {
+    upright_volume_at(tank, level, tilt.trim) is some(upright)
+      and is_corrected_for_list(tank, level, tilt.list, upright, volume)
+  }
+
+  // Whatever the corrections are, a tank never holds more than its table has room for.
+  claim if result is some(volume) { has_room_for(tank, volume) }
+
+  upright = try upright_volume_at(tank, level, tilt.trim)
+  lists = tank.lists else return upright
+  correction = try between_columns(tank, :correction, level, lists, try tilt.list)
+  (upright + correction).clamp(0, largest_volume(tank))
+}
+
+// The volume before any correction for list.
+pub fn upright_volume_at(tank: Tank, level: Metres, trim: Height?) -> Volume? {
+  claim never panics
+  claim (result is not none)
+    == (is_within_rows(tank, level) and is_within_columns(tank.trims, trim))
+  claim if result is some(volume) { is_upright_volume(tank, level, trim, volume) }
 
   if not levels_of(tank).has(level) { return none }
-  trims = tank.trims else return in_column(tank, level, 0)
-  trim = try tilt.trim
-  if not covers(trims, trim) { return none }
-  next = max(trims.partition_point(heading => heading < trim), 1)
-  share_of(trim, trims[next - 1], trims[next])
-    .between(in_column(tank, level, next - 1), in_column(tank, level, next))
+  trims = tank.trims else return in_column(tank, :volume, level, 0)
+  try between_columns(tank, :volume, level, trims, try trim)
 }
 
 spec fn is_within_rows(tank: Tank, level: Metres) -> Bool {
   tank.rows[0].level <= level <= tank.rows[tank.rows.size - 1].level
 }
 
-pub spec fn is_within_columns(tank: Tank, tilt: Tilt) -> Bool {
-  if tank.trims is some(trims) {
-    tilt.trim is some(trim) and trims[0] <= trim <= trims[trims.size - 1]
+// A table that has no such columns doesn't need the value.
+pub spec fn is_within_columns<D: Decimal>(columns: [D]?, known: D?) -> Bool {
+  headings = columns else return true
+  known is some(value) and headings[0] <= value <= headings[headings.size - 1]
+}
+
+pub spec fn is_upright_volume(tank: Tank, level: Metres, trim: Height?, volume: Volume) -> Bool {
+  trims = tank.trims else return is_in_column(tank, :volume, level, 0, volume.units)
+  trim is some(value) and is_between_columns(tank, :volume, level, trims, value, volume.units)
+}
+
+// `volume` is `upright` plus the table's correction, cut short at zero and at the largest volume.
+pub spec fn is_corrected_for_list(
+  tank: Tank,
+  level: Metres,
+  list: Angle?,
+  upright: Volume,
+  volume: Volume,
+) -> Bool {
+  lists = tank.lists else return volume == upright
+  list is some(angle) and any correction: Int {
+    is_between_columns(tank, :correction, level, lists, angle, correction) and any largest: Volume {
+      is_largest(tank, largest)
+        and volume.units == min(max(upright.units + correction, 0), largest.units)
+    }
   }
 }
 
-// `volume` is on the line between the table's figures for `level` in the two columns around the
-// trim.
-pub spec fn is_volume_at(tank: Tank, level: Metres, tilt: Tilt, volume: Volume) -> Bool {
-  trims = tank.trims else return is_in_column(tank, level, 0, volume.units)
-  tilt.trim is some(trim) and any j in 1..trims.size {
-    (part, whole) = (trim.units - trims[j - 1].units, trims[j].units - trims[j - 1].units)
+spec fn is_largest(tank: Tank, volume: Volume) -> Bool {
+  has_room_for(tank, volume) and every row in tank.rows {
+    every column: Int {
+      if row.volume_in(column) is some(other) { other <= volume }
+    }
+  }
+}
+
+pub spec fn has_room_for(tank: Tank, volume: Volume) -> Bool {
+  any row in tank.rows {
+    any column: Int { row.volume_in(column) is some(room) and volume <= room }
+  }
+}
+
+// Each column is at its largest in the row where the tank is fullest.
+fn largest_volume(tank: Tank) -> Volume {
+  claim is_largest(tank, result)
+
+  fullest = tank.rows[if tank.is_by_ullage() { 0 } else { tank.rows.size - 1 }]
+  (fullest.volumes?.max() else fullest.volume) else panic("each row has a volume")
+}
+
+// A tank's columns of volumes are headed by trims, and its columns of corrections by angles of
+// list.
+type Figure = volume | correction
+
+fn between_columns<D: Decimal>(
+  tank: Tank,
+  figure: Figure,
+  level: Metres,
+  headings: [D],
+  value: D,
+) -> CubicMetres? {
+  if not covers(headings, value) { return none }
+  next = max(headings.partition_point(heading => heading < value), 1)
+  share_of(value, headings[next - 1], headings[next])
+    .between(in_column(tank, figure, level, next - 1), in_column(tank, figure, level, next))
+}
+
+// `litres` is on the line between the figures for `level` in the two columns around `value`.
+spec fn is_between_columns<D: Decimal>(
+  tank: Tank,
+  figure: Figure,
+  level: Metres,
+  headings: [D],
+  value: D,
+  litres: Int,
+) -> Bool {
+  any j in 1..headings.size {
+    (part, whole) = (value.units - headings[j - 1].units, headings[j].units - headings[j - 1].units)
     any first: Int {
       any second: Int {
-        is_in_column(tank, level, j - 1, first)
-          and is_in_column(tank, level, j, second)
-          and is_on_line(volume.units, first, second, part, whole)
+        is_in_column(tank, figure, level, j - 1, first)
+          and is_in_column(tank, figure, level, j, second)
+          and is_on_line(litres, first, second, part, whole)
       }
     }
   }
 }
 
-fn in_column(tank: Tank, level: Metres, column: Int) -> CubicMetres {
+fn in_column(tank: Tank, figure: Figure, level: Metres, column: Int) -> CubicMetres {
   require levels_of(tank).has(level)
-  claim is_in_column(tank, level, column, result.units)
+  claim is_in_column(tank, figure, level, column, result.units)
 
   next = max(tank.rows.partition_point(row => row.level < level), 1)
   (below, above) = (tank.rows[next - 1], tank.rows[next])
   share_of(level, below.level, above.level)
-    .between(figure_in(below, column), figure_in(above, column))
+    .between(figure_in(below, figure, column), figure_in(above, figure, column))
 }
 
-fn figure_in(row: TankRow, column: Int) -> CubicMetres {
-  row.volume_in(column) else panic("each row has a figure in each column")
+fn figure_in(row: TankRow, figure: Figure, column: Int) -> CubicMetres {
+  match figure {
+    :volume => row.volume_in(column) else panic("each row has a volume in each column")
+    :correction =>
+      row.corrections?.get(column) else panic("each row has a correction for each angle")
+  }
 }
 
 // `litres` is on the line between the column's figures in the two rows around `level`.
-spec fn is_in_column(tank: Tank, level: Metres, column: Int, litres: Int) -> Bool {
+spec fn is_in_column(tank: Tank, figure: Figure, level: Metres, column: Int, litres: Int) -> Bool {
   any i in 1..tank.rows.size {
     (below, above) = (tank.rows[i - 1], tank.rows[i])
     (part, whole) = (level.units - below.level.units, above.level.units - below.level.units)
-    below.volume_in(column) is some(first)
-      and above.volume_in(column) is some(second)
-      and is_on_line(litres, first.units, second.units, part, whole)
+    cell(below, figure, column) is some(first)
+      and cell(above, figure, column) is some(second)
+      and is_on_line(litres, first, second, part, whole)
+  }
+}
+
+// What the clerk loaded in that row and column, in litres.
+spec fn cell(row: TankRow, figure: Figure, column: Int) -> Int? {
+  match (figure, row.volume) {
+    (:volume, some(only)) => if column == 0 { only.units } else { none }
+    (:volume, none) => row.volumes?.get(column)?.units
+    (:correction, _) => row.corrections?.get(column)?.units
   }
 }
 

@@ -1,8 +1,8 @@
 import json
-import ./samples { heron, trimmed_forepeak_json }
+import ./samples { forepeak_json, heron, trimmed_forepeak_json }
 
 // A tank with no columns doesn't need the tilt.
-const unknown = Tilt { trim: none }
+const unknown = Tilt { trim: none, list: none }
 
 test "each row of a table gives its own figures" {
   ship = heron()
@@ -31,17 +31,42 @@ test "a deeper ship is never lighter" (a: Depth, b: Depth) {
   expect light.displacement <= heavy.displacement
 }
 
-fn forepeak() -> Tank { json.decode<Tank>(trimmed_forepeak_json) }
+fn trimmed_forepeak() -> Tank { json.decode<Tank>(trimmed_forepeak_json) }
 
 test "each column gives its own figures, and there are none beyond the two at the ends" {
-  expect volume_at(forepeak(), 2, Tilt { trim: -1 }) == 84
-  expect volume_at(forepeak(), 2, Tilt { trim: 0 }) == 90
-  expect volume_at(forepeak(), 2, Tilt { trim: 2 }) == 102
-  expect volume_at(forepeak(), 2, Tilt { trim: each(-1.0001, 2.0001) }) is none
-  expect volume_at(forepeak(), 2, unknown) is none
+  expect volume_at(trimmed_forepeak(), 2, Tilt { trim: -1, list: none }) == 84
+  expect volume_at(trimmed_forepeak(), 2, Tilt { trim: 0, list: none }) == 90
+  expect volume_at(trimmed_forepeak(), 2, Tilt { trim: 2, list: none }) == 102
+  expect volume_at(trimmed_forepeak(), 2, Tilt { trim: each(-1.0001, 2.0001), list: none }) is none
+  expect volume_at(trimmed_forepeak(), 2, unknown) is none
 }
 
 // The columns give 12.6 and 13.5 litres. Without rounding those first, the volume would be 13.
 test "each column's figure is rounded before the line between them is drawn" {
-  expect volume_at(forepeak(), 0.0003, Tilt { trim: -0.25 }) == 0.014
+  expect volume_at(trimmed_forepeak(), 0.0003, Tilt { trim: -0.25, list: none }) == 0.014
+}
+
+fn forepeak() -> Tank { json.decode<Tank>(forepeak_json) }
+
+test "there's no correction beyond the angles at the ends" {
+  expect volume_at(forepeak(), 2, Tilt { trim: 0, list: -2 }) == 93
+  expect volume_at(forepeak(), 2, Tilt { trim: 0, list: 2 }) == 86
+  expect volume_at(forepeak(), 2, Tilt { trim: 0, list: each(-2.01, 2.01) }) is none
+  expect volume_at(forepeak(), 2, Tilt { trim: 0, list: none }) is none
+}
+
+test "a correction is cut at the largest volume of any column, and not at its own column's" {
+  expect volume_at(forepeak(), 4, Tilt { trim: -1, list: -2 }) == 176
+  expect volume_at(forepeak(), 4, Tilt { trim: -0.1, list: -2 }) == 180
+}
+
+test "by ullage, the largest volume is in the first row" {
+  sent = `
+    {"name": "Fuel", "ullage": true, "lists": [0, 1], "rows": [
+      {"level": 1, "volume": 60, "corrections": [0, 5]},
+      {"level": 3, "volume": 0, "corrections": [0, 5]}]}
+    `
+  tank = json.decode<Tank>(sent)
+  expect volume_at(tank, 2, Tilt { trim: none, list: 1 }) == 35
+  expect volume_at(tank, 1.1, Tilt { trim: none, list: 1 }) == 60
 }

@@ -9,7 +9,7 @@ import ./job { Party, Stage }
 import ./point { Measure }
 import ./samples {
   Notebook, after_loading, barge_after, barge_before, barge_json, barge_with, before_loading,
-  fuel_json, heron, heron_json, plain_forepeak_json, trimmed_forepeak_json,
+  forepeak_json, fuel_json, heron, heron_json, plain_forepeak_json, trimmed_forepeak_json,
 }
 import ./ship { Ship }
 import ./units { Tonnes }
@@ -906,7 +906,7 @@ const repeats_for_trim: List<Text> = [
 
 test "a tank with trims is corrected for trim, and isn't sounded again for it" with scenarios {
   with_server(() => {
-    team = open_job("sam", barge_with([trimmed_forepeak_json]))
+    team = open_job("sam", barge_with([forepeak_json]))
     expect team.survey_tilted(trimmed) == repeats_for_trim
     found = team.calculation()
     expect found.json_at("before.waterline.trim") == "1.0457"
@@ -936,7 +936,7 @@ test "a tank with only trims is still sounded again for a list" with scenarios {
 
 test "a draft that would trim the ship beyond a tank's columns is refused" with scenarios {
   with_server(() => {
-    team = open_job("sam", barge_with([trimmed_forepeak_json]))
+    team = open_job("sam", barge_with([forepeak_json]))
     team.record_all("before", [("tank_level:Forepeak", 2.5)])
     team.record_all("before", drafts([0.7, 0.7, 1.6, 1.6, 2.6]))
     (job, history) = (team.clerk.get(team.job), team.clerk.get("{team.job}/history"))
@@ -957,7 +957,7 @@ test "a draft that would trim the ship beyond a tank's columns is refused" with 
 test "a corrected draft can show that a dry tank isn't empty, even with the cargo aboard"
     with scenarios {
   with_server(() => {
-    team = open_job("sam", barge_with([trimmed_forepeak_json]))
+    team = open_job("sam", barge_with([forepeak_json]))
     team.record_all("before", barge_before[..8] + [("tank_level:Forepeak", 0)])
     team.record_all("after", barge_after)
     expect team.calculation().json_at("cargo") == "2602.392"
@@ -972,6 +972,76 @@ test "a corrected draft can show that a dry tank isn't empty, even with the carg
     expect team.calculation().json_at("before.tanks.0.volume") == "0.063"
     expect team.calculation().json_at("cargo") == "2600.102"
     expect team.sheet().contains("\nTANKS CORRECTED FOR TRIM\n  Forepeak\n\n")
+  })
+}
+
+// The figures before loading that have to do with list, and then the cargo.
+fn Team.list_figures(self) -> List<Text> {
+  found = @calculation()
+  paths = ["list", "tanks.0.upright_volume", "tanks.0.list_correction", "tanks.0.volume"]
+  paths.map(path => found.json_at("before.{path}")) + [found.json_at("cargo")]
+}
+
+test "a tank with lists is corrected for list, and isn't sounded again for it" with scenarios {
+  with_server(() => {
+    team = open_job("sam", barge_with([forepeak_json]))
+    repeats = team.survey_tilted(trimmed_and_listing)
+    expect repeats.size == 6 and repeats.all(repeat => repeat.starts_with("draft:"))
+    if each(false, true) {
+      team.agree()
+      restart([])
+    }
+
+    expect team.list_figures() == ["0.95", "117.206", "-1.425", "115.781", "2721.299"]
+    expect team.prints("List to starboard (degrees) 0.95 0.00")
+    expect team.prints("Forepeak, upright volume (m3) 117.206 0.000")
+    expect team.prints("Forepeak, list correction (m3) -1.425 0.000")
+    expect team.prints("Forepeak, volume (m3) 115.781 0.000")
+    expect team.prints("= Cargo 2721.299")
+  })
+}
+
+test "a list to port has its own corrections, and an upright barge needs none" with scenarios {
+  with_server(() => {
+    team = open_job("sam", barge_with([forepeak_json]))
+    if each(false, true) {
+      _ = team.survey_tilted([0.8, 0.6, 1.3, 1.1, 1.8, 1.6])
+      expect team.list_figures() == ["-0.95", "117.206", "1.306", "118.512", "2724.084"]
+    } else {
+      expect team.survey_tilted([1.2; 6]) == []
+      expect team.list_figures() == ["0.00", "112.500", "0.000", "112.500", "2717.142"]
+    }
+  })
+}
+
+test "a correction is cut short at an empty tank and at a full one" with scenarios {
+  with_server(() => {
+    team = open_job("sam", barge_with([forepeak_json]))
+    if each(false, true) {
+      _ = team.survey_tilted([1.1, 1.3, 1.1, 1.3, 1.1, 1.3], level: 0)
+      expect team.list_figures() == ["0.95", "0.000", "0.000", "0.000", "2602.368"]
+      expect team.prints("Forepeak, density (t/m3) empty empty")
+    } else {
+      _ = team.survey_tilted([1.3, 1.1, 1.3, 1.1, 1.3, 1.1], level: 4)
+      expect team.list_figures() == ["-0.95", "180.000", "0.000", "180.000", "2785.968"]
+    }
+  })
+}
+
+test "a correction that would list the ship beyond a tank's columns is refused" with scenarios {
+  with_server(() => {
+    team = surveyed_barge(barge_with([forepeak_json]))
+    team.agree()
+    refusal = team.correct("before", "draft:midships_starboard", 1, 1.62)
+    expect refusal.status() == 422 and refusal.text_at("error") == "outside_tables"
+    expect refusal.text_at("message")
+      == "the list would be 2.01 degrees, but the table of the tank Forepeak only covers -2.00 to 2.00 degrees, so check the other drafts too"
+    expect team.clerk.get(team.job).text_at("status") == "agreed"
+
+    expect team.correct("before", "draft:midships_starboard", 1, 1.619).status() == 201
+    expect team.calculation().json_at("before.list") == "2.00"
+    waived = points_in(team.calculation(), "before.unrepeated")
+    expect waived.filter(repeat => not repeat.ends_with("bend")) == repeats_for_list[..2]
   })
 }
 

@@ -43,6 +43,7 @@ pub fn of_reading(refusal: survey.Refusal) -> Error {
       code: "outside_tables",
     )
     :trim_outside_table(beyond) => beyond_columns("trim", "m", beyond)
+    :list_outside_table(beyond) => beyond_columns("list", "degrees", beyond)
     :impossible_density => error.new(
       422,
       "a density is 0.99 to 1.05 t/m3 for the water alongside, and 0.4 to 1.5 in a tank",

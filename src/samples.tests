@@ -85,6 +85,13 @@ pub const trimmed_forepeak_json = `
     {"level": 4, "volumes": [174, 180, 180]}]}
   `
 
+pub const forepeak_json = `
+  {"name": "Forepeak", "trims": [-1, 0, 2], "lists": [-2, 0, 2], "rows": [
+    {"level": 0, "volumes": [0, 0, 6], "corrections": [1, 0, -1]},
+    {"level": 2, "volumes": [84, 90, 102], "corrections": [3, 0, -4]},
+    {"level": 4, "volumes": [174, 180, 180], "corrections": [2, 0, 0]}]}
+  `
+
 // The barge, with these tanks in place of its own.
 pub fn barge_with(tanks: [Str]) -> Text {
   barge_json.replace(plain_forepeak_json.trim(), tanks.join(", "))

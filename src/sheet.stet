@@ -60,6 +60,10 @@ fn workings(ship: Ship, calculation: Calculation) -> Text {
   columns.add_station("Midships", line => line.midships)
   columns.add_station("Aft", line => line.aft)
   columns.add("  Trim by the stern", it => "{it.waterline.trim}")
+  if ship.has_list_columns() {
+    columns.add("  List to starboard (degrees)", it => for_list(it.list))
+  }
+
   columns.add("  Mean draft, (F + 6M + A) / 8", it => "{it.waterline.mean_draft}")
 
   columns.heading("HYDROSTATICS")
@@ -76,6 +80,14 @@ fn workings(ship: Ship, calculation: Calculation) -> Text {
   for i, tank in ship.tanks {
     level = if tank.is_by_ullage() { "ullage" } else { "level" }
     columns.add("  {tank.name}, {level} (m)", it => "{it.tanks[i].level}")
+    if tank.lists is not none {
+      columns.add("  {tank.name}, upright volume (m3)", it => for_list(it.tanks[i].upright_volume))
+      columns.add(
+        "  {tank.name}, list correction (m3)",
+        it => for_list(it.tanks[i].list_correction),
+      )
+    }
+
     columns.add("  {tank.name}, volume (m3)", it => "{it.tanks[i].volume}")
     columns.add(
       "  {tank.name}, density (t/m3)",
@@ -93,6 +105,11 @@ fn workings(ship: Ship, calculation: Calculation) -> Text {
   for i, tank in ship.tanks { columns.add("- {tank.name}", it => "{it.tanks[i].weight}") }
   columns.add("= Net weight", it => "{it.net}")
   unicode.format_table(columns.rows, [:left, :right, :right])
+}
+
+fn for_list<D: Decimal>(figure: D?) -> Text {
+  value = figure else panic("a calculation has the figures that its ship's tanks need")
+  value.text()
 }
 
 fn cargo(calculation: Calculation) -> Text {

@@ -4,8 +4,8 @@ import format
 import json { Json }
 import unicode
 import ./units {
-  Density, Depth, Metres, Name, Offset, TonneMetresPerCentimetre, Tonnes, TonnesPerCentimetre,
-  Volume, WaterDensity, is_unpadded,
+  Degrees, Density, Depth, Metres, Name, Offset, TonneMetresPerCentimetre, Tonnes,
+  TonnesPerCentimetre, Volume, VolumeCorrection, WaterDensity, is_unpadded,
 }
 
 pub type Length = Metres where 10 <= it <= 500
@@ -28,10 +28,30 @@ pub type Trims = List<Metres>
     every trim in it { -100 <= trim <= 100 }, "must each be -100 to 100",
     every i in 1..it.size { it[i - 1] < it[i] }, "must rise"
 
-pub data TankRow { level: Depth, volume: Volume? = none, volumes: List<Volume>? = none }
+// The headings of a tank's columns of corrections. They're positive to starboard.
+pub type Lists = List<Degrees>
+  where 2 <= it.size <= 20, "must have 2 to 20 angles",
+    every angle in it { -3_000 <= angle <= 3_000 }, "must each be -3000 to 3000",
+    every i in 1..it.size { it[i - 1] < it[i] }, "must rise",
+    it.has(0), "must have an angle of 0"
+
+pub data TankRow {
+  level: Depth,
+  volume: Volume? = none,
+  volumes: List<Volume>? = none,
+  corrections: List<VolumeCorrection>? = none,
+}
 
 pub fn TankRow.has_volumes_for(self, trims: Trims?) -> Bool {
   (@volume is none) == (trims is not none) and @volumes?.size == trims?.size
+}
+
+// There's one for each angle, and an upright ship needs none.
+pub fn TankRow.has_corrections_for(self, lists: Lists?) -> Bool {
+  angles = lists else return @corrections is none
+  @corrections is some(all)
+    and all.size == angles.size
+    and every i in 0..angles.size { angles[i] != 0 or all[i] == 0 }
 }
 
 // A row that has a single `volume` has it in column 0.
@@ -55,19 +75,22 @@ pub data Tank {
   density: Density? = none,  // If it's left out, the surveyor is asked for it.
   ullage: Bool? = none,      // If it's true, a level is the distance down to the liquid.
   trims: Trims? = none,
+  lists: Lists? = none,
   rows: List<TankRow>,
 }
   where rows.size >= 2, "needs two rows or more",
     ullage == true or rows[0].level == 0, "needs rows starting at level 0",
     every row in rows { row.has_volumes_for(trims) },
     "needs a volume in each row, or one for each trim",
+    every row in rows { row.has_corrections_for(lists) },
+    "needs a correction in each row for each angle of list, which is 0 at 0 degrees",
     every i in 1..rows.size { rows[i - 1].level < rows[i].level }, "needs levels that rise",
     every i in 1..rows.size { rows[i].follows(rows[i - 1], ullage == true) },
     "needs volumes that don't fall, or by ullage that don't rise"
 
 pub fn Tank.is_by_ullage(self) -> Bool { @ullage == true }
 
-pub fn Tank.has_columns(self) -> Bool { @trims is not none }
+pub fn Tank.has_columns(self) -> Bool { @trims is not none or @lists is not none }
 
 // Where the draft marks are painted, from the forward perpendicular, midships and the aft
 // perpendicular.
@@ -101,6 +124,8 @@ pub data Ship {
     every i in 0..tanks.size {
       every j in 0..i { tanks[j].name != tanks[i].name }
     }, "needs a different name for each tank"
+
+pub fn Ship.has_list_columns(self) -> Bool { @tanks.any(tank => tank.lists is not none) }
 
 pub Ship is Json
 pub Tank is Json

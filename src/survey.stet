@@ -5,7 +5,7 @@ import ./lookup { Extent }
 import ./point { Mark, Measure, Point }
 import ./rounding { is_nearest }
 import ./ship { Ship, Tank }
-import ./units { Density, Depth, Metres, Name, TonnesPerCubicMetre, WaterDensity }
+import ./units { Degrees, Density, Depth, Metres, Name, TonnesPerCubicMetre, WaterDensity }
 import ./waterline { Drafts, Height, Sides, Tilt }
 
 pub type Reading = Measure where 0 <= it <= 50
@@ -22,6 +22,7 @@ pub type Refusal =
   | outside_table(Extent)
   | mean_draft_outside_table(Metres)
   | trim_outside_table(BeyondColumns<Metres>)
+  | list_outside_table(BeyondColumns<Degrees>)
   | impossible_density
   | unknown_tank
   | density_in_tables
@@ -98,9 +99,13 @@ pub spec fn Survey.gives_drafts(self, drafts: Drafts) -> Bool {
 
 pub fn Survey.tilt(self, ship: Ship) -> Tilt {
   claim never panics
-  claim if @drafts() is some(drafts) { result.trim == waterline.of(ship, drafts).trim }
+  claim if @drafts() is some(drafts) {
+    result.trim == waterline.of(ship, drafts).trim
+      and result.list == waterline.list_of(ship, drafts.midships)
+  }
 
-  Tilt { trim: @trim(ship) }
+  midships = @sides(:midships_port, :midships_starboard)
+  Tilt { trim: @trim(ship), list: midships.map(sides => waterline.list_of(ship, sides)) }
 }
 
 fn Survey.trim(self, ship: Ship) -> Height? {
@@ -121,7 +126,9 @@ pub fn Survey.with_reading(self, ship: Ship, point: Point, value: Measure) -> Su
   claim if @fits(ship) and is_welcome(ship, point, value) {
     succeeds
       or (point is :draft(_)
-        and (fails Refusal.mean_draft_outside_table(_) or fails Refusal.trim_outside_table(_)))
+        and (fails Refusal.mean_draft_outside_table(_)
+          or fails Refusal.trim_outside_table(_)
+          or fails Refusal.list_outside_table(_)))
   }
 
   claim if @takes_reading(ship, point, value) { succeeds }
@@ -150,7 +157,9 @@ pub fn Survey.with_correction(
       and 1 <= number <= @readings_at(point).size {
     succeeds
       or (point is :draft(_)
-        and (fails Refusal.mean_draft_outside_table(_) or fails Refusal.trim_outside_table(_)))
+        and (fails Refusal.mean_draft_outside_table(_)
+          or fails Refusal.trim_outside_table(_)
+          or fails Refusal.list_outside_table(_)))
   }
 
   claim if @takes_correction(ship, point, number, value) { succeeds }
@@ -242,9 +251,8 @@ spec fn Survey.floats_within_tables(self, ship: Ship) -> Bool {
 
 // The tank's columns reach as much of the tilt as is known.
 spec fn reaches(tank: Tank, tilt: Tilt) -> Bool {
-  if tank.trims is some(trims) and tilt.trim is some(trim) {
-    trims[0] <= trim <= trims[trims.size - 1]
-  }
+  (tilt.trim is none or lookup.is_within_columns(tank.trims, tilt.trim))
+    and (tilt.list is none or lookup.is_within_columns(tank.lists, tilt.list))
 }
 
 spec fn Survey.has_mean_draft_in_table(self, ship: Ship) -> Bool {
@@ -315,7 +323,9 @@ fn Survey.with_series(self, ship: Ship, point: Point, take series: List<Reading>
 
   claim if point is not :draft(_) and @floats_within_tables(ship) { succeeds }
   claim if fails {
-    fails Refusal.mean_draft_outside_table(_) or fails Refusal.trim_outside_table(_)
+    fails Refusal.mean_draft_outside_table(_)
+      or fails Refusal.trim_outside_table(_)
+      or fails Refusal.list_outside_table(_)
   }
 
   // It's only refused if the mean draft or the tilt really would be outside the tables.
@@ -350,6 +360,10 @@ fn Survey.with_series(self, ship: Ship, point: Point, take series: List<Reading>
   for tank in ship.tanks {
     if beyond_columns(tank, tank.trims, tilt.trim) is some(it) {
       fail Refusal.trim_outside_table(it)
+    }
+
+    if beyond_columns(tank, tank.lists, tilt.list) is some(it) {
+      fail Refusal.list_outside_table(it)
     }
   }
 

@@ -1,7 +1,7 @@
 // Finds what's wrong with a tank's table, so that the clerk can look it up in the sounding book.
 // Only `Tank`'s own conditions decide what's refused, but they can't say which row broke them.
 import json { Json, RawJson }
-import ./ship { Tank, TankRow, Trims }
+import ./ship { Lists, Tank, TankRow, Trims }
 import ./units { Density, Name }
 
 data SentShip is Json { tanks: List<RawJson> }
@@ -13,6 +13,7 @@ data SentTank is Json {
   density: Density? = none,
   ullage: Bool? = none,
   trims: Trims? = none,
+  lists: Lists? = none,
   rows: List<RawJson>,
 }
 
@@ -52,6 +53,11 @@ fn SentTank.fault_in(self, row: TankRow, previous: TankRow?) -> Str? {
     }
 
     return "needs volumes, one for each trim, in place of a volume"
+  }
+
+  if not row.has_corrections_for(@lists) {
+    if @lists is none { return "may only have corrections if the tank has lists" }
+    return "needs corrections, one for each angle, with 0 for the angle 0"
   }
 
   is_by_ullage = @ullage == true

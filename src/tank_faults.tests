@@ -1,4 +1,4 @@
-import ./samples { barge_with, fuel_json, heron_json, trimmed_forepeak_json }
+import ./samples { barge_with, forepeak_json, fuel_json, heron_json, trimmed_forepeak_json }
 
 // What the clerk is told once each part of the ship has been replaced.
 fn told(ship: Str, changes: [(Str, Str)]) -> Text {
@@ -63,4 +63,24 @@ test "a tank has 2 to 20 trims, which rise" {
   expect told(ship, [("[-1, 0, 2]", "[0, 0, 2]")]) == `Forepeak, "trims": must rise`
   expect told(ship, [("[-1, 0, 2]", json.encode(List.filled_by(each(0, 1, 21), i => i)))])
     == `Forepeak, "trims": must have 2 to 20 trims`
+}
+
+test "each row has a correction for each angle, which is 0 when the ship is upright" {
+  ship = barge_with([forepeak_json])
+  expect told(ship, [("[3, 0, -4]", each("[3, 1, -4]", "[3, 0]", "[3, 0, -4, -5]", "null"))])
+    == "Forepeak, row 2: needs corrections, one for each angle, with 0 for the angle 0"
+  expect told(ship, [(`"lists": [-2, 0, 2],`, "")])
+    == "Forepeak, row 1: may only have corrections if the tank has lists"
+}
+
+test "a tank has 2 to 20 angles of two places, which rise and include 0" {
+  (angles, fault) = each(
+    ("[-2, 1, 2]", "must have an angle of 0"),
+    ("[0, 0, 2]", "must rise"),
+    ("[0]", "must have 2 to 20 angles"),
+    ("[-2, 0, 2.001]", "must have at most 2 digits after the point"),
+  )
+
+  message = told(barge_with([forepeak_json]), [("[-2, 0, 2]", angles)])
+  expect message.starts_with(`Forepeak, "lists`) and message.contains(fault)
 }

@@ -5,6 +5,7 @@ import unicode
 pub type Metres = Decimal(4)
 pub type Tonnes = Decimal(3)
 pub type CubicMetres = Decimal(3)
+pub type Degrees = Decimal(2)
 pub type TonnesPerCubicMetre = Decimal(4)
 pub type TonnesPerCentimetre = Decimal(3)
 pub type TonneMetresPerCentimetre = Decimal(3)
@@ -16,6 +17,8 @@ pub type Depth = Metres where 0 <= it <= 50
 pub type Offset = Metres where -250 <= it <= 250
 
 pub type Volume = CubicMetres where 0 <= it <= 100_000
+
+pub type VolumeCorrection = CubicMetres where -100_000 <= it <= 100_000
 
 // From the lightest fuel to the heaviest brine.
 pub type Density = TonnesPerCubicMetre where 0.4 <= it <= 1.5

@@ -1,7 +1,7 @@
 // How the ship sits in the water, worked out from the drafts at its six marks.
 import ./rounding { is_nearest }
 import ./ship { Ship }
-import ./units { Depth, Metres, Offset }
+import ./units { Degrees, Depth, Metres, Offset }
 
 pub data Sides { port: Depth, starboard: Depth }
 pub data Drafts { forward: Sides, midships: Sides, aft: Sides }
@@ -9,6 +9,9 @@ pub data Drafts { forward: Sides, midships: Sides, aft: Sides }
 // A figure that's worked out from drafts of up to 50 m, at marks that are at least half of the
 // ship's length apart.
 pub type Height = Metres where -100 <= it <= 100
+
+// A list that's worked out from drafts of up to 50 m, across a breadth of a metre or more.
+pub type Angle = Degrees where -3_000 <= it <= 3_000
 
 // One pair of marks. `correction` carries their mean from where they're painted to their
 // perpendicular.
@@ -48,7 +51,7 @@ pub fn of(ship: Ship, drafts: Drafts) -> Waterline {
 }
 
 // What a tank's columns are looked up by. A figure is none until the drafts that give it are in.
-pub data Tilt { trim: Height? }
+pub data Tilt { trim: Height?, list: Angle? }
 
 // The waterline's trim, which doesn't have to wait for the midships drafts.
 pub fn trim_of(ship: Ship, forward: Sides, aft: Sides) -> Height {
@@ -57,6 +60,32 @@ pub fn trim_of(ship: Ship, forward: Sides, aft: Sides) -> Height {
   slope = slope_of(ship, forward, aft)
   station(aft, ship.marks.aft, slope).corrected
     - station(forward, ship.marks.forward, slope).corrected
+}
+
+const degrees_in_ten_thousand_radians = 572_958
+
+// It's positive to starboard.
+pub fn list_of(ship: Ship, midships: Sides) -> Angle {
+  claim never panics
+  claim is_list(ship, midships, result)
+  claim if midships.starboard >= midships.port { result >= 0 }
+  claim if midships.starboard <= midships.port { result <= 0 }
+
+  lean = midships.starboard - midships.port
+  Degrees.from_ratio(
+    lean.units * degrees_in_ten_thousand_radians,
+    ship.breadth.units * 10_000,
+    :half_up,
+  ) else panic("a ship is at least a metre wide")
+}
+
+// (starboard − port) ÷ breadth × 57.2958, to the nearest hundredth of a degree.
+pub spec fn is_list(ship: Ship, midships: Sides, list: Angle) -> Bool {
+  is_nearest(
+    list.units,
+    (midships.starboard.units - midships.port.units) * 572_958,
+    ship.breadth.units * 100,
+  )
 }
 
 // The six drafts that it was worked out from.

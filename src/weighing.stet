@@ -8,8 +8,8 @@ import ./point { Point }
 import ./rounding { is_nearest }
 import ./ship { Ship, Tank }
 import ./survey { Survey, as_density, figures_fit }
-import ./units { Density, Depth, Name, Tonnes, Volume, WaterDensity }
-import ./waterline { Doubt, Tilt, Waterline }
+import ./units { Density, Depth, Name, Tonnes, Volume, VolumeCorrection, WaterDensity }
+import ./waterline { Angle, Doubt, Tilt, Waterline }
 
 // The largest volume at the highest density.
 pub type Contents = Tonnes where 0 <= it <= 150_000
@@ -17,10 +17,12 @@ pub type Contents = Tonnes where 0 <= it <= 150_000
 pub data TankWeight {
   name: Name,
   level: Depth,
+  upright_volume: Volume? = none,  // This and the next are only for a tank with list columns.
+  list_correction: VolumeCorrection? = none,
   volume: Volume,
   density: Density?,  // none if the tank is empty and the tables give no density
   weight: Contents,
-}
+} where if upright_volume is some(upright) { list_correction == volume - upright }
 
 // A repeat that was waived, and the reason that its request would have given.
 pub data Unrepeated { point: Point, reason: Text }
@@ -28,6 +30,7 @@ pub data Unrepeated { point: Point, reason: Text }
 // The ship's weight at one survey.
 pub type Weighing {
   pub readonly waterline: Waterline,
+  pub readonly list: Angle? = none,  // only if a tank has list columns
   pub readonly doubts: List<Doubt>,
   pub readonly unrepeated: List<Unrepeated>,
   pub readonly displacement: Displacement,
@@ -48,7 +51,8 @@ pub type Calculation {
 }
   claim @cargo == @after.net - @before.net
 
-pub Weighing is Json { writes_null = true }
+pub Weighing is Json
+
 pub Calculation is Json
 
 // A job keeps the calculation that was answered.
@@ -91,6 +95,11 @@ pub spec fn floats_as_read(ship: Ship, survey: Survey, weighing: Weighing) -> Bo
   survey.gives_drafts(line.drafts())
     and survey.gives(:water_density, displaced.water_density.units)
     and line.follows_formulas(ship)
+    and if any tank in ship.tanks { tank.lists is not none } {
+      weighing.list is some(list) and waterline.is_list(ship, line.drafts().midships, list)
+    } else {
+      weighing.list is none
+    }
     and (every doubt: Doubt { weighing.doubts.has(doubt) == line.raises(ship, doubt) })
     and displaced.is_looked_up(ship, line)
     and displaced.follows_formulas(ship, line)
@@ -109,7 +118,7 @@ pub spec fn shows_waived_repeats(ship: Ship, survey: Survey, weighing: Weighing)
 // tilt that's printed for it.
 pub spec fn accounts_for_every_tank(ship: Ship, survey: Survey, weighing: Weighing) -> Bool {
   opaque
-  tilt = Tilt { trim: weighing.waterline.trim }
+  tilt = Tilt { trim: weighing.waterline.trim, list: weighing.list }
   weighing.tanks.size == ship.tanks.size and every i in 0..ship.tanks.size {
     accounts_for(ship.tanks[i], survey, tilt, weighing.tanks[i])
   }
@@ -121,12 +130,23 @@ spec fn accounts_for(tank: Tank, survey: Survey, tilt: Tilt, line: TankWeight) -
   line.name == tank.name
     and survey.depth(:tank_level(tank.name)) == line.level
     and survey.gives(:tank_level(tank.name), line.level.units)
-    and lookup.is_volume_at(tank, line.level, tilt, line.volume)
+    and shows_volume(tank, tilt, line)
     and match line.density {
       some(density) => is_density_of(tank, survey, density)
         and is_nearest(line.weight.units, line.volume.units * density.units, 10_000)
       none => tank.density is none and line.volume == 0 and line.weight == 0
     }
+}
+
+// Only a tank with list columns shows its upright volume and its correction, which add up.
+spec fn shows_volume(tank: Tank, tilt: Tilt, line: TankWeight) -> Bool {
+  upright = line.upright_volume else line.volume
+  (line.upright_volume is none) == (tank.lists is none)
+    and (line.list_correction is none) == (tank.lists is none)
+    and upright + (line.list_correction else 0) == line.volume
+    and lookup.is_upright_volume(tank, line.level, tilt.trim, upright)
+    and lookup.is_corrected_for_list(tank, line.level, tilt.list, upright, line.volume)
+    and lookup.has_room_for(tank, line.volume)
 }
 
 spec fn is_density_of(tank: Tank, survey: Survey, density: Density) -> Bool {
@@ -152,6 +172,7 @@ fn weigh(ship: Ship, survey: Survey) -> Weighing {
     .map(request => Unrepeated { point: request.point, reason: request.reason.code() })
   Weighing {
     waterline: line,
+    list: if ship.has_list_columns() { tilt.list } else { none },
     doubts: line.doubts(ship),
     unrepeated,
     displacement: displaced,
@@ -168,14 +189,18 @@ fn weigh_tank(tank: Tank, survey: Survey, tilt: Tilt) -> TankWeight {
   level = survey.depth(:tank_level(tank.name)) else panic("a complete survey has every level")
   volume =
     lookup.volume_at(tank, level, tilt) else panic("a survey's levels and tilt are in the tables")
-  if tank.density is none and volume == 0 {
-    return TankWeight { name: tank.name, level, volume, density: none, weight: 0 }
+  var line = TankWeight { name: tank.name, level, volume, density: none, weight: 0 }
+  if tank.lists is not none {
+    upright = lookup.upright_volume_at(tank, level, tilt.trim) else panic("it has a volume")
+    line = TankWeight { ..line, upright_volume: upright, list_correction: volume - upright }
   }
+
+  if tank.density is none and volume == 0 { return line }
 
   density = tank.density else measured_density(tank, survey)
   kilograms =
     volume.units.mul_div(density.units, 10_000, :half_up) else panic("a tank's volume is limited")
-  TankWeight { name: tank.name, level, volume, density, weight: Tonnes.units(kilograms) }
+  TankWeight { ..line, density, weight: Tonnes.units(kilograms) }
 }
 
 fn measured_density(tank: Tank, survey: Survey) -> Density {

@@ -6,7 +6,7 @@ import ./samples { terms }
 import ./ship {
   Breadth, HydrostaticRow, Immersion, Length, MarkOffsets, Ship, Tank, TankRow, TrimMoment,
 }
-import ./units { Density, Metres, Name, Tonnes, Volume, WaterDensity }
+import ./units { CubicMetres, Density, Metres, Name, Tonnes, Volume, WaterDensity }
 
 // A place in some range, in ten-thousandths of the way along it.
 pub type Place = Int where 0 <= it <= 10_000
@@ -25,11 +25,16 @@ pub data RowPlan { rise: Rise, gain: Gain, tpc: Immersion, lcf: Place, mtc: Trim
 // A tank's name may be anything, so some look like the sheet's own lines.
 pub type TankName = any_name(Name) | like_a_total | like_a_heading | like_a_figure
 
+pub type Shift = CubicMetres where -50_000 <= it <= 50_000
+
 // A tank in two layers, and what each survey finds in it.
 pub data TankPlan {
   name: TankName,
   density: Density?,
   layers: [(Rise, Room); 2],
+  is_by_ullage: Bool,
+  other_trim: [Room; 2]?,    // the layers in a second column
+  corrections: [Shift; 2]?,  // for a list to port and to starboard
   before: (Place, Density),
   after: (Place, Density),
 }
@@ -84,8 +89,26 @@ pub fn Plan.ship(self) -> Ship {
   }
 }
 
+// The row that's `i` from the top of the table.
+fn TankPlan.row(self, i: Int) -> TankRow {
+  filled = if @is_by_ullage { 2 - i } else { i }
+  volume: Volume = @layers[..filled].sum(layer => layer.1)
+  var row = TankRow {
+    level: @layers[..i].sum(layer => layer.0) + if @is_by_ullage { 0.5 } else { 0 },
+  }
+
+  if @other_trim is some(rooms) {
+    row.volumes = [volume, rooms[..filled].sum(room => room)]
+  } else {
+    row.volume = volume
+  }
+
+  if @corrections is some(shifts) { row.corrections = [shifts[0] * i, 0, shifts[1] * (2 - i)] }
+  row
+}
+
+// Its columns reach any trim and any list.
 fn TankPlan.tank(self) -> Tank {
-  (lower, upper) = (@layers[0], @layers[1])
   Tank {
     name: match @name {
       :any_name(name) => name
@@ -94,11 +117,10 @@ fn TankPlan.tank(self) -> Tank {
       :like_a_figure => "-1.000  2.000"
     },
     density: @density,
-    rows: [
-      TankRow { level: 0, volume: 0 },
-      TankRow { level: lower.0, volume: lower.1 },
-      TankRow { level: lower.0 + upper.0, volume: lower.1 + upper.1 },
-    ],
+    ullage: @is_by_ullage,
+    trims: if @other_trim is none { none } else { [-100, 100] },
+    lists: if @corrections is none { none } else { [-3_000, 0, 3_000] },
+    rows: List.filled_by(3, i => @row(i)),
   }
 }
 

@@ -1045,6 +1045,62 @@ test "a correction that would list the ship beyond a tank's columns is refused" 
   })
 }
 
+test "a sounding book is shown as it was loaded" with scenarios {
+  with_server(() => {
+    upright = plain_forepeak_json.replace(`"Forepeak",`, `"Aftpeak", "ullage": false,`)
+    team = open_job("sam", barge_with([forepeak_json, fuel_json, upright]))
+    restart([])
+    ship = team.officer.get("{team.job}/ship")
+    expect ship.json_at("tanks.0.trims") == "[-1.0000,0.0000,2.0000]"
+    expect ship.json_at("tanks.0.lists") == "[-2.00,0.00,2.00]"
+    expect ship.json_at("tanks.0.rows.1")
+      == `{"level":2.0000,"volumes":[84.000,90.000,102.000],"corrections":[3.000,0.000,-4.000]}`
+    expect ship.json_at("tanks.1.ullage") == "true"
+    expect ship.json_at("tanks.2")
+      == `{"name":"Aftpeak","ullage":false,"rows":[{"level":0.0000,"volume":0.000},{"level":4.0000,"volume":180.000}]}`
+  })
+}
+
+test "a sounding book that breaks a rule is refused, by its tank and any row at fault"
+    with scenarios {
+  with_server(() => {
+    clerk = log_in("clerk")
+    changes = [
+      ("[84, 90, 102]", "[84, 90]", "row 2"),
+      ("[84, 90, 102]", `[84, 90, 102], "volume": 90`, "row 2"),
+      ("[3, 0, -4]", "[3, 1, -4]", "row 2"),
+      ("[174, 180, 180]", "[174, 180, 101]", "row 3"),
+      ("[-1, 0, 2]", "[0, 0, 2]", `"trims"`),
+      ("[-2, 0, 2]", "[-2, 1, 2]", `"lists"`),
+    ]
+
+    for (part, replacement, place) in changes {
+      reply =
+        clerk.post("/ships", barge_with([fuel_json, forepeak_json.replace(part, replacement)]))
+      expect reply.status() == 400
+      expect reply.text_at("message").starts_with("in the table of the tank Forepeak, {place}: ")
+    }
+
+    expect clerk.get("/ships").int_at("items.size") == 0
+  })
+}
+
+test "two corrections at once can't add up to a list beyond a tank's columns" with scenarios {
+  with_server(() => {
+    team = surveyed_barge(barge_with([forepeak_json]))
+    (port, starboard) = simulate(
+      only: [],
+      () => tasks.all(
+        () => team.correct("before", "draft:midships_port", 1, 0.9),
+        () => team.correct("before", "draft:midships_starboard", 1, 1.5),
+      ),
+    )
+
+    expect [port.status(), starboard.status()].sorted() == [201, 422]
+    expect team.calculation().json_at("before.list") == "1.43"
+  })
+}
+
 fn change_password(client: TestClient, from: Str, to: Str) -> Reply {
   client.post("/password", json.object().put("old_password", from).put("new_password", to).finish())
 }

@@ -83,8 +83,9 @@ fn expected_lines(ship: Ship) -> List<(Text, Text)> {
     ]
   }
 
+  lines.push(("Trim by the stern", "waterline.trim"))
+  if ship.tanks.any(tank => tank.lists is not none) { lines.push(("List to starboard", "list")) }
   lines += [
-    ("Trim by the stern", "waterline.trim"),
     ("Mean draft", "waterline.mean_draft"),
     ("TPC (t/cm)", "displacement.table.tpc"),
     ("LCF", "displacement.table.lcf"),
@@ -97,7 +98,14 @@ fn expected_lines(ship: Ship) -> List<(Text, Text)> {
   ]
 
   for i, tank in ship.tanks {
-    for figure in ["level", "volume", "density"] {
+    level = if tank.ullage == true { "ullage" } else { "level" }
+    lines.push(("{tank.name}, {level}", "tanks.{i}.level"))
+    if tank.lists is not none {
+      lines.push(("{tank.name}, upright volume", "tanks.{i}.upright_volume"))
+      lines.push(("{tank.name}, list correction", "tanks.{i}.list_correction"))
+    }
+
+    for figure in ["volume", "density"] {
       lines.push(("{tank.name}, {figure}", "tanks.{i}.{figure}"))
     }
   }
@@ -143,6 +151,13 @@ test "for any ship, each line has its own figures, and they're the same as in th
   }
 
   expect figure_at(sent, "cargo") == "{calculation.cargo}"
+}
+
+test "for any ship, just the tanks with trims are said to be corrected for trim" (plan: Plan) {
+  ship = plan.ship()
+  names = corrected_for_trim(ship).lines().filter_map(line => line.strip_prefix("  "))
+  expect names.join("\n")
+    == ship.tanks.filter(tank => tank.trims is not none).map(tank => tank.name).join("\n")
 }
 
 test "a doubt that the repeats bore out is printed" {

@@ -1,4 +1,5 @@
-import ./samples { heron }
+import json
+import ./samples { barge_with, forepeak_json, fuel_json, heron }
 import ./ship { MarkOffsets }
 
 const bow = Point.draft(:forward_port)
@@ -63,4 +64,52 @@ test "a correction replaces one reading, and has to be in the table too" {
   expect survey.with_correction(heron(), bow, 1, 4.01).readings_at(bow) == [4.01, 4]
   expect survey.with_correction(heron(), bow, 1, 12) fails :outside_table(_)
   expect survey.with_correction(heron(), bow, each(0, 3), 4) fails :unknown_reading
+}
+
+// The barge, with a tank that has no columns, the Forepeak, and a tank with narrower columns.
+fn booked_barge() -> Ship {
+  aftpeak = forepeak_json
+    .replace("Forepeak", "Aftpeak")
+    .replace("[-1, 0, 2]", "[-1, 0, 1]")
+    .replace("[-2, 0, 2]", "[-1, 0, 1]")
+  json.decode<Ship>(barge_with([fuel_json, forepeak_json, aftpeak]))
+}
+
+fn after_drafts(drafts: [(Mark, Measure)]) -> Survey {
+  var survey = Survey {}
+  for (mark, value) in drafts {
+    survey = survey.with_reading(booked_barge(), :draft(mark), value)
+  }
+
+  survey
+}
+
+test "a list is refused as soon as the midships drafts show it, for the first tank that it's beyond" {
+  expect after_drafts([(:midships_port, 1), (:midships_starboard, 1.3)]) fails :list_outside_table(
+    BeyondColumns { tank: "Aftpeak", value: 1.43, least: -1, most: 1 }
+  )
+  expect after_drafts([(:midships_starboard, 1), (:midships_port, 1.5)]) fails :list_outside_table(
+    BeyondColumns { tank: "Forepeak", value: -2.39, least: -2, most: 2 }
+  )
+}
+
+test "a trim is refused as soon as the drafts at the ends show it" {
+  expect after_drafts([
+    (:aft_port, 1),
+    (:aft_starboard, 1),
+    (:forward_port, 2),
+    (:forward_starboard, 2),
+  ]) fails :trim_outside_table(BeyondColumns {
+    tank: "Forepeak",
+    value: -1.0457,
+    least: -1,
+    most: 2,
+  })
+}
+
+test "a repeat is refused if the figure that it leaves is beyond the columns" {
+  survey = after_drafts([(:midships_port, 1), (:midships_starboard, 1.2)])
+  starboard = Point.draft(:midships_starboard)
+  expect survey.with_reading(booked_barge(), starboard, 1.22).tilt(booked_barge()).list == 1
+  expect survey.with_reading(booked_barge(), starboard, 1.221) fails :list_outside_table(_)
 }

@@ -1,5 +1,5 @@
 #!/usr/bin/env python3
-"""Surveys the largest ship through the built server, and checks that the agreed weight is still
+"""Surveys the largest ships through the built server, and checks that the agreed weight is still
 there after a kill. With --fill-quota, the surveyor also makes as many entries as they may."""
 import sys
 from decimal import Decimal
@@ -11,18 +11,28 @@ MAX_BODY, MAX_ENTRIES = 8 << 20, 10_000
 FILLS_QUOTA = "--fill-quota" in sys.argv
 
 
-def largest_ship():
+def plain_table():
+    return {"rows": [{"level": cm / 100, "volume": cm} for cm in range(TANK_ROWS)]}
+
+
+def booked_table(columns, rows):
+    """Every column is the same, and no list needs a correction."""
+    levels = [{"level": cm / 100, "volumes": [cm] * columns, "corrections": [0] * columns} for cm in range(rows - 1)]
+    top = {**levels[0], "level": 10, "volumes": [1_000] * columns}
+    return {"trims": list(range(columns)), "lists": list(range(columns)), "rows": levels + [top]}
+
+
+def largest_ship(table):
     """A box, so that its weights can be worked out by hand: 200 t/cm, and 100 m3/m in each tank."""
     drafts = [
         {"draft": cm / 100, "displacement": cm * 200, "tpc": 200, "lcf": 0, "mtc": 5_000}
         for cm in range(DRAFT_ROWS)
     ]
-    levels = [{"level": cm / 100, "volume": cm} for cm in range(TANK_ROWS)]
     ship = {
         "name": "Leviathan", "length": 350, "breadth": 60, "table_density": 1.025,
         "marks": {"forward": 0, "midships": 0, "aft": 0},
         "hydrostatics": drafts,
-        "tanks": [{"name": f"{number:080}", "rows": levels} for number in range(TANKS)],
+        "tanks": [{"name": f"{number:080}", **table} for number in range(TANKS)],
     }
     assert MAX_BODY * 0.95 < len(encode(ship)) <= MAX_BODY, len(encode(ship))
     return ship
@@ -36,15 +46,23 @@ def value_for(stage, point):
     return 1.025
 
 
-def survey(clerk, surveyor, officer):
-    ship_id = call_json(clerk, "/ships", largest_ship())["id"]
+def refuse_last_row(clerk, table):
+    ship = largest_ship(table)
+    ship["tanks"][-1]["rows"] = table["rows"][:-1] + table["rows"][:1]
+    message = call_json(clerk, "/ships", ship, 400)["message"]
+    assert f"{TANKS - 1:080}, row {len(table['rows'])}:" in message, message
+
+
+def survey(clerk, surveyor, officer, table):
+    ship_id = call_json(clerk, "/ships", largest_ship(table))["id"]
     job = call_json(clerk, "/jobs", {"ship_id": ship_id, "cargo": "Ore", "surveyor": "sam", "officer": "olga"})
     path = f"/jobs/{job['id']}"
     while job["requests"]:
         stage, point = job["requests"][0]["stage"], job["requests"][0]["point"]
         job = call_json(surveyor, f"{path}/readings", {"stage": stage, "point": point, "value": value_for(stage, point)})
 
-    # A list that's found with the cargo aboard waives a repeat of every level. The mean draft stays.
+    # A list that's found with the cargo aboard waives a repeat of every level that has no
+    # corrections. The mean draft stays.
     for side, draft in (("port", 7.5), ("starboard", 8.5)):
         correction = {"stage": "before", "point": f"draft:midships_{side}", "number": 1, "value": draft}
         job = call_json(surveyor, f"{path}/corrections", correction)
@@ -71,21 +89,26 @@ def main():
             call_json(None, "/join", {"name": name, "password": "a long password"})["token"]
             for name in ("sam", "olga")
         )
-        ship_id, path = survey(clerk, surveyor, officer)
 
-        server.kill()
-        server.wait()
-        server = start()
+        # The sounding books have the most figures that fit, and then the most rows.
+        for table in (plain_table(), booked_table(20, 263), booked_table(2, 745)):
+            refuse_last_row(clerk, table)
+            ship_id, path = survey(clerk, surveyor, officer, table)
 
-        # The ship sank by 15 m, and pumped 380 m3 out of each tank.
-        cargo = Decimal(1_500 * 200) + TANKS * 380 * Decimal("1.025")
-        calculation = call_json(officer, f"{path}/calculation")
-        assert calculation["cargo"] == cargo and len(calculation["before"]["unrepeated"]) == 2 + TANKS
-        assert f"confirmed {cargo} t" in call(officer, f"{path}/sheet")
-        assert call_json(officer, path)["status"] == "agreed"
-        assert call_json(officer, "/jobs")["items"][0]["status"] == "agreed"
-        assert len(call_json(officer, f"{path}/history?limit=200")["items"]) == 200
-        assert call(officer, f"{path}/ship") == call(clerk, f"/ships/{ship_id}")
+            server.kill()
+            server.wait()
+            server = start()
+
+            # The ship sank by 15 m, and pumped 380 m3 out of each tank.
+            cargo = Decimal(1_500 * 200) + TANKS * 380 * Decimal("1.025")
+            calculation = call_json(officer, f"{path}/calculation")
+            waived = 2 if "lists" in table else 2 + TANKS
+            assert calculation["cargo"] == cargo and len(calculation["before"]["unrepeated"]) == waived
+            assert f"confirmed {cargo} t" in call(officer, f"{path}/sheet")
+            assert call_json(officer, path)["status"] == "agreed"
+            assert call_json(officer, "/jobs")["items"][0]["status"] == "agreed"
+            assert len(call_json(officer, f"{path}/history?limit=200")["items"]) == 200
+            assert call(officer, f"{path}/ship") == call(clerk, f"/ships/{ship_id}")
 
         server.terminate()
         assert server.wait(20) == 0, "the server didn't stop cleanly"

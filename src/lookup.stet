@@ -175,6 +175,17 @@ fn between_columns<D: Decimal>(
   headings: [D],
   value: D,
 ) -> CubicMetres? {
+  proved require is_within_rows(tank, level) and headings.size >= 2
+  proved require every heading in headings { -1_000_000 <= heading.units <= 1_000_000 }
+  proved require every i in 1..headings.size { headings[i - 1] < headings[i] }
+  proved require has_columns(tank, figure, headings.size)
+  claim never panics
+  claim (result is not none) == (headings[0] <= value <= headings[headings.size - 1])
+  claim if result is some(found) {
+    is_between_columns(tank, figure, level, headings, value, found.units)
+      and is_possible(figure, found)
+  }
+
   if not covers(headings, value) { return none }
   next = max(headings.partition_point(heading => heading < value), 1)
   share_of(value, headings[next - 1], headings[next])
@@ -203,13 +214,26 @@ spec fn is_between_columns<D: Decimal>(
 }
 
 fn in_column(tank: Tank, figure: Figure, level: Metres, column: Int) -> CubicMetres {
-  require levels_of(tank).has(level)
-  claim is_in_column(tank, figure, level, column, result.units)
+  proved require is_within_rows(tank, level)
+    and column >= 0
+    and has_columns(tank, figure, column + 1)
+  claim never panics
+  claim is_in_column(tank, figure, level, column, result.units) and is_possible(figure, result)
 
   next = max(tank.rows.partition_point(row => row.level < level), 1)
   (below, above) = (tank.rows[next - 1], tank.rows[next])
   share_of(level, below.level, above.level)
     .between(figure_in(below, figure, column), figure_in(above, figure, column))
+}
+
+spec fn has_columns(tank: Tank, figure: Figure, count: Int) -> Bool {
+  every row in tank.rows {
+    count <= if figure is :volume { row.column_count() } else { row.corrections?.size else 0 }
+  }
+}
+
+spec fn is_possible(figure: Figure, found: CubicMetres) -> Bool {
+  -100_000 <= found <= 100_000 and (figure is :correction or found >= 0)
 }
 
 fn figure_in(row: TankRow, figure: Figure, column: Int) -> CubicMetres {
@@ -253,6 +277,9 @@ fn share_of<D: Decimal>(value: D, first: D, second: D) -> Share {
 }
 
 fn Share.between<D: Decimal>(self, first: D, second: D) -> D {
+  proved require -1_000_000_000 <= min(first, second).units
+    and max(first, second).units <= 1_000_000_000
+  claim never panics
   claim min(first, second) <= result <= max(first, second)
   claim if @part == 0 { result == first }
   claim if @part == @whole { result == second }

@@ -29,6 +29,10 @@ pub fn requests(ship: Ship, survey: Survey) -> List<Request> {
   owed = points(ship, survey)
     .filter_map(point => Request { point, reason: try reason_to_read(ship, survey, doubts, point) })
   prove if owed.first() is some(first) { is_owed(ship, survey, first.point) }
+  prove if owed.is_empty() {
+    every point: Point { not is_owed(ship, survey, point) }
+  }
+
   owed
 }
 

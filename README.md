@@ -15,7 +15,8 @@ make their own accounts, and see nothing until a clerk names them on a job.
 
 Back up the data before you upgrade from a release that didn't save answered figures. The first start
 saves them for each job that's already answered, and that release then can't open the data. If a job's
-readings no longer come to the cargo that was answered, the server says so and doesn't start.
+readings no longer come to the cargo that was answered, the server says so and doesn't start. Back it
+up too before you upgrade from a release without sounding books, which can't read what this one saves.
 
 This surveys a barge, with curl and jq:
 
@@ -91,17 +92,49 @@ The hydrostatic table must give **full displacement, and not deadweight**. If ei
 weight is zero or less, confirming gets 409 `impossible_weight`, and the sheet says why. The
 calculation can still be read and disputed, and answers that were already given stand.
 
+## Tanks and their sounding books
+
+A tank's `rows` give its `volume` at each `level`, and it may have any of these three:
+
+| The tank has | Then |
+|-|-|
+| `trims`: 2 to 20 rising trims in metres, positive by the stern | Each row has `volumes`, one for each trim, in place of `volume` |
+| `lists`: 2 to 20 rising angles in degrees, positive to starboard | Each row has `corrections`, one for each angle, in m³ of either sign. One angle is 0, and so are its corrections |
+| `"ullage": true` | A `level` is the distance down to the liquid. The levels may start above 0, and the volumes never rise. The point is still `tank_level:TANK` |
+
+```json
+{"name": "Forepeak", "trims": [-1, 0, 2], "lists": [-2, 0, 2], "rows": [
+  {"level": 0, "volumes": [0, 0, 6], "corrections": [1, 0, -1]},
+  {"level": 2, "volumes": [84, 90, 102], "corrections": [3, 0, -4]},
+  {"level": 4, "volumes": [174, 180, 180], "corrections": [2, 0, 0]}]}
+```
+
+A table that breaks a rule gets 400, whose message names the tank and any first row at fault,
+counting from 1. A level beyond the rows is refused, so **a pressed-up tank needs a last row at the
+top of its pipe**, with its full volume. By ullage, that's the first row.
+
+The level is looked up in the two columns around the survey's trim, and the volume is on the straight
+line between those two figures. Each of the three is rounded to the litre. The correction is looked
+up in the same way, at a list of (starboard − port midships draft) ÷ breadth × 57.2958, to the nearest
+0.01°. It's cut short where the volume would go below zero, or above the largest in the tank's table.
+A draft that would put the trim or the list beyond any tank's columns gets 422 `outside_tables`.
+
+In the calculation, `volume` is the corrected one. A tank with `lists` also has `upright_volume` and
+`list_correction`, and each survey then has `list`. The sheet prints those, and says which tanks were
+corrected for trim.
+
 ## What the surveyor is asked for
 
 The six drafts, two samples of the water's density, and every tank's level. A tank that isn't empty
-needs its density too, unless the tables give it. Every sample of the water is taken at half the
-midships draft, so layered water isn't averaged. Then come the repeats:
+once corrected needs its density too, unless the tables give it. For a tank with columns, that waits
+for all six drafts, and a later change to one may call for it. Every sample of the water is taken at
+half the midships draft, so layered water isn't averaged. Then come the repeats:
 
 | If | Read again |
 |-|-|
 | A point's last two readings differ by more than 0.02 m or 0.002 t/m³ | That point |
-| The ship lists by more than 0.5° | Both midships drafts, and every level |
-| The trim is more than 1% of the length | The four drafts at the ends, and every level |
+| The ship lists by more than 0.5° | Both midships drafts, and the level of each tank without `lists` |
+| The trim is more than 1% of the length | The four drafts at the ends, and the level of each tank without `trims` |
 | Midships is out of line with the ends by more than 0.1% of the length | All six drafts |
 | One end leans against midships, or further than it, by more than 0.05 m | That end's drafts and midships |
 
@@ -122,21 +155,25 @@ a later release does to a formula or a tolerance, until there's a new reading or
 
 **Proved of the calculation,** as it's worked out for a revision that has no answer yet
 - A survey only takes a reading or a correction that's within the ship's tables, and that leaves the
-  mean draft within them. It does take one that is, unless it's a density that the tables give or
-  a correction to a reading that isn't there. No other point's readings change.
-- A lookup gives nothing beyond a table's ends. Each figure that it gives is on the straight line
-  between the two rows around it.
+  mean draft, the trim and the list within them. It does take one that is, unless it's a density that
+  the tables give or a correction to a reading that isn't there. No other point's readings change.
+  What the trim and the list are before the sixth draft, and which tank a refusal names, are only
+  tested.
+- A lookup gives nothing beyond a table's rows or columns. Each figure that it finds is on the
+  straight line between the two rows around it, and then between the two columns.
 - The surveyor's requests for a survey are exactly the points that are owed under "What the surveyor
   is asked for", with those tolerances and limits, the repeats for tilt and the tanks' densities.
   None is for a repeat before loading once the survey after has begun, and `unrepeated` has exactly
   the points that were waived. There's a calculation exactly when neither survey owes any. A
   request's wording, which reason a repeat is given and the order of both lists are only tested.
-- Each survey's drafts and water density come from its own readings. Its trim, mean draft, doubts,
-  four corrections and displacement follow from those and the ship's table, by the formulas in
-  src/waterline.stet and src/displacement.stet. No proof can say that those are the right formulas.
-- Each tank has a line in both surveys, with that survey's level and the table's volume at that
-  level. Its density is the table's, or else the one measured in that survey, and only an empty tank
-  goes without. Its weight is the volume times the density.
+- Each survey's drafts and water density come from its own readings. Its trim, list, mean draft,
+  doubts, four corrections and displacement follow from those and the ship's table, by the formulas
+  in src/waterline.stet and src/displacement.stet. No proof can say that those are the right formulas.
+- Each tank has a line in both surveys, with that survey's level and its own table's volume at that
+  level and that survey's trim and list. The volume is never below zero or above the table's largest,
+  and a correction is only cut short at those. An upright volume and its correction add up to it.
+  Its density is the table's, or else the one measured in that survey, and only an empty tank goes
+  without. Its weight is the volume times the density.
 - The calculation's weights add up exactly to its cargo. Every figure that's rounded is rounded to
   the nearest, and the proofs leave open which way a tie goes.
 - For surveys that are within the ship's tables, working out the requests and the calculation can't
@@ -164,8 +201,8 @@ a later release does to a formula or a tolerance, until there's a new reading or
 clerk, and it isn't their own.
 
 **Proved for every route that saves**
-- Every stored reading and mean draft is within the tables of the job's own ship. Nothing checks
-  this as the server runs, so it doesn't cover data that was put in the store some other way.
+- Every stored reading, mean draft, trim and list is within the tables of the job's own ship. Nothing
+  checks this as the server runs, so it doesn't cover data that was put in the store some other way.
 - A ship's tables and a job's history are never rewritten. A job starts blank, is never removed, and
   keeps its ship and its parties.
 - Only the surveyor changes readings, which clears both answers, and each party answers only for
@@ -188,6 +225,8 @@ they're sent.
   and surveys.
 - The formulas match four examples that were worked out separately, with trim both ways, and in
   water that's lighter and heavier than the table's.
+- A refused table's message names its tank and its first faulty row, and a ship is shown as it was
+  loaded. The prompts and the sheet say "ullage", and the sheet names the tanks corrected for trim.
 - The routes save what was sent, and show each answer under the right party. Generated sequences of
   soundings, corrections, answers and power cuts are compared with a plain model.
 - Jobs that were answered before figures were kept get the ones that were answered. test/upgrade.py
@@ -198,5 +237,5 @@ they're sent.
   nothing, even after a restart, and two clerks can't disable each other at once.
 - The sheet lists waived repeats, and says why an impossible weight can't be confirmed.
 - No reply to an outsider, including their list of jobs, depends on someone else's job.
-- Races between the parties, crashes and disk faults, and the largest ship (test/largest.py, and
+- Races between the parties, crashes and disk faults, and the largest ships (test/largest.py, and
   slow/full_quota.sh for the longest job).

@@ -72,7 +72,7 @@ pub fn State.ship_of(self, job: Job) -> Frozen<Ship> {
 }
 
 // Rule 1, for all that's stored: each job has its own id as its owner, its ship is there, and its
-// readings and mean drafts are within that ship's tables.
+// readings, mean drafts and tilts are within that ship's tables.
 spec fn State.is_valid(self) -> Bool {
   every id: Text {
     if @jobs.row(id) is some(stored) {

@@ -1,6 +1,12 @@
 # Notes
 
 ## Open questions about the spec
+- **Is a line for rounding acceptable on the shipping papers?** Weights that are each rounded to
+  the nearest tonne don't always add up, and rule 3 says that they must. Net weights of 3724.232 and
+  1011.681 t print as 3724 and 1012, but their cargo of 2712.551 t as 2713. So just where a total
+  would be out, the sheet in whole tonnes has a line above it, `+ Rounding to whole tonnes`, with the
+  difference. To do without it, some weight would have to be other than its nearest tonne, or rule 3
+  would have to leave that sheet out.
 - **Should a surveyor be able to correct several drafts at once?** Each correction has to leave the
   trim and the list within the tanks' columns. So two drafts that are both far out, such as both
   midships ones by a metre, have to be corrected by turns, in steps that the columns allow.
@@ -12,7 +18,7 @@
    beyond a tank's columns. No figure is guessed beyond a table's rows or columns.
 2. Every tank is accounted for in both surveys. Its volume comes from its own table, at the level,
    trim and list of that same survey, and is never below zero or above the tank's largest.
-3. The printed figures add up exactly to the stated cargo weight.
+3. The printed figures add up exactly to the stated cargo weight, in whole tonnes too.
 4. No weight is stated while a reading or a repeat is still owed.
 5. Correcting a reading clears both parties' confirmations. Nobody is shown as confirming figures
    that they haven't seen.
@@ -26,6 +32,8 @@
 9. A disabled account can see and change nothing, and no restart brings it back.
 10. No request asks for a repeat before loading once the survey after has begun, and each repeat
     that's waived is shown.
+11. The cargo in whole tonnes is that revision's cargo, rounded to the nearest tonne.
+12. Printing a sheet changes nothing: not the job's figures, its answers or its history.
 
 ## Other rules that a user would notice
 - The survey after loading can't begin until the one before is complete. Either can be corrected or

@@ -7,9 +7,6 @@
   would be out, the sheet in whole tonnes has a line above it, `+ Rounding to whole tonnes`, with the
   difference. To do without it, some weight would have to be other than its nearest tonne, or rule 3
   would have to leave that sheet out.
-- **Should a surveyor be able to correct several drafts at once?** Each correction has to leave the
-  trim and the list within the tanks' columns. So two drafts that are both far out, such as both
-  midships ones by a metre, have to be corrected by turns, in steps that the columns allow.
 - **Is discharge in scope?** The spec speaks only of loading. A cargo weight of zero or less is
   shown, and can be disputed, but can't be confirmed.
 

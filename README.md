@@ -118,6 +118,8 @@ line between those two figures. Each of the three is rounded to the litre. The c
 up in the same way, at a list of (starboard − port midships draft) ÷ breadth × 57.2958, to the nearest
 0.01°. It's cut short where the volume would go below zero, or above the largest in the tank's table.
 A draft that would put the trim or the list beyond any tank's columns gets 422 `outside_tables`.
+That goes for corrections too, which are made one at a time. So **two drafts that are both far out
+may have to be corrected by turns**, in steps that the columns allow.
 
 In the calculation, `volume` is the corrected one. A tank with `lists` also has `upright_volume` and
 `list_correction`, and each survey then has `list`. The sheet prints those, and says which tanks were

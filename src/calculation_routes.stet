@@ -39,7 +39,7 @@ fn print(caller: SignedIn<Text>, request: Request, id: Str) -> Response {
   page = database.read(request, state => {
     job = access.viewer_for(state, caller, id).job
     ship = state.ship_of(job)
-    sheet.text(job, ship, job.calculation(ship) else fail refusals.incomplete())
+    sheet.text(job, ship, job.calculation(ship) else fail refusals.incomplete(), :in_full)
   })
 
   http.text(200, page)

@@ -1,15 +1,33 @@
-// The calculation as a page of text. It only prints figures, in full, and works none out.
+// The calculation as a page of text. It only prints figures, and works none out.
 import unicode
 import ./job { Answer, Job }
 import ./ship { Ship }
+import ./units { Tonnes }
 import ./waterline { Station, Waterline }
 import ./weighing { Calculation, Weighing }
+import ./whole_tonnes
 
-pub fn text(job: Job, ship: Ship, calculation: Calculation) -> Text {
+// How the weights under WEIGHTS and CARGO are printed. Every other figure is always in full.
+pub table Precision | title: Str {
+  in_full           | "DRAFT SURVEY"
+  whole_tonnes      | "DRAFT SURVEY, IN WHOLE TONNES"
+}
+
+fn Precision.show(self, weight: Tonnes) -> Text {
+  match self {
+    :in_full => "{weight}"
+    :whole_tonnes => "{whole_tonnes.of(weight)}"
+  }
+}
+
+// Rule 3. This line comes before a total in whole tonnes that wouldn't add up without it.
+const rounding_label = "+ Rounding to whole tonnes"
+
+pub fn text(job: Job, ship: Ship, calculation: Calculation, precision: Precision) -> Text {
   sections = [
-    particulars(job, ship),
-    workings(ship, calculation),
-    cargo(calculation),
+    "{precision.title}\n" + particulars(job, ship),
+    workings(ship, calculation, precision),
+    cargo(calculation, precision),
     impossible_weights(calculation),
     corrected_for_trim(ship),
     remarks(calculation),
@@ -30,11 +48,11 @@ fn particulars(job: Job, ship: Ship) -> Text {
     ["Tables", "for water of {ship.table_density} t/m3"],
   ]
 
-  "DRAFT SURVEY\n" + unicode.format_table(rows, [])
+  unicode.format_table(rows, [])
 }
 
 // A table with a column for each survey.
-type Columns { calculation: read Calculation, rows: List<List<Text>> = [] }
+type Columns { calculation: read Calculation, precision: Precision, rows: List<List<Text>> = [] }
 
 fn Columns.heading(edit self, title: Str) {
   if not @rows.is_empty() { @rows.push([]) }
@@ -53,8 +71,20 @@ fn Columns.add_station(edit self, name: Str, station: fn(Waterline) -> Station) 
   @add("  {name}, corrected", it => "{station(it.waterline).corrected}")
 }
 
-fn workings(ship: Ship, calculation: Calculation) -> Text {
-  var columns = Columns { calculation }
+fn Columns.add_weight(edit self, label: Str, weight: fn(Weighing) -> Tonnes) {
+  precision = @precision
+  @add(label, it => precision.show(weight(it)))
+}
+
+fn Columns.add_any_rounding(edit self, rounding: fn(Weighing) -> Int) {
+  if @precision is not :whole_tonnes { return }
+  if rounding(@calculation.before) != 0 or rounding(@calculation.after) != 0 {
+    @add(rounding_label, it => "{rounding(it)}")
+  }
+}
+
+fn workings(ship: Ship, calculation: Calculation, precision: Precision) -> Text {
+  var columns = Columns { calculation, precision }
   columns.heading("DRAFTS (m)")
   columns.add_station("Forward", line => line.forward)
   columns.add_station("Midships", line => line.midships)
@@ -96,14 +126,19 @@ fn workings(ship: Ship, calculation: Calculation) -> Text {
   }
 
   columns.heading("WEIGHTS (t)")
-  columns.add("+ Displacement at the mean draft", it => "{it.displacement.table.displacement}")
-  columns.add("+ First trim correction", it => "{it.displacement.first_trim_correction}")
-  columns.add("+ Second trim correction", it => "{it.displacement.second_trim_correction}")
-  columns.add("+ List correction", it => "{it.displacement.list_correction}")
-  columns.add("+ Density correction", it => "{it.displacement.density_correction}")
-  columns.add("= Displacement", it => "{it.displacement.total}")
-  for i, tank in ship.tanks { columns.add("- {tank.name}", it => "{it.tanks[i].weight}") }
-  columns.add("= Net weight", it => "{it.net}")
+  columns.add_weight("+ Displacement at the mean draft", it => it.displacement.table.displacement)
+  columns.add_weight("+ First trim correction", it => it.displacement.first_trim_correction)
+  columns.add_weight("+ Second trim correction", it => it.displacement.second_trim_correction)
+  columns.add_weight("+ List correction", it => it.displacement.list_correction)
+  columns.add_weight("+ Density correction", it => it.displacement.density_correction)
+  columns.add_any_rounding(it => whole_tonnes.displacement_rounding(it.displacement))
+  columns.add_weight("= Displacement", it => it.displacement.total)
+  for i, tank in ship.tanks {
+    columns.add_weight("- {tank.name}", it => it.tanks[i].weight)
+  }
+
+  columns.add_any_rounding(whole_tonnes.net_rounding)
+  columns.add_weight("= Net weight", it => it.net)
   unicode.format_table(columns.rows, [:left, :right, :right])
 }
 
@@ -112,13 +147,18 @@ fn for_list<D: Decimal>(figure: D?) -> Text {
   value.text()
 }
 
-fn cargo(calculation: Calculation) -> Text {
-  rows: List<List<Text>> = [
-    ["+ Net weight after loading", "{calculation.after.net}"],
-    ["- Net weight before loading", "{calculation.before.net}"],
-    ["= Cargo", "{calculation.cargo}"],
+fn cargo(calculation: Calculation, precision: Precision) -> Text {
+  var rows: List<List<Text>> = [
+    ["+ Net weight after loading", precision.show(calculation.after.net)],
+    ["- Net weight before loading", precision.show(calculation.before.net)],
   ]
 
+  if precision is :whole_tonnes {
+    rounding = whole_tonnes.cargo_rounding(calculation)
+    if rounding != 0 { rows.push([rounding_label, "{rounding}"]) }
+  }
+
+  rows.push(["= Cargo", precision.show(calculation.cargo)])
   "CARGO (t)\n" + unicode.format_table(rows, [:left, :right])
 }
 

@@ -3,23 +3,28 @@ import ./fleet { Plan }
 import ./point { Measure }
 import ./samples { heron, surveyed_job, terms }
 
-fn printed(job: Job) -> Text {
-  text(job, heron(), job.calculation(heron()) else panic("the job is complete"))
+fn printed(job: Job, precision: Precision = :in_full) -> Text {
+  text(job, heron(), job.calculation(heron()) else panic("the job is complete"), precision)
 }
 
-// The figure that's `from_end` words from the end of a line, in kilograms.
-fn kilograms(line: Str, from_end: Int) -> Int {
+// The figure that's `from_end` words from the end of a line, without its decimal point. So a weight
+// in full is in kilograms.
+fn figure_in(line: Str, from_end: Int) -> Int {
   words = line.words().list()
   words[words.size - from_end].replace(".", "").to_int() else panic("that's a figure")
 }
 
+// The lines under a heading.
+fn lines_under(page: Str, heading: Str) -> List<Str> {
+  rest = page.cut_text("\n{heading}").1 else panic("the page has that section")
+  copy rest.cut_text("\n\n").0.lines()[1..]
+}
+
 // Adds up one column of a section as a reader would, and expects each "=" to be the total so far.
 fn add_up(page: Str, heading: Str, from_end: Int) -> Int {
-  section = page.cut_text("\n{heading}").1 else panic("the page has that section")
   var total = 0
-  for line in section.lines()[1..] {
-    if line.is_empty() { break }
-    figure = kilograms(line, from_end)
+  for line in lines_under(page, heading) {
+    figure = figure_in(line, from_end)
     match line[0] {
       '+' => total += figure
       '-' => total -= figure
@@ -63,7 +68,7 @@ test "the printed figures add up exactly to the cargo" (before: Condition, after
 test "they add up for any ship" (plan: Plan) {
   (ship, job) = (plan.ship(), plan.surveyed_job() else return)
   calculation = job.calculation(ship) else panic("the job is complete")
-  page = text(job, ship, calculation)
+  page = text(job, ship, calculation, :in_full)
   cargo_kilograms = add_up(page, "CARGO", 1)
   expect cargo_kilograms == add_up(page, "WEIGHTS", 1) - add_up(page, "WEIGHTS", 2)
   expect cargo_kilograms == calculation.cargo.units
@@ -139,7 +144,7 @@ test "for any ship, each line has its own figures, and they're the same as in th
   (ship, job) = (plan.ship(), plan.surveyed_job() else return)
   calculation = job.calculation(ship) else panic("the job is complete")
   sent = json.parse(json.encode(calculation))
-  lines = workings(ship, calculation)
+  lines = workings(ship, calculation, :in_full)
     .lines()
     .filter(line => not line.is_empty() and not line.ends_with("After"))
   expected = expected_lines(ship)
@@ -254,4 +259,75 @@ test "a whole page" {
     Officer   Olga  has not answered
 
     """
+}
+
+// A slow way to round a weight as the ordinary sheet prints it, by its digits.
+fn rounded_by_hand(weight: Str) -> Text {
+  (before_point, after_point) = weight.trim_prefix("-").cut('.')
+  var tonnes = before_point.to_int() else panic("that's a figure")
+  if (after_point else panic("a weight has a point"))[0] >= '5' { tonnes += 1 }
+  if weight.starts_with("-") and tonnes != 0 { "-{tonnes}" } else { "{tonnes}" }
+}
+
+test "for any ship, the whole tonnes add up to the cargo, rounded to the nearest" (plan: Plan) {
+  (ship, job) = (plan.ship(), plan.surveyed_job() else return)
+  calculation = job.calculation(ship) else panic("the job is complete")
+  page = text(job, ship, calculation, :whole_tonnes)
+  cargo_tonnes = add_up(page, "CARGO", 1)
+  expect cargo_tonnes == rounded_by_hand("{calculation.cargo}").to_int()
+
+  nets = lines_under(page, "CARGO")[..2].map(line => figure_in(line, 1))
+  expect nets == [add_up(page, "WEIGHTS", 1), add_up(page, "WEIGHTS", 2)]
+}
+
+// The words of each line of an ordinary sheet, as the office would retype them in whole tonnes.
+fn retyped(page: Str) -> List<Text> {
+  var lines: List<Text> = ["DRAFT SURVEY, IN WHOLE TONNES"], weights_per_line = 0
+  for line in page.lines()[1..] {
+    if line.is_empty() { weights_per_line = 0 }
+    var words = line.words().map(word => "{word}")
+    for i in words.size - weights_per_line..words.size { words[i] = rounded_by_hand(words[i]) }
+    lines.push(words.join(" "))
+    if line.starts_with("WEIGHTS") { weights_per_line = 2 }
+    if line.starts_with("CARGO") { weights_per_line = 1 }
+  }
+
+  lines
+}
+
+test "for any ship, it's the ordinary sheet retyped, with only the roundings that it needs" (
+  plan: Plan,
+) {
+  (ship, job) = (plan.ship(), plan.surveyed_job() else return)
+  calculation = job.calculation(ship) else panic("the job is complete")
+  page = text(job, ship, calculation, :whole_tonnes)
+  lines = page.lines().map(line => line.words().list().join(" "))
+  expect lines.filter(line => not line.starts_with(rounding_label))
+    == retyped(text(job, ship, calculation, :in_full))
+  for figures in lines.filter_map(line => line.strip_prefix(rounding_label)) {
+    expect figures.words().any(figure => figure != "0")
+  }
+}
+
+test "a page's weights in whole tonnes, where one net weight needs a rounding" {
+  expect printed(surveyed_job(), :whole_tonnes).contains("""
+
+    WEIGHTS (t)                            Before    After
+    + Displacement at the mean draft        21546    47549
+    + First trim correction                  -188       19
+    + Second trim correction                   19        1
+    + List correction                           0        0
+    + Density correction                     -136     -232
+    = Displacement                          21241    47337
+    - Ballast                                9628        0
+    - Fuel                                    589      568
+    + Rounding to whole tonnes                  0        1
+    = Net weight                            11024    46770
+
+    CARGO (t)
+    + Net weight after loading   46770
+    - Net weight before loading  11024
+    = Cargo                      35746
+
+    """)
 }

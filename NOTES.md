@@ -3,7 +3,7 @@
 ## Open questions about the spec
 - **Is a line for rounding acceptable on the shipping papers?** Weights that are each rounded to
   the nearest tonne don't always add up, and rule 3 says that they must. Net weights of 3724.232 and
-  1011.681 t print as 3724 and 1012, but their cargo of 2712.551 t as 2713. So just where a total
+  1011.680 t print as 3724 and 1012, but their cargo of 2712.552 t as 2713. So just where a total
   would be out, the sheet in whole tonnes has a line above it, `+ Rounding to whole tonnes`, with the
   difference. To do without it, some weight would have to be other than its nearest tonne, or rule 3
   would have to leave that sheet out.

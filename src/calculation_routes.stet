@@ -8,7 +8,7 @@ import ./history
 import ./job { Verdict }
 import ./receipt
 import ./refusals
-import ./sheet
+import ./sheet { Precision }
 import ./state { database }
 import ./units { NewRemark }
 import ./weighing { Calculation }
@@ -35,11 +35,18 @@ fn show(caller: SignedIn<Text>, request: Request, id: Str) -> CalculationView {
   })
 }
 
-fn print(caller: SignedIn<Text>, request: Request, id: Str) -> Response {
+type TonnesWanted = whole
+
+// An empty `tonnes` is refused, and isn't taken as left out.
+data SheetWanted { tonnes: TonnesWanted? }
+SheetWanted is http.Query { null_is_none = false }
+
+fn print(caller: SignedIn<Text>, request: Request, id: Str, wanted: SheetWanted) -> Response {
+  precision: Precision = if wanted.tonnes == :whole { :whole_tonnes } else { :in_full }
   page = database.read(request, state => {
     job = access.viewer_for(state, caller, id).job
     ship = state.ship_of(job)
-    sheet.text(job, ship, job.calculation(ship) else fail refusals.incomplete(), :in_full)
+    sheet.text(job, ship, job.calculation(ship) else fail refusals.incomplete(), precision)
   })
 
   http.text(200, page)

@@ -81,6 +81,14 @@ def survey(clerk, surveyor, officer, table):
     return ship_id, path
 
 
+def expect_whole_tonnes(sheet, cargo):
+    """After loading, each tank's 20.5 t is printed as 21, which is the most that rounding can add."""
+    lines = [" ".join(line.split()) for line in sheet.splitlines()]
+    assert sum(line.endswith(" 410 21") for line in lines) == TANKS
+    assert [line for line in lines if "Rounding" in line] == [f"+ Rounding to whole tonnes 0 {TANKS // 2}"]
+    assert f"= Cargo {cargo:.0f}" in lines and f"confirmed {cargo} t" in sheet
+
+
 def main():
     server = start()
     try:
@@ -105,6 +113,7 @@ def main():
             waived = 2 if "lists" in table else 2 + TANKS
             assert calculation["cargo"] == cargo and len(calculation["before"]["unrepeated"]) == waived
             assert f"confirmed {cargo} t" in call(officer, f"{path}/sheet")
+            expect_whole_tonnes(call(officer, f"{path}/sheet?tonnes=whole"), cargo)
             assert call_json(officer, path)["status"] == "agreed"
             assert call_json(officer, "/jobs")["items"][0]["status"] == "agreed"
             assert len(call_json(officer, f"{path}/history?limit=200")["items"]) == 200

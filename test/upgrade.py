@@ -30,6 +30,10 @@ def expect_old_jobs(officer):
         if cargo == "Slate":
             sheet = sheet.replace("\nANSWERS", f"{WARNING}\nANSWERS")
         assert call(officer, f"{path}/sheet") == sheet, f"the sheet for {cargo} has changed"
+
+    # Sand's cargo was answered as 2391.611 t, from net weights of 3724.232 and 1332.621 t.
+    words = " ".join(call(officer, f"/jobs/{jobs['Sand']['id']}/sheet?tonnes=whole").split())
+    assert "3724 - Net weight before loading 1333 + Rounding to whole tonnes 1 = Cargo 2392 " in words
     return f"/jobs/{jobs['Gravel']['id']}"
 
 

@@ -73,7 +73,7 @@ send $olga $job/sheet
 | `GET /jobs/:id` | parties, clerk | `status`, `revision`, `requests`, `readings` and both answers |
 | `POST /jobs/:id/readings` | surveyor | `stage` (`before` or `after`), `point` and `value`, for a first reading or a repeat |
 | `POST /jobs/:id/corrections` | surveyor | The same, with the `number` of that point's reading to replace (from 1), and an optional `reason` |
-| `GET /jobs/:id/calculation`, `/sheet` | parties, clerk | The worked calculation, as JSON or as text |
+| `GET /jobs/:id/calculation`, `/sheet` | parties, clerk | The worked calculation, as JSON or as text. `/sheet?tonnes=whole` is the sheet in whole tonnes |
 | `POST /jobs/:id/confirm` | parties | The `revision` of the calculation that they saw |
 | `POST /jobs/:id/dispute` | parties | `revision` and `reason` |
 | `GET /jobs/:id/history`, `/ship` | parties, clerk | Every reading, correction and answer, or the ship's tables |
@@ -153,6 +153,21 @@ the difference between the two surveys. Each figure comes from the rounded figur
 A revision's first answer saves its calculation. It then keeps those figures and its status, whatever
 a later release does to a formula or a tolerance, until there's a new reading or a correction.
 
+## The sheet in whole tonnes
+
+`GET /jobs/:id/sheet?tonnes=whole` is for the shipping papers, and any other value of `tonnes` gets
+400. Each weight under WEIGHTS and CARGO is the ordinary sheet's, rounded to the nearest tonne, with
+a half going away from zero. The other sections keep their figures in full, ANSWERS included.
+
+Rounded weights don't always add up. Just where a total would be out, a line above it has the
+difference. This is the barge with 2.4 m in its Forepeak, and a cargo of 2712.552 t:
+
+    CARGO (t)
+    + Net weight after loading   3724
+    - Net weight before loading  1012
+    + Rounding to whole tonnes      1
+    = Cargo                      2713
+
 ## How the rules are checked
 
 **Proved of the calculation,** as it's worked out for a revision that has no answer yet
@@ -180,6 +195,10 @@ a later release does to a formula or a tolerance, until there's a new reading or
   the nearest, and the proofs leave open which way a tie goes.
 - For surveys that are within the ship's tables, working out the requests and the calculation can't
   panic or overflow.
+
+**Proved of whole tonnes:** a weight is rounded to the nearest tonne, and a half away from zero. The
+difference that's left over is at most 1 t for the cargo, 3 t for a displacement, and 1 t plus half a
+tonne a tank for a net weight. That the sheet prints those figures is only tested.
 
 **Proved of a job**
 - It takes each reading and correction that its survey would, whatever has been answered. But the
@@ -225,6 +244,9 @@ they're sent.
 **Only tested**
 - The printed sheet adds up to its cargo, and has the same figures as the JSON, for generated ships
   and surveys.
+- For those too, the sheet in whole tonnes is the ordinary one with each weight rounded. It adds up
+  to the rounded cargo, and has a line for rounding only where it needs one.
+- Printing a sheet changes nothing. The compiler also checks that its route saves nothing.
 - The formulas match four examples that were worked out separately, with trim both ways, and in
   water that's lighter and heavier than the table's.
 - A refused table's message names its tank and its first faulty row, and a ship is shown as it was

@@ -1,7 +1,7 @@
 import json
 import ./fleet { Plan }
 import ./point { Measure }
-import ./samples { heron, surveyed_job, terms }
+import ./samples { heron, heron_json, surveyed_job, terms }
 
 fn printed(job: Job, precision: Precision = :in_full) -> Text {
   text(job, heron(), job.calculation(heron()) else panic("the job is complete"), precision)
@@ -295,18 +295,27 @@ fn retyped(page: Str) -> List<Text> {
   lines
 }
 
+fn expect_retyped(job: Job, ship: Ship, calculation: Calculation) {
+  page = text(job, ship, calculation, :whole_tonnes)
+  others = page.lines().filter(line => not line.starts_with(rounding_label))
+  expect others.map(line => line.words().list().join(" "))
+    == retyped(text(job, ship, calculation, :in_full))
+  for figures in page.lines().filter_map(line => line.strip_prefix(rounding_label)) {
+    expect figures.words().any(figure => figure != "0")
+  }
+}
+
 test "for any ship, it's the ordinary sheet retyped, with only the roundings that it needs" (
   plan: Plan,
 ) {
   (ship, job) = (plan.ship(), plan.surveyed_job() else return)
-  calculation = job.calculation(ship) else panic("the job is complete")
-  page = text(job, ship, calculation, :whole_tonnes)
-  lines = page.lines().map(line => line.words().list().join(" "))
-  expect lines.filter(line => not line.starts_with(rounding_label))
-    == retyped(text(job, ship, calculation, :in_full))
-  for figures in lines.filter_map(line => line.strip_prefix(rounding_label)) {
-    expect figures.words().any(figure => figure != "0")
-  }
+  expect_retyped(job, ship, job.calculation(ship) else panic("the job is complete"))
+}
+
+test "a tank that's named like the line for rounding can be told from it" {
+  job = surveyed_job()
+  calculation = job.calculation(heron()) else panic("the job is complete")
+  expect_retyped(job, json.decode<Ship>(heron_json.replace("Fuel", rounding_label)), calculation)
 }
 
 test "a page's weights in whole tonnes, where one net weight needs a rounding" {

@@ -170,72 +170,74 @@ difference. This is the barge with 2.4 m in its Forepeak, and a cargo of 2712.55
 
 ## How the rules are checked
 
+The proofs trust sign-in and the store, and take the ship's tables as the clerk loaded them, so a
+wrong table still gives a wrong cargo. They also stop at the routes. What a route reads from a
+request, which ship and job it passes on, and what it sends back or prints are only tested.
+
 **Proved of the calculation,** as it's worked out for a revision that has no answer yet
-- A survey only takes a reading or a correction that's within the ship's tables, and that leaves the
-  mean draft, the trim and the list within them. It does take one that is, unless it's a density that
-  the tables give or a correction to a reading that isn't there. No other point's readings change.
-  What the trim and the list are before the sixth draft, and which tank a refusal names, are only
-  tested.
+- A reading or a correction is refused if it's outside the ship's tables, or would put the mean
+  draft, the trim or the list outside them. Any other is taken, except for a density that's out of
+  range or that the tables give, and a correction to a reading that isn't there. No other point's
+  readings change. What the trim and the list are before the sixth draft, and which tank a refusal
+  names, are only tested.
 - A lookup gives nothing beyond a table's rows or columns. Each figure that it finds is on the
   straight line between the two rows around it, and then between the two columns.
-- The surveyor's requests for a survey are exactly the points that are owed under "What the surveyor
-  is asked for", with those tolerances and limits, the repeats for tilt and the tanks' densities.
-  None is for a repeat before loading once the survey after has begun, and `unrepeated` has exactly
-  the points that were waived. There's a calculation exactly when neither survey owes any. A
-  request's wording, which reason a repeat is given and the order of both lists are only tested.
+- The surveyor is asked for exactly the points under "What the surveyor is asked for", with those
+  tolerances and limits. Once the survey after loading has begun, no repeat is requested for the one
+  before, and `unrepeated` has exactly the points that were waived. There's a calculation exactly
+  when neither survey owes a reading. A request's wording, which reason a repeat is given and the
+  order of both lists are only tested.
 - Each survey's drafts and water density come from its own readings. Its trim, list, mean draft,
   doubts, four corrections and displacement follow from those and the ship's table, by the formulas
   in src/waterline.stet and src/displacement.stet. No proof can say that those are the right formulas.
 - Each tank has a line in both surveys, with that survey's level and its own table's volume at that
   level and that survey's trim and list. The volume is never below zero or above the table's largest,
-  and a correction is only cut short at those. An upright volume and its correction add up to it.
-  Its density is the table's, or else the one measured in that survey, and only an empty tank goes
-  without. Its weight is the volume times the density.
+  and a correction for list is only cut short at those. The upright volume and that correction add up
+  to the volume. The tank's density is the table's, or else the one measured in that survey, and only
+  an empty tank goes without. Its weight is the volume times the density.
 - The calculation's weights add up exactly to its cargo. Every figure that's rounded is rounded to
   the nearest, and the proofs leave open which way a tie goes.
 - For surveys that are within the ship's tables, working out the requests and the calculation can't
   panic or overflow.
 
 **Proved of whole tonnes:** a weight is rounded to the nearest tonne, and a half away from zero. The
-difference that's left over is at most 1 t for the cargo, 3 t for a displacement, and 1 t plus half a
-tonne a tank for a net weight. That the sheet prints those figures is only tested.
+figure for `+ Rounding to whole tonnes` is at most 1 t for the cargo, 3 t for a displacement, and 1 t
+plus half a tonne a tank for a net weight. That this figure makes its total add up is only tested.
 
-**Proved of a job**
-- It takes each reading and correction that its survey would, whatever has been answered. But the
+**Proved of a job,** though a party who has made 10,000 entries in it is refused any more
+- Readings and corrections are taken as above, even once the job is confirmed or disputed. But the
   survey after loading takes its first reading only once the one before is complete.
 - Any change to its readings clears both answers and makes a new revision.
-- An answer is only taken for the current revision and its cargo weight, and leaves the other
-  party's alone. Such an answer is always taken, unless it confirms a cargo or a net weight of zero
-  or less, which is always refused. Saving it is still subject to the limit on entries, below.
-- A confirmation is only taken for a cargo that weighs less than the loaded ship displaces.
-- Until it's answered, its requests are those of the first survey that owes any, under that survey's
-  name. Its calculation weighs each of its two surveys in its own place, and is there whenever
-  neither owes any.
-- An answer keeps the calculation as it stood. Until the next revision the job owes nothing, that's
-  its calculation, and both answers are to its cargo.
+- A party can only answer the current revision, once it has a calculation. The answer records that
+  calculation's cargo, and leaves the other party's answer alone. It's always taken, unless it
+  confirms a cargo or a net weight of zero or less, which is always refused. Nothing checks that the
+  party has looked at the calculation.
+- A confirmation is only taken for a cargo that weighs less than the displacement after loading.
+- Until it's answered, its requests are for the first survey that still owes a reading, and say which
+  survey that is. Its calculation never mixes up the two surveys.
+- The first answer keeps the calculation as it stood. Until the next revision, the job shows that
+  calculation and owes no readings, and both answers are to its cargo.
 - It's `agreed` exactly when nothing is owed and both parties confirmed its current revision, and
   `disputed` exactly when nothing is owed and either disputes it.
-- It's handed to a route for each of its parties and any clerk. Anyone else who asks for it is
-  refused just as if it didn't exist.
+- Its surveyor, its officer and any clerk may see it. Anyone else who asks for it is refused just as
+  if it didn't exist.
 
-**Proved of accounts:** an account is only handed to a route to disable or enable if the caller is a
-clerk, and it isn't their own.
+**Proved of accounts:** only a clerk is allowed to disable or enable an account, and never their own.
 
 **Proved for every route that saves**
-- Every stored reading, mean draft, trim and list is within the tables of the job's own ship. Nothing
-  checks this as the server runs, so it doesn't cover data that was put in the store some other way.
+- Every stored reading, mean draft, trim and list is within the tables of the job's own ship. This
+  doesn't cover data that was put in the store some other way.
 - A ship's tables and a job's history are never rewritten. A job starts blank, is never removed, and
   keeps its ship and its parties.
 - Only the surveyor changes readings, which clears both answers, and each party answers only for
   themselves.
-- A job's kept figures don't change until its next revision.
-- Each change to a job adds one entry to its history, except for saving an old job's figures. The
-  entry says exactly which reading or answer changed, who changed it and when, and there's none for
-  something that didn't happen. That it keeps the reason given for a correction is only tested.
+- Figures that a party has answered don't change until the job's next revision.
+- Each reading, correction and answer adds one entry to the job's history. The entry says exactly
+  what changed, who changed it and when, and there's none for something that didn't happen. That it
+  keeps the reason given for a correction is only tested. Opening a job adds no entry, and nor does
+  saving an old job's figures in an upgrade.
 
-All but the first of those are also checked as each change is saved. The proofs trust sign-in and
-the store, and they stop at the routes: they don't say what a route reads from a request, which ship
-and job it passes to the calculation, or what it sends back.
+All but the first of those are also checked as each change is saved.
 
 **Only checked as the server runs:** only a clerk loads a ship or opens a job, and a party adds at
 most 10,000 entries to a job. A ship's tables are checked as they're loaded, and names and reasons as

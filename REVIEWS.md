@@ -1,5 +1,70 @@
 # Reviews
 
+## 2027-01-08, at 633181b
+
+**One small bug found.** This review looked where the one below didn't. The examples use README.md's
+barge and readings, whose cargo is 2717.142 t.
+
+### The bug: a tank can be listed twice under Turkish names that differ only in case
+- **Input:** load the barge with its Forepeak's table twice, as `Baş pik` and as `BAŞ PİK`. That's
+  the Turkish for forepeak, and the same words in capitals. Give both tanks the Forepeak's readings.
+  `Kıç pik` with `KIÇ PİK` does the same.
+- **The right answer:** 400 from `POST /ships`, as `Forepeak` with `FOREPEAK` gets. NOTES.md says
+  that two tanks' names "have to differ by more than their case or how an accent was typed".
+- **What it did:** 201. The tank was taken off twice, and the job was `agreed` at 2831.892 t, which
+  is 114.750 t too much. Both names are on the sheet, so a careful reader could notice.
+
+### What was tried, on the built server
+- The formulas against a known answer: 200 surveys of a 225 m hull whose true displacement was
+  integrated from its shape, with random trims, marks and water. No cargo was out by more than 1.6 t.
+- 3,000 sounding books with one to three faults each. Every refusal named the first tank and row at
+  fault. Also unknown fields, quoted numbers, other encodings, HEAD, and 17 kinds of request header.
+- Some 30 odd account names, control characters in reasons, tanks' names in other scripts, and
+  `CLERK_NAME` set to a party's name or after a new password.
+- Writes whose body arrived after the caller was disabled, logged out or changed their password. All
+  got 401. The log held no password, token or tank's name.
+- Data from f22143f, opened by 783a2af and then by this release. Every reply about its jobs stayed
+  the same, a retry key still worked, and a disabled account stayed out.
+- Paging through 306 jobs and 320 entries, and with cursors from someone else's lists.
+- 200 jobs of 200 tanks with the longest names, which took 165,600 readings. Their list took 0.3 s,
+  40 callers got it at once, and a restart took 1.4 s.
+- A data file that can't grow, a data folder that's replaced while in use or reached by a link, and
+  full memory. Writes that couldn't be saved were refused, and none that got 201 was found missing.
+
+### For the owner to decide
+The documents allow each of these, but each could hurt a user. The worst are first, and the numbers
+go on from the review below.
+
+12. **One misread midships draft raises no doubt, even though both ends show the ship upright.** After
+    loading, 4.0 for 3.9 at `draft:midships_port` gives an agreed 2753.292 t, with no repeat. On the
+    225 by 32 m hull, 13.2 for 13.0 adds 433 t. That's a slip of one painted mark. Should midships be
+    read again when it leans and the ends don't?
+13. **A tank's level and density each rest on one reading, with no check that it's likely.** 0.25 for
+    2.5 in the Forepeak gives 2613.867 t, and a density of 1.2 for 1.02 gives 2737.392 t. Neither
+    raises a doubt. Should a tank take two readings, as the water does?
+14. **A reading that's sent as `after` by mistake can't be withdrawn.** Finish the survey before
+    loading, send one more sample of the water as `after`, and correct `before` `draft:midships_port`
+    to 1.5. The ship is still empty, but seven repeats are waived for good, and the sheet says that
+    "the cargo was aboard". Should the surveyor be able to strike out a reading?
+15. **A correction can be taken and change nothing.** Sound the Forepeak twice as 2.5 before loading,
+    finish the job, and correct reading 1 to 1.5. That gets 201 and requests nothing, but the cargo is
+    still 2717.142 t. Only a waived repeat on the calculation shows it. Should the reply warn of that?
+16. **A tank's name in Arabic swaps Before and After under WEIGHTS,** where text is laid out by
+    Unicode's rules for direction, as in a browser. The bytes are right, but FriBidi lays out the line
+    for `خزان` as `- 0.000  114.750  NAME`, so the columns don't seem to add up. Will ships have such
+    names?
+17. **A clerk can load more ships than the server can start with,** and a ship can't be removed. With
+    `STET_MEMORY=512M`, it took 102 ships of 1.2 MB before it refused one. It went on serving, but
+    wouldn't restart without 672 MiB. That happened in two of four runs that filled the memory, and
+    the one that was then given more memory started. Should the ships' total size have a limit?
+
+### Small things that no rule covers
+- A hydrostatic table that's out of order, or a tank's name that's used twice, is refused without
+  naming the row or the tank. A table that's listed deepest first is told to cover "a metre or more".
+- An unknown field in a tank's row is placed at a "line" and "column" of that row, and not of the file.
+- A dispute's reason may be just a zero-width space.
+- The sheet has no job id, and no date for either survey.
+
 ## 2027-01-07, at a063814
 
 **No bug found.**

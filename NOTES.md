@@ -1,14 +1,7 @@
 # Notes
 
 ## Open questions about the spec
-- **Is a line for rounding acceptable on the shipping papers?** Weights that are each rounded to
-  the nearest tonne don't always add up, and rule 3 says that they must. Net weights of 3724.232 and
-  1011.680 t print as 3724 and 1012, but their cargo of 2712.552 t as 2713. So just where a total
-  would be out, the sheet in whole tonnes has a line above it, `+ Rounding to whole tonnes`, with the
-  difference. To do without it, some weight would have to be other than its nearest tonne, or rule 3
-  would have to leave that sheet out.
-- **Is discharge in scope?** The spec speaks only of loading. A cargo weight of zero or less is
-  shown, and can be disputed, but can't be confirmed.
+There are none.
 
 ## Rules that must always hold
 1. A reading outside the ship's tables is refused, as is a draft that puts the trim or the list
@@ -38,6 +31,9 @@
   doesn't waive.
 - A repeat clears both answers just as a correction does, and so does a correction to the same value.
   A dispute is cleared too. All of them stay in the history.
+- Discharge is out of scope. A cargo weight of zero or less is shown, and can be disputed, but can't
+  be confirmed.
+- A bad value of `tonnes` gets its 400 before the job is looked at, so ahead of a 404 or a 409.
 - A party may change their answer at any time, and the surveyor may reopen an agreed job.
 - Repeats that agree settle a doubt, so a ship that really lists can be surveyed. The doubt is still
   printed on the calculation.

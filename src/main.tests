@@ -789,6 +789,7 @@ test "with the cargo aboard, a tank's missing density before loading is still ow
 
     team.record_all("before", [("tank_density:Forepeak", 1.02)])
     expect team.calculation().json_at("cargo") == "2717.142"
+    expect team.record("before", "tank_density:Forepeak", 1.02).text_at("error") == "cargo_aboard"
   })
 }
 
@@ -1404,5 +1405,44 @@ test "a login that races with disabling leaves no token, even once it's enabled"
     )
     expect disabled.status() == 200 and enable(clerk, "sam").status() == 200
     expect login.status() == 403 or as_user("sam").with_login(login).get("/jobs").status() == 401
+  })
+}
+
+test "with the cargo aboard, another reading of a point before loading is refused" with scenarios {
+  with_server(() => {
+    team = surveyed_barge()
+    team.agree()
+    history = team.clerk.get("{team.job}/history").body
+    slips: Notebook = [
+      ("draft:midships_port", 3.9),
+      ("draft:midships_port", 1.2),
+      ("draft:midships_port", 9),
+      ("tank_level:Forepeak", 0),
+    ]
+
+    for (point, value) in slips {
+      refusal = team.record("before", point, value)
+      expect refusal.status() == 409 and refusal.text_at("error") == "cargo_aboard"
+      expect refusal.text_at("message").contains("check the stage or send a correction")
+    }
+
+    expect team.clerk.get(team.job).text_at("status") == "agreed"
+    expect team.calculation().json_at("cargo") == "2717.142"
+    expect team.clerk.get("{team.job}/history").body == history
+    team.record_all("after", [("draft:midships_port", 3.9)])
+  })
+}
+
+test "a repeat before loading is taken until the cargo is aboard, and can still be retried then"
+    with scenarios {
+  with_server(() => {
+    team = open_job("sam", barge_json)
+    team.record_all("before", barge_before)
+    team.with_key(1).record_all("before", [("draft:midships_port", 1.2)])
+    team.record_all("after", barge_after)
+
+    job = team.clerk.get(team.job).body
+    retried = team.with_key(1).record("before", "draft:midships_port", 1.2)
+    expect retried.status() == 201 and retried.body == job
   })
 }

@@ -539,6 +539,7 @@ fn Model.disagrees(self, stage: Stage) -> Bool {
 
 // This and the next return the status that the server should give.
 fn Model.sound(edit self, stage: Stage, number: Int?, level: Level) -> Int {
+  if stage is :before and number is none { return 409 }  // The cargo is aboard.
   edit levels = @levels[Int(stage)]
   if level is :overfull or (number else 0) > levels.size { return 422 }
   if number is some(n) { levels[n - 1] = level.metres } else { levels.push(level.metres) }

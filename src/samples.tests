@@ -142,10 +142,10 @@ pub fn terms() -> Terms {
 }
 
 // A job on Heron with both surveys complete.
-pub fn surveyed_job() -> Job {
+pub fn surveyed_job(before: Notebook = before_loading) -> Job {
   ship = heron()
   var job = Job(terms())
-  for (name, value) in before_loading { job.record(ship, :before, point_named(name), value) }
+  for (name, value) in before { job.record(ship, :before, point_named(name), value) }
   for (name, value) in after_loading { job.record(ship, :after, point_named(name), value) }
   job
 }

@@ -2,7 +2,7 @@
 import server/private_rows { Private }
 import server/saved_state { Tx }
 import server/store
-import ./history { Entry, Event }
+import ./history { Entry, Event, Read }
 import ./job { Job, Party, Terms }
 import ./ship { Ship }
 
@@ -181,6 +181,17 @@ pub State is saved_state.Stored {
     kept_is_true = tx.keeps_rule("an entry says what changed, who changed it and when", is_true)
     proved require kept_is_true
 
+    only_corrects = history.all_changes(before.history, ((id, _), _, stored) => {
+      reader = private_rows.read_as(id)
+      stored?.read(reader) is some(entry)
+        and before.jobs.get(id)?.read(reader) is some(was)
+        and not rereads_unloaded_ship(was, entry.event)
+    })
+
+    kept_only_corrects =
+      tx.keeps_rule("with the cargo aboard, what was read before is only corrected", only_corrects)
+    proved require kept_only_corrects
+
     within_limit = history.all_changes(before.history, ((id, _), _, _) => {
       Party.all.all(
         party => history.count_by(it => it.author, (id, party.name)) <= max_entries_per_party
@@ -219,6 +230,12 @@ fn only_gains_figures(was: Job, now: Job) -> Bool {
     and now.revision == was.revision
     and now.surveyor_answer == was.surveyor_answer
     and now.officer_answer == was.officer_answer
+}
+
+fn rereads_unloaded_ship(job: Job, event: Event) -> Bool {
+  event is :read(Read { stage: :before, point, .. })
+    and not job.after.readings.is_empty()
+    and not job.before.readings_at(point).is_empty()
 }
 
 fn id_of(terms: Terms, party: Party) -> Str {

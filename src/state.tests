@@ -3,7 +3,7 @@
 import ./history { Confirmed, Corrected, Disputed, Read }
 import ./job { Stage, Verdict }
 import ./units { Tonnes }
-import ./samples { heron, point_named, surveyed_job, terms }
+import ./samples { before_loading, heron, point_named, surveyed_job, terms }
 
 // The sample job's.
 const cargo: Tonnes = 35_746.114
@@ -75,7 +75,7 @@ fn edit_job(edit state: State, by: Party, event: Event, make_edit: fn(edit Job))
 }
 
 fn Job.sample_water(edit self) {
-  @record(heron(), :before, :water_density, 1.02) catch _ { panic("it's a possible density") }
+  @record(heron(), :after, :water_density, 1.02) catch _ { panic("it's a possible density") }
 }
 
 fn Job.correct_water(edit self) {
@@ -88,7 +88,14 @@ fn Job.say(edit self, party: Party, verdict: Verdict) {
   }
 }
 
-const water_sample = Read { stage: :before, point: :water_density, value: 1.02 }
+const water_sample = Read { stage: :after, point: :water_density, value: 1.02 }
+
+const early_sample = Read { ..water_sample, stage: :before }
+
+// The sample job, as it would be with a third sample of the water before loading.
+fn with_early_sample() -> Job {
+  surveyed_job(before_loading + [("water_density", 1.02)]) catch _ { panic("the samples agree") }
+}
 
 fn add_reading(edit state: State) {
   edit_job(edit state, :surveyor, :read(water_sample), job => job.sample_water())
@@ -176,13 +183,13 @@ const untrue = "says what changed"
 
 test "a reading's entry has its survey, its point and its value" {
   wrong = each(
-    Read { ..water_sample, stage: :after },
+    early_sample,
     Read { ..water_sample, point: :tank_density("Ballast") },
     Read { ..water_sample, value: 1.021 },
   )
 
   expect recorded_as(:read(wrong), job => job.sample_water()).contains(untrue)
-  expect recorded_as(:read(water_sample), job => job.correct_water()).contains(untrue)
+  expect recorded_as(:read(early_sample), job => job.correct_water()).contains(untrue)
 }
 
 test "a correction's entry says which reading it replaced, and with what" {
@@ -196,7 +203,7 @@ test "a correction's entry says which reading it replaced, and with what" {
   }
 
   expect recorded_as(:corrected(right), job => job.correct_water()) == ""
-  expect recorded_as(:corrected(right), job => job.sample_water()).contains(untrue)
+  expect recorded_as(:corrected(right), job => job = with_early_sample()).contains(untrue)
 
   wrong = each(
     Corrected { ..right, stage: :after },
@@ -224,7 +231,7 @@ test "an answer's entry has its verdict, its weight and its reason" {
 }
 
 test "a second edit can't hide behind a true entry" {
-  (stage, point) = each((Stage.before, "tank_level:Fuel"), (Stage.after, "water_density"))
+  (stage, point) = each((Stage.after, "tank_level:Fuel"), (Stage.before, "water_density"))
   broken = recorded_as(:read(water_sample), job => {
     job.sample_water()
     _ = job.correct(heron(), stage, point_named(point), 1, 1) catch _ { panic("it's in range") }
@@ -255,6 +262,11 @@ test "an entry has its author, its time and its revision, and comes next in its 
   expect stored_as(1, "wheat", Entry { ..right, by: :officer }).contains(untrue)
   expect stored_as(1, "wheat", Entry { ..right, at: right.at + 1s }).contains(untrue)
   expect stored_as(1, "wheat", Entry { ..right, revision: 21 }).contains(untrue)
+}
+
+test "with the cargo aboard, a repeat before loading isn't saved, even with a true entry" {
+  expect recorded_as(:read(early_sample), job => job = with_early_sample())
+    .contains("only corrected")
 }
 
 test "a party adds at most 10,000 entries to a job, whatever the other has added" {

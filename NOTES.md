@@ -24,11 +24,12 @@ There are none.
     that's waived is shown.
 11. The cargo in whole tonnes is that revision's cargo, rounded to the nearest tonne.
 12. Printing a sheet changes nothing: not the job's figures, its answers or its history.
+13. With the cargo aboard, a point that was read before loading changes only by a correction.
 
 ## Other rules that a user would notice
-- The survey after loading can't begin until the one before is complete. Either can be corrected or
-  repeated afterward, and a correction may call for a tank's density, or for repeats that rule 10
-  doesn't waive.
+- The survey after loading can't begin until the one before is complete. Either can be corrected
+  afterward, and a correction may call for a tank's density, or for repeats that rule 10 doesn't
+  waive.
 - A repeat clears both answers just as a correction does, and so does a correction to the same value.
   A dispute is cleared too. All of them stay in the history.
 - Discharge is out of scope. A cargo weight of zero or less is shown, and can be disputed, but can't

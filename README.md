@@ -145,6 +145,9 @@ missing density is still owed. A point whose last two readings disagree then cou
 reading. Each survey in the calculation has `unrepeated`, with the `point` and `reason` of each
 repeat that would have been requested, and the sheet lists those too.
 
+From then on, a point before loading that already has a reading **takes only corrections**. Another
+reading of it gets 409 `cargo_aboard`, whatever its value.
+
 Two readings in a row that agree settle a point, and the calculation uses their mean. It corrects the
 drafts to the perpendiculars, and looks up their quarter mean. It then makes the two trim
 corrections, the list correction and the density correction, and takes off the tanks. The cargo is
@@ -206,7 +209,8 @@ plus half a tonne a tank for a net weight. That this figure makes its total add 
 
 **Proved of a job,** though a party who has made 10,000 entries in it is refused any more
 - Readings and corrections are taken as above, even once the job is confirmed or disputed. But the
-  survey after loading takes its first reading only once the one before is complete.
+  survey after loading takes its first reading only once the one before is complete. From then on,
+  another reading of a point that was read before loading is always refused.
 - Any change to its readings clears both answers and makes a new revision.
 - A party can only answer the current revision, once it has a calculation. The answer records that
   calculation's cargo, and leaves the other party's answer alone. It's always taken, unless it
@@ -231,6 +235,8 @@ plus half a tonne a tank for a net weight. That this figure makes its total add 
   keeps its ship and its parties.
 - Only the surveyor changes readings, which clears both answers, and each party answers only for
   themselves.
+- Once the survey after loading has a reading, a point that was read before loading changes only by
+  a correction.
 - Figures that a party has answered don't change until the job's next revision.
 - Each reading, correction and answer adds one entry to the job's history. The entry says exactly
   what changed, who changed it and when, and there's none for something that didn't happen. That it

@@ -158,6 +158,7 @@ pub fn Job.survey(self, stage: Stage) -> read Survey {
 }
 
 pub data OutOfTurn {}
+pub data CargoAboard {}
 
 // Adds a first reading or a repeat.
 pub fn Job.record(edit self, ship: Ship, stage: Stage, point: Point, value: Measure) {
@@ -172,11 +173,23 @@ pub fn Job.record(edit self, ship: Ship, stage: Stage, point: Point, value: Meas
 
   spec is_in_turn =
     stage is :before or not (old @after).readings.is_empty() or guide.is_settled(ship, old @before)
+  spec is_too_late = (old self).waives_repeats(stage) and (old @before).readings_at(point).size > 0
   claim if succeeds { is_in_turn }
-  claim if is_in_turn and (old self).survey(stage).takes_reading(ship, point, value) { succeeds }
+  claim is_too_late == fails CargoAboard
+  claim if is_in_turn
+      and not is_too_late
+      and (old self).survey(stage).takes_reading(ship, point, value) {
+    succeeds
+  }
+
+  // Rule 13. This comes before the tables, since the stage is the likelier slip.
+  is_loaded = not @after.readings.is_empty()
+  if is_loaded and stage is :before and not @before.readings_at(point).is_empty() {
+    fail CargoAboard {}
+  }
 
   // What's missing from the first survey can't be read once the cargo is on board.
-  starts_second = stage is :after and @after.readings.is_empty()
+  starts_second = stage is :after and not is_loaded
   if starts_second and not guide.requests(ship, @before).is_empty() { fail OutOfTurn {} }
   @revise(stage, @survey(stage).with_reading(ship, point, value))
 }

@@ -53,25 +53,22 @@ test "a correction can reopen the first survey, and the second still takes readi
 type Line = Int where 0 <= it < 11
 type Steps = Int where -25 <= it <= 25
 
-// Corrects or repeats a line of `before_loading`. A step is 0.02 m or 0.001 t/m3.
+// Corrects a line of `before_loading`, or a repeat of it. A step is 0.02 m or 0.001 t/m3.
 data Afterthought { line: Line, steps: Steps, is_repeat: Bool }
 
 fn Job.think_again(edit self, thought: Afterthought) {
   (name, first) = before_loading[thought.line]
   step: Measure = if name.contains("density") { 0.001 } else { 0.02 }
-  value = first + step * thought.steps
-  if thought.is_repeat {
-    @record(heron(), :before, point_named(name), value)
-  } else {
-    _ = @correct(heron(), :before, point_named(name), 1, value)
-  }
+  number = if thought.is_repeat { @before.readings_at(point_named(name)).size } else { 1 }
+  _ = @correct(heron(), :before, point_named(name), number, first + step * thought.steps)
 }
 
 test "with the cargo aboard, the repeats that would have been requested are listed instead" (
   thoughts: List<Afterthought>,
 ) {
-  var unloaded = Job(terms()), loaded = surveyed_job()
-  for (name, value) in before_loading {
+  repeats = thoughts.filter(it => it.is_repeat).map(it => before_loading[it.line])
+  var unloaded = Job(terms()), loaded = surveyed_job(before_loading + repeats)
+  for (name, value) in before_loading + repeats {
     unloaded.record(heron(), :before, point_named(name), value)
   }
 

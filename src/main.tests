@@ -808,7 +808,8 @@ test "a net weight of zero in either survey is impossible, and one of a kilogram
     team = surveyed_barge(barge_json.replace("180", volume))
     _ = team.correct("before", "tank_level:Forepeak", 1, 0)
     _ = team.correct(stage, "tank_level:Forepeak", 1, 4)
-    for _ in 0..2 { _ = team.record(stage, "tank_density:Forepeak", 1) }
+    _ = team.correct("before", "tank_density:Forepeak", 1, 1)
+    _ = team.record("after", "tank_density:Forepeak", 1)
     expect team.calculation().json_at("{stage}.net") == net
 
     reply = team.confirm(team.officer, team.revision())

@@ -69,6 +69,13 @@ pub fn out_of_turn() -> Error {
   error.conflict("finish the survey before loading first", code: "out_of_turn")
 }
 
+pub fn cargo_aboard() -> Error {
+  error.conflict(
+    "that point was read before loading and the cargo is now aboard, so check the stage or send a correction",
+    code: "cargo_aboard",
+  )
+}
+
 pub fn incomplete() -> Error {
   error.conflict("there's no calculation until every request has been met", code: "incomplete")
 }

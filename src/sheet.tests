@@ -1,7 +1,7 @@
 import json
 import ./fleet { Plan }
 import ./point { Measure }
-import ./samples { heron, heron_json, surveyed_job, terms }
+import ./samples { before_loading, heron, heron_json, surveyed_job, terms }
 
 fn printed(job: Job, precision: Precision = :in_full) -> Text {
   text(job, heron(), job.calculation(heron()) else panic("the job is complete"), precision)
@@ -173,9 +173,9 @@ test "a doubt that the repeats bore out is printed" {
 }
 
 test "repeats that were waived are printed, and no doubt is said to have outlasted them" {
-  var job = surveyed_job()
+  var job = surveyed_job(before_loading + [("tank_level:Fuel", 4.1)])
   _ = job.correct(heron(), :before, :draft(:midships_starboard), 1, 5.3)
-  job.record(heron(), :before, :tank_level("Fuel"), 4.2)
+  _ = job.correct(heron(), :before, :tank_level("Fuel"), 2, 4.2)
   expect printed(job).contains("""
 
     DOUBTS

@@ -4,7 +4,7 @@ import server/http { Request, Response, SignedIn }
 import server/verbs { Verbs }
 import ./access
 import ./history { Corrected, Read }
-import ./job { OutOfTurn, Stage }
+import ./job { CargoAboard, OutOfTurn, Stage }
 import ./point { Measure, Point }
 import ./receipt
 import ./refusals
@@ -28,6 +28,7 @@ fn record(caller: SignedIn<Text>, request: Request, id: Str, new: NewReading) ->
       fail match e {
         Refusal(refusal) => refusals.of_reading(refusal)
         OutOfTurn(_) => refusals.out_of_turn()
+        CargoAboard(_) => refusals.cargo_aboard()
       }
     }
 

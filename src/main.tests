@@ -1448,3 +1448,61 @@ test "a repeat before loading is taken until the cargo is aboard, and can still 
     expect retried.status() == 201 and retried.body == job
   })
 }
+
+// Loads a ship, and returns "taken" or else the message of its 400.
+fn load(clerk: TestClient, tables: Str) -> Text {
+  reply = clerk.post("/ships", tables)
+  if reply.status() == 201 { return "taken" }
+  expect reply.status() == 400
+  reply.text_at("message")
+}
+
+// The hydrostatic row that the ship is refused for, or none if it's taken.
+fn row_at_fault(clerk: TestClient, tables: Str) -> Int? {
+  told = load(clerk, tables)
+  row = told.trim_prefix("in the hydrostatic table, row ").cut(':').0.to_int()
+  expect told == "taken" or row is not none
+  row
+}
+
+test "a displacement that the table's TPC contradicts is refused, by its row" with scenarios {
+  with_server(() => {
+    clerk = log_in("clerk")
+    for figure in ["4830", "43300", "4618.001", "4049.999", "4330000", "-4330"] {
+      expect row_at_fault(clerk, barge_json.replace("4330", figure)) == 2
+    }
+
+    for figure in ["4618", "4050"] {
+      expect row_at_fault(clerk, barge_json.replace("4330", figure)) is none
+    }
+  })
+}
+
+// The barge, with these hydrostatic rows in place of its own.
+fn barge_with_rows(rows: [Text]) -> Text {
+  own_rows = (barge_json.cut('[').1 else panic("they're its first list")).cut(']').0
+  barge_json.replace(own_rows, rows.join(", "))
+}
+
+test "the first row that's out of order or contradicts its TPC is the one named" with scenarios {
+  with_server(() => {
+    light = `{"draft": 0.5, "displacement": 450, "tpc": 9.5, "lcf": -0.4, "mtc": 58}`
+    middle = `{"draft": 2.5, "displacement": 2370, "tpc": 9.7, "lcf": 0.1, "mtc": 61.5}`
+    deep = `{"draft": 4.5, "displacement": 4330, "tpc": 9.9, "lcf": 0.6, "mtc": 65}`
+    cases: List<(List<Text>, Int?)> = [
+      ([deep, light], 2),
+      ([light, middle, deep], none),
+      ([light, middle.replace("2370", "2730"), deep], 2),
+      ([light, middle, deep.replace("4330", "4830")], 3),
+      ([light, middle, deep.replace("4330", "2370")], 3),
+      ([light, middle, middle, deep], 3),
+      ([light, middle.replace("2370", "2730"), deep.replace("4330", "2370")], 2),
+      ([light, middle.replace("2370", "2730"), deep.replace("9.9", "-1")], 2),
+    ]
+
+    clerk = log_in("clerk")
+    for (rows, at_fault) in cases {
+      expect row_at_fault(clerk, barge_with_rows(rows)) == at_fault
+    }
+  })
+}

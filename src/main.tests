@@ -1506,3 +1506,48 @@ test "the first row that's out of order or contradicts its TPC is the one named"
     }
   })
 }
+
+type Millimetres = Int where 350 <= it <= 5_000
+type Tenths = Int where 0 <= it <= 5_000
+type Rise = least | most | too_little | too_much
+
+// From one hydrostatic row to the next. The rise is at a limit, or a kilogram beyond it.
+data RowStep { deeper: Millimetres, tpc: Tenths, rise: Rise }
+
+fn row_json(millimetres: Int, kilograms: Int, tpc: Tenths) -> Text {
+  json.object()
+    .put("draft", Measure.units(millimetres * 10))
+    .put("displacement", Tonnes.units(kilograms))
+    .put("tpc", Tonnes.units(tpc * 100))
+    .put("lcf", 0)
+    .put("mtc", 60)
+    .finish()
+}
+
+test "any table is refused for its first rise that the TPC doesn't allow, and is otherwise taken" (
+  first_tpc: Tenths,
+  steps: [RowStep; 3],
+) with scenarios {
+  var draft = 0, kilograms = 0, tpc: Tenths = first_tpc
+  var rows: List<Text> = [row_json(draft, kilograms, tpc)]
+  for step in steps {
+    // A millimetre at a tenth of a tonne per centimetre is 10 kg. A displacement also has to rise.
+    least = max((95 * step.deeper * min(tpc, step.tpc)).ceil_div(10) - 10_000, 1)
+    most = 105 * step.deeper * max(tpc, step.tpc) / 10 + 10_000
+    kilograms += match step.rise {
+      :least => least
+      :most => most
+      :too_little => least - 1
+      :too_much => most + 1
+    }
+
+    draft += step.deeper
+    tpc = step.tpc
+    rows.push(row_json(draft, kilograms, tpc))
+  }
+
+  slip = steps.find_where(step => step.rise is :too_little | :too_much)
+  with_server(() => {
+    expect row_at_fault(log_in("clerk"), barge_with_rows(rows)) == slip.map(i => i + 2)
+  })
+}

@@ -25,6 +25,7 @@ There are none.
 11. The cargo in whole tonnes is that revision's cargo, rounded to the nearest tonne.
 12. Printing a sheet changes nothing: not the job's figures, its answers or its history.
 13. With the cargo aboard, a point that was read before loading changes only by a correction.
+14. A ship that's already loaded still opens and can be surveyed, even if it would be refused today.
 
 ## Other rules that a user would notice
 - The survey after loading can't begin until the one before is complete. Either can be corrected

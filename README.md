@@ -92,6 +92,12 @@ The hydrostatic table must give **full displacement, and not deadweight**. If ei
 weight is zero or less, confirming gets 409 `impossible_weight`, and the sheet says why. The
 calculation can still be read and disputed, and answers that were already given stand.
 
+Between two neighboring hydrostatic rows that are C centimetres apart, the displacement must rise by
+at least 0.95 × C × the smaller `tpc` − 10 t, and at most 1.05 × C × the larger + 10 t. Otherwise the
+ship gets 400, and the later row is at fault. The message names the first row, counting from 1, that
+breaks this rule or is out of order. **Smaller slips aren't caught, and nor is a tank's table in the
+wrong unit.**
+
 ## Tanks and their sounding books
 
 A tank's `rows` give its `volume` at each `level`, and it may have any of these three:
@@ -257,6 +263,8 @@ they're sent.
 - Printing a sheet changes nothing. The compiler also checks that its route saves nothing.
 - The formulas match four examples that were worked out separately, with trim both ways, and in
   water that's lighter and heavier than the table's.
+- A hydrostatic table is taken right up to the limits that its TPC sets, and refused a kilogram
+  beyond them, by its first faulty row.
 - A refused table's message names its tank and its first faulty row, and a ship is shown as it was
   loaded. The prompts and the sheet say "ullage", and the sheet names the tanks corrected for trim.
 - The routes save what was sent, and show each answer under the right party. Generated sequences of

@@ -2,6 +2,7 @@
 import error { Error }
 import json { Json }
 import server/http { Request, Response }
+import ./hydrostatic_faults
 import ./job { AnswerRefusal }
 import ./survey { BeyondColumns }
 import ./tank_faults
@@ -25,9 +26,18 @@ data Body is Json { error: Text, message: Text, field: Text? }
 
 // `e` is why the ship in `sent` couldn't be read.
 pub fn of_tables(take e: Error, sent: [u8]) -> Error {
-  if not error.field_of(e).starts_with("tanks[") { return e }
-  message = tank_faults.explain(sent) else return e
+  message = fault_in_tables(e, sent) else return e
   with_message(e, message)
+}
+
+// A condition of the whole ship has no field.
+fn fault_in_tables(e: Error, sent: [u8]) -> Text? {
+  if e.status != 400 { return none }
+  match error.field_of(e).cut('[') {
+    ("tanks", some(_)) => tank_faults.explain(sent)
+    ("hydrostatics", some(_)) | ("", none) => hydrostatic_faults.explain(sent)
+    else => none
+  }
 }
 
 pub fn of_reading(refusal: survey.Refusal) -> Error {

@@ -22,6 +22,18 @@ pub data HydrostaticRow {
   mtc: TrimMoment,  // the moment that changes the trim by one centimetre
 }
 
+// Whether the displacement rises from the row before as the two rows' TPCs say, give or take 5% and
+// 10 t.
+pub fn HydrostaticRow.agrees_with_tpc(self, previous: HydrostaticRow) -> Bool {
+  // Weights are in tenths of a gram, which is a unit of draft times a unit of TPC times 1%.
+  rise = (@displacement - previous.displacement).units * 10_000
+  ten_tonnes = 100_000_000
+  deeper = (@draft - previous.draft).units
+  least = 95 * deeper * min(@tpc, previous.tpc).units - ten_tonnes
+  most = 105 * deeper * max(@tpc, previous.tpc).units + ten_tonnes
+  least <= rise <= most
+}
+
 // The headings of a tank's columns of volumes. They're positive by the stern.
 pub type Trims = List<Metres>
   where 2 <= it.size <= 20, "must have 2 to 20 trims",
@@ -128,6 +140,7 @@ pub data Ship {
 pub fn Ship.has_list_columns(self) -> Bool { @tanks.any(tank => tank.lists is not none) }
 
 pub Ship is Json
+pub HydrostaticRow is Json
 pub Tank is Json
 pub TankRow is Json
 
@@ -136,7 +149,10 @@ pub TankRow is Json
 pub data NewShip { ship: format.Flat<Ship> }
   where is_unpadded(ship.value.name) and ship.value.tanks.all(tank => is_unpadded(tank.name)),
     "needs names with no spaces around them",
-    has_distinct_names(ship.value.tanks), "needs a different name for each tank"
+    has_distinct_names(ship.value.tanks), "needs a different name for each tank",
+    every i in 1..ship.value.hydrostatics.size {
+      ship.value.hydrostatics[i].agrees_with_tpc(ship.value.hydrostatics[i - 1])
+    }, "needs displacements that rise as the TPC says"
 
 pub NewShip is Json
 

@@ -1551,3 +1551,70 @@ test "any table is refused for its first rise that the TPC doesn't allow, and is
     expect row_at_fault(log_in("clerk"), barge_with_rows(rows)) == slip.map(i => i + 2)
   })
 }
+
+// The barge, with these six drafts after loading and no repeats.
+fn barge_loaded_to(values: [Measure]) -> Team {
+  team = open_job("sam", barge_json)
+  team.record_all("before", barge_before)
+  team.record_all("after", drafts(values) + barge_after[6..])
+  team
+}
+
+fn Team.requests(self) -> List<Text> { points_in(@clerk.get(@job), "requests") }
+
+const repeats_for_lean: List<Text> = [
+  "draft:midships_port midships_lean",
+  "draft:midships_starboard midships_lean",
+]
+
+test "a lean at midships alone calls for both its drafts again, which mend it or bear it out"
+    with scenarios {
+  with_server(() => {
+    team = barge_loaded_to([3.9, 3.9, 4, 3.9, 3.9, 3.9])
+    expect team.requests() == repeats_for_lean and team.calculation().status() == 409
+    if each(false, true) {
+      team.record_all("after", [("draft:midships_port", 3.9), ("draft:midships_port", 3.9)])
+      expect team.calculation().json_at("cargo") == "2717.142"
+      expect team.calculation().json_at("after.doubts") == "[]"
+    } else {
+      team.record_all("after", [("draft:midships_port", 4), ("draft:midships_starboard", 3.9)])
+      expect team.calculation().json_at("cargo") == "2753.292"
+      team.agree()
+      restart([])
+      expect team.calculation().json_at("after.doubts") == `["midships_lean"]`
+      expect team.prints("After loading: The midships marks show a lean that neither end shows.")
+    }
+  })
+}
+
+test "with the cargo aboard, the repeats for a lean at midships are waived" with scenarios {
+  with_server(() => {
+    team = surveyed_barge()
+    team.correct_all("before", [("draft:midships_port", 1.3)])
+    expect team.requests() == [] and team.calculation().json_at("cargo") == "2680.991"
+    expect points_in(team.calculation(), "before.unrepeated") == repeats_for_lean
+    expect team.prints("Before loading: draft:midships_port (midships_lean)")
+  })
+}
+
+test "a lean at midships is doubted beyond 0.05 m, unless an end shares it or it's a list"
+    with scenarios {
+  cases: List<([Measure; 6], List<Text>, Text?)> = [
+    ([3.9, 3.9, 3.95, 3.9, 3.9, 3.9], [], "2735.265"),
+    ([3.9, 3.9, 3.9501, 3.9, 3.9, 3.9], repeats_for_lean, none),
+    ([3.9, 3.9, 4.02, 3.9, 3.9, 3.9], repeats_for_list, none),
+    ([3.9, 3.9, 4, 3.9, 3.92, 3.9], repeats_for_lean, none),
+    ([3.9, 3.9, 4, 3.9, 3.9, 3.93], repeats_for_lean, none),
+    ([3.9, 3.9, 4, 3.9, 3.9201, 3.9], [], "2754.605"),
+  ]
+
+  (values, repeats, cargo) = each(cases)
+  with_server(() => {
+    team = barge_loaded_to(values)
+    expect team.requests() == repeats
+    if cargo is some(figure) {
+      expect team.calculation().json_at("cargo") == figure
+      expect team.calculation().json_at("after.doubts") == "[]"
+    }
+  })
+}

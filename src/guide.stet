@@ -3,7 +3,8 @@ import ./lookup
 import ./point { Mark, Point }
 import ./ship { Ship, Tank }
 import ./survey { Survey, agree }
-import ./waterline { Doubt, Tilt }
+import ./units { Metres }
+import ./waterline { Doubt, Drafts, Sides, Tilt }
 
 pub type Reason = unread | second_sample | disagreement | doubt(Doubt)
 
@@ -133,6 +134,23 @@ spec fn is_in_doubt(ship: Ship, survey: Survey, point: Point) -> Bool {
     :water_density | :tank_density(_) => false
   }
 }
+
+// Whatever the table of repeats says, one draft of an upright ship can't be misread by more than
+// 0.05 m without being asked for again.
+pub proof fn misread_draft_is_owed(ship: Ship, survey: Survey, drafts: Drafts, mark: Mark) {
+  require survey.drafts() == drafts and survey.readings_at(:draft(mark)).size == 1
+
+  (forward, midships, aft) = (gap(drafts.forward), gap(drafts.midships), gap(drafts.aft))
+  stands_out = match mark {
+    :forward_port | :forward_starboard => forward > 0.05 and midships == 0 and aft == 0
+    :midships_port | :midships_starboard => midships > 0.05 and forward == 0 and aft == 0
+    :aft_port | :aft_starboard => aft > 0.05 and forward == 0 and midships == 0
+  }
+
+  claim if stands_out { is_owed(ship, survey, :draft(mark)) }
+}
+
+spec fn gap(sides: Sides) -> Metres { (sides.port - sides.starboard).abs() }
 
 // There are none until all six marks have been read.
 pub fn doubts_in(ship: Ship, survey: Survey) -> List<Doubt> {

@@ -16,7 +16,8 @@ make their own accounts, and see nothing until a clerk names them on a job.
 Back up the data before you upgrade from a release that didn't save answered figures. The first start
 saves them for each job that's already answered, and that release then can't open the data. If a job's
 readings no longer come to the cargo that was answered, the server says so and doesn't start. Back it
-up too before you upgrade from a release without sounding books, which can't read what this one saves.
+up too before you upgrade from a release without sounding books or the doubt `midships_lean`, which
+can't read what this one saves.
 
 This surveys a barge, with curl and jq:
 
@@ -145,6 +146,7 @@ half the midships draft, so layered water isn't averaged. Then come the repeats:
 | The trim is more than 1% of the length | The four drafts at the ends, and the level of each tank without `trims` |
 | Midships is out of line with the ends by more than 0.1% of the length | All six drafts |
 | One end leans against midships, or further than it, by more than 0.05 m | That end's drafts and midships |
+| The midships drafts differ by more than 0.05 m, neither end leans that way by more than 0.02 m, and the list is within 0.5° (`midships_lean`) | Both midships drafts |
 
 Once the survey after loading has its first reading, the one before owes no repeats, though a tank's
 missing density is still owed. A point whose last two readings disagree then counts as its last
@@ -196,6 +198,8 @@ request, which ship and job it passes on, and what it sends back or prints are o
   before, and `unrepeated` has exactly the points that were waived. There's a calculation exactly
   when neither survey owes a reading. A request's wording, which reason a repeat is given and the
   order of both lists are only tested.
+- If one pair of marks differs by more than 0.05 m and the other two pairs don't differ at all, a
+  single reading at either mark of that pair calls for a repeat.
 - Each survey's drafts and water density come from its own readings. Its trim, list, mean draft,
   doubts, four corrections and displacement follow from those and the ship's table, by the formulas
   in src/waterline.stet and src/displacement.stet. No proof can say that those are the right formulas.

@@ -126,7 +126,8 @@ spec fn is_in_doubt(ship: Ship, survey: Survey, point: Point) -> Bool {
   (bow_twists, stern_twists) = (line.raises(ship, :forward_twist), line.raises(ship, :aft_twist))
   match point {
     :draft(:forward_port | :forward_starboard) => trims or bends or bow_twists
-    :draft(:midships_port | :midships_starboard) => lists or bends or bow_twists or stern_twists
+    :draft(:midships_port | :midships_starboard) =>
+      lists or bends or bow_twists or stern_twists or line.raises(ship, :midships_lean)
     :draft(:aft_port | :aft_starboard) => trims or bends or stern_twists
     :tank_level(name) => any tank in ship.tanks {
       tank.name == name and ((lists and tank.lists is none) or (trims and tank.trims is none))
@@ -200,6 +201,7 @@ table casts_on(doubt: Doubt, point: Point) -> Bool {
   :list or :trim                        | :tank_level(_)                     => true
   :bend                                 | :draft(_)                          => true
   :list or :forward_twist or :aft_twist | :draft(:midships_port | :midships_starboard) => true
+  :midships_lean                        | :draft(:midships_port | :midships_starboard) => true
   :trim or :forward_twist               | :draft(:forward_port | :forward_starboard) => true
   :trim or :aft_twist                   | :draft(:aft_port | :aft_starboard) => true
   _                                     | _                                  => false
@@ -211,7 +213,7 @@ fn is_corrected_for(ship: Ship, doubt: Doubt, point: Point) -> Bool {
   match doubt {
     :trim => ship.tanks.any(tank => tank.trims is not none and tank.name == name)
     :list => ship.tanks.any(tank => tank.lists is not none and tank.name == name)
-    :bend | :forward_twist | :aft_twist => false
+    :bend | :forward_twist | :aft_twist | :midships_lean => false
   }
 }
 

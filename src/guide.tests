@@ -74,7 +74,7 @@ test "a list calls for the midships drafts and the levels again" {
 }
 
 test "trim calls for the drafts at the ends and the levels again" {
-  expect owed(varied([("draft:aft_port", 6), ("draft:aft_starboard", 6)])) == [
+  expect owed(varied([("draft:aft_port", 5.98), ("draft:aft_starboard", 6.02)])) == [
     "draft:forward_port trim",
     "draft:forward_starboard trim",
     "draft:aft_port trim",

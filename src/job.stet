@@ -324,7 +324,7 @@ pub fn Job.with_answered_figures(self, ship: Ship) -> Job? {
     job.kept is not none and identical(job, Job { ..self, kept: job.kept })
   }
 
-  figures = try weighing.calculate(ship, @before, @after)
+  figures = try weighing.calculate_as_old_release(ship, @before, @after)
   if @surveyor_answer is some(answer) and answer.cargo != figures.cargo { return none }
   if @officer_answer is some(answer) and answer.cargo != figures.cargo { return none }
   Job { ..self, kept: figures }

@@ -1,7 +1,8 @@
 // Jobs that were answered before a job kept its figures.
 //
-// Their figures can only be worked out again by the formulas and tolerances of that time. Those are
-// still today's, and old_jobs.tests says what to do when they change.
+// Their figures can only be worked out again by the formulas, tolerances and doubts of that time.
+// `weighing.calculate_as_old_release` has those, and old_jobs.tests says what to do when more
+// change.
 import server/private_rows { Private }
 import server/rules
 import ./job { Job }

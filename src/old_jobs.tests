@@ -2,31 +2,34 @@ import codec
 import json
 import random { Rng }
 import sha256
+import ./guide
 import ./job { Party }
 import ./point { Measure, Point }
-import ./samples { heron, surveyed_job, terms }
+import ./samples { heron, surveyed_job }
 import ./ship { Ship }
+import ./survey { Survey }
+import ./weighing
 
 fn near(edit rng: Rng, middle: Measure, step: Measure, steps: Int) -> Measure {
   middle + step * (rng.below(2 * steps + 1) - steps)
 }
 
 // Heron sits near each limit on tilt, and her readings scatter a little beyond their tolerances.
-fn scattered_job(edit rng: Rng, ship: Ship) -> Job {
-  var job = Job(terms())
-  while job.work_left(ship) is some((stage, requests)) {
-    point = requests[0].point
-    value = match (point, job.survey(stage).readings_at(point).first()) {
+// Only the readings that the old release asked for are taken.
+fn scattered_survey(edit rng: Rng, ship: Ship, is_loaded: Bool) -> Survey {
+  var survey = Survey()
+  loop {
+    requests = guide.requests(ship, survey).filter(it => it.reason is not :doubt(:midships_lean))
+    point = requests.first()?.point else return survey
+    value = match (point, survey.readings_at(point).first()) {
       (:draft(_) | :tank_level(_), some(first)) => near(edit rng, first, 0.001, 25)
-      (:draft(_), none) => near(edit rng, usual_draft(point, stage is :after), 0.0001, 2_500)
+      (:draft(_), none) => near(edit rng, usual_draft(point, is_loaded), 0.0001, 2_500)
       (:tank_level(_), none) => near(edit rng, 3, 0.0001, 25_000)
       else => near(edit rng, 1.024, 0.0001, 20)
     }
 
-    job.record(ship, stage, point, value)
+    survey = survey.with_reading(ship, point, value)
   }
-
-  job
 }
 
 table usual_draft(point: Point, is_loaded: Bool) -> Measure {
@@ -44,8 +47,10 @@ test "old jobs are worked out by the formulas and tolerances that they were answ
   ship = heron()
   var rng = random.new(1), shown = ""
   for _ in 0..500 {
-    job = scattered_job(edit rng, ship)
-    shown.add(json.encode(job.calculation(ship)).replace(`"unrepeated":[],`, ""))
+    before = scattered_survey(edit rng, ship, is_loaded: false)
+    after = scattered_survey(edit rng, ship, is_loaded: true)
+    figures = weighing.calculate_as_old_release(ship, before, after)
+    shown.add(json.encode(figures).replace(`"unrepeated":[],`, ""))
   }
 
   expect codec.hex(sha256.sha256(shown))

@@ -154,20 +154,22 @@ pub table Doubt | explanation: Str {
   bend          | "The midships draft is out of line with the ends by more than 0.1% of the ship's length."
   forward_twist | "The forward marks disagree with the midships marks about the list."
   aft_twist     | "The aft marks disagree with the midships marks about the list."
+  midships_lean | "The midships marks show a lean that neither end shows."
 }
 
 pub fn Waterline.doubts(self, ship: Ship) -> List<Doubt> {
   claim never panics
   claim every doubt: Doubt { result.has(doubt) == @raises(ship, doubt) }
 
+  lists = @midships.lean().abs() * 1_000_000 > ship.breadth * tangent_of_half_a_degree_in_millionths
   Doubt.all.filter(doubt => match doubt {
-    :list =>
-      @midships.lean().abs() * 1_000_000 > ship.breadth * tangent_of_half_a_degree_in_millionths
+    :list => lists
     :trim => @trim.abs() * 100 > ship.length
     :bend =>
       (@midships.corrected * 2 - @forward.corrected - @aft.corrected).abs() * 500 > ship.length
     :forward_twist => not leans_with(@forward, @midships)
     :aft_twist => not leans_with(@aft, @midships)
+    :midships_lean => not lists and @leans_only_at_midships()
   })
 }
 
@@ -175,12 +177,15 @@ pub fn Waterline.doubts(self, ship: Ship) -> List<Doubt> {
 pub spec fn Waterline.raises(self, ship: Ship, doubt: Doubt) -> Bool {
   lean = @midships.port.units - @midships.starboard.units
   twice_the_sag = 2 * @midships.corrected.units - (@forward.corrected.units + @aft.corrected.units)
+  lists = exceeds(lean * 1_000_000, ship.breadth.units * 8_727)
   match doubt {
-    :list => exceeds(lean * 1_000_000, ship.breadth.units * 8_727)
+    :list => lists
     :trim => exceeds(@trim.units * 100, ship.length.units)
     :bend => exceeds(twice_the_sag * 1_000, 2 * ship.length.units)
     :forward_twist => is_twisted(@forward, @midships)
     :aft_twist => is_twisted(@aft, @midships)
+    :midships_lean =>
+      not lists and leans_without(@midships, @forward) and leans_without(@midships, @aft)
   }
 }
 
@@ -190,6 +195,12 @@ spec fn exceeds(amount: Int, limit: Int) -> Bool { amount > limit or -amount > l
 spec fn is_twisted(end: Station, midships: Station) -> Bool {
   (lean, midships_lean) = (end.port - end.starboard, midships.port - midships.starboard)
   (lean > 0.05 and lean - midships_lean > 0.05) or (lean < -0.05 and lean - midships_lean < -0.05)
+}
+
+// Midships leans to one side by over 0.05 m, and the end by no more than 0.02 m to that side.
+spec fn leans_without(midships: Station, end: Station) -> Bool {
+  (midships.port - midships.starboard > 0.05 and end.port - end.starboard <= 0.02)
+    or (midships.starboard - midships.port > 0.05 and end.starboard - end.port <= 0.02)
 }
 
 // The next two guard against a wrong sign or weight that's in both the code and its formulas.
@@ -210,6 +221,7 @@ pub proof fn trim_is_toward_the_deeper_end(ship: Ship, drafts: Drafts) {
 
 const tangent_of_half_a_degree_in_millionths = 8_727
 const lean_tolerance: Metres = 0.05
+const upright_tolerance: Metres = 0.02
 
 // How much deeper the starboard side is.
 pub fn Station.lean(self) -> Metres { @starboard - @port }
@@ -218,4 +230,12 @@ pub fn Station.lean(self) -> Metres { @starboard - @port }
 fn leans_with(end: Station, midships: Station) -> Bool {
   lean = midships.lean()
   min(lean, 0) - lean_tolerance <= end.lean() <= max(lean, 0) + lean_tolerance
+}
+
+// A hull that really leans shows it at an end too.
+fn Waterline.leans_only_at_midships(self) -> Bool {
+  lean = @midships.lean()
+  side = if lean > 0 { 1 } else { -1 }
+  lean.abs() > lean_tolerance
+    and max(@forward.lean() * side, @aft.lean() * side) <= upright_tolerance
 }

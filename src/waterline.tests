@@ -41,18 +41,26 @@ test "hog or sag is doubtful beyond 0.1% of the length" {
 // Half a degree is 26.18 cm across Heron's 30 m.
 test "a list is doubtful beyond half a degree, either way" {
   level = upright(6, 6, 6)
-  expect doubts_of(Drafts { ..level, midships: Sides { port: 5.87, starboard: 6.131 } }) == []
+  expect doubts_of(Drafts { ..level, midships: Sides { port: 5.87, starboard: 6.131 } })
+    == [:midships_lean]
   expect doubts_of(Drafts { ..level, midships: Sides { port: 5.87, starboard: 6.132 } }) == [:list]
   expect doubts_of(Drafts { ..level, midships: Sides { port: 6.132, starboard: 5.87 } }) == [:list]
 }
 
 test "an end that leans against midships, or further than it, is doubtful" {
-  leaning = Drafts { ..upright(6, 6, 6), midships: Sides { port: 5.95, starboard: 6.05 } }
+  sides = Sides { port: 5.95, starboard: 6.05 }
+  leaning = Drafts { forward: sides, midships: sides, aft: sides }
   expect doubts_of(Drafts { ..leaning, forward: Sides { port: 6, starboard: each(5.95, 6.15) } })
     == []
   expect doubts_of(Drafts { ..leaning, forward: Sides { port: 6, starboard: 5.94 } })
     == [:forward_twist]
   expect doubts_of(Drafts { ..leaning, aft: Sides { port: 6, starboard: 6.16 } }) == [:aft_twist]
+}
+
+test "a lean at midships that neither end shares is the last of the doubts" {
+  leaning = Drafts { ..upright(6, 6, 6), midships: Sides { port: 5.95, starboard: 6.05 } }
+  expect doubts_of(Drafts { ..leaning, forward: Sides { port: 6, starboard: 5.94 } })
+    == [:forward_twist, :midships_lean]
 }
 
 test "swapping port and starboard changes nothing" (drafts: Drafts) {

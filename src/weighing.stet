@@ -87,6 +87,23 @@ pub fn calculate(ship: Ship, before: Survey, after: Survey) -> Calculation? {
   Calculation { before: light, after: loaded, cargo: loaded.net - light.net }
 }
 
+// The calculation of the last release that kept no figures, which had no doubt `midships_lean`.
+pub fn calculate_as_old_release(ship: Ship, before: Survey, after: Survey) -> Calculation? {
+  if not guide.missing(ship, before).is_empty() { return none }
+  if not guide.missing(ship, after).is_empty() { return none }
+  light = weigh(ship, before).without_midships_lean()
+  loaded = weigh(ship, after).without_midships_lean()
+  if not loaded.unrepeated.is_empty() { return none }
+  Calculation { before: light, after: loaded, cargo: loaded.net - light.net }
+}
+
+// It's the last of the doubts, so it's only a repeat's reason if no other calls for that repeat.
+fn Weighing.without_midships_lean(take self) -> Weighing {
+  @doubts.retain(doubt => doubt is not :midships_lean)
+  @unrepeated.retain(repeat => repeat.reason != Doubt.midships_lean.name)
+  self
+}
+
 // The drafts and the water's density are this survey's, and the doubts and the displacement follow
 // from those and the ship's table.
 pub spec fn floats_as_read(ship: Ship, survey: Survey, weighing: Weighing) -> Bool {

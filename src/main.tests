@@ -1618,3 +1618,36 @@ test "a lean at midships is doubted beyond 0.05 m, unless an end shares it or it
     }
   })
 }
+
+// The barge, with its Forepeak's table under each of these names.
+fn barge_with_names(names: [Text]) -> Text {
+  tanks = names.map(name => plain_forepeak_json.replace(`"Forepeak"`, json.quote(name)))
+  barge_with([tanks.join(", ")])
+}
+
+test "a tank that's listed twice is refused, by the first name that repeats another"
+    with scenarios {
+  with_server(() => {
+    clerk = log_in("clerk")
+    for (first, second) in [
+      ("Baş pik", "BAŞ PİK"),
+      ("Kıç pik", "KIÇ PİK"),
+      ("Fore peak", "Fore\u{a0}peak"),
+      ("Fore peak", "Fore  peak"),
+      ("Forepeak", "Forepeak\u{200b}"),
+      ("Forepeak", "\u{feff}Forepeak"),
+      ("Forepeak", "Fore\u{ad}peak"),
+      ("Forepeak", "Forepeak\u{a0}"),
+      ("Forepeak", "Forepeak"),
+    ] {
+      expect load(clerk, barge_with_names([first, second]))
+        .ends_with("tank 2, {second}, repeats tank 1")
+    }
+
+    expect load(clerk, barge_with_names(["Aftpeak", "Fuel", "Slops", "FUEL", "Aftpeak"]))
+      == "needs a different name for each tank, and tank 4, FUEL, repeats tank 2"
+    for (first, second) in [("Baş pik", "Bas pik"), ("WB 1 1", "WB 11"), ("WB 1 P", "WB 1 S")] {
+      expect load(clerk, barge_with_names([first, second])) == "taken"
+    }
+  })
+}

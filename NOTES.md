@@ -62,8 +62,7 @@ There are none.
   of each figure. Each party may add 10,000 entries to a job's history, and after that can't even
   confirm or dispute.
 - A ship's, a tank's or a cargo's name has up to 80 characters, and a reason up to 500. Each is one
-  line, with no spaces of any kind around it. Two tanks' names have to differ by more than their
-  case or how an accent was typed. A reading names its tank exactly as the tables do.
+  line, with no spaces of any kind around it. A reading names its tank exactly as the tables do.
 - Anyone may take any free account name that has no @ in it, so the office asks each party for theirs.
 - Changing a password takes the old one, and ends the account's earlier tokens. A forgotten password
   can't be reset, and an account can't be deleted.

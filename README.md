@@ -120,6 +120,11 @@ A table that breaks a rule gets 400, whose message names the tank and any first 
 counting from 1. A level beyond the rows is refused, so **a pressed-up tank needs a last row at the
 top of its pipe**, with its full volume. By ullage, that's the first row.
 
+Each tank needs its own name. Names are compared without their case, with i, ı, I and İ as one letter,
+and without invisible characters (Unicode's default ignorable ones). Any run of spaces of any kind
+counts as one, or as none at either end. Other accents count, however they were typed. The 400 names
+the first tank that repeats an earlier one. **Look-alike letters from other alphabets aren't caught.**
+
 The level is looked up in the two columns around the survey's trim, and the volume is on the straight
 line between those two figures. Each of the three is rounded to the litre. The correction is looked
 up in the same way, at a list of (starboard − port midships draft) ÷ breadth × 57.2958, to the nearest
@@ -269,6 +274,7 @@ they're sent.
   water that's lighter and heavier than the table's.
 - A hydrostatic table is taken right up to the limits that its TPC sets, and refused a kilogram
   beyond them, by its first faulty row.
+- Two tanks' names are refused if they're the same once compared as above, and are otherwise taken.
 - A refused table's message names its tank and its first faulty row, and a ship is shown as it was
   loaded. The prompts and the sheet say "ullage", and the sheet names the tanks corrected for trim.
 - The routes save what was sent, and show each answer under the right party. Generated sequences of

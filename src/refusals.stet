@@ -35,7 +35,9 @@ fn fault_in_tables(e: Error, sent: [u8]) -> Text? {
   if e.status != 400 { return none }
   match error.field_of(e).cut('[') {
     ("tanks", some(_)) => tank_faults.explain(sent)
-    ("hydrostatics", some(_)) | ("", none) => hydrostatic_faults.explain(sent)
+    ("hydrostatics", some(_)) => hydrostatic_faults.explain(sent)
+    ("", none) => hydrostatic_faults.explain(sent)
+      else "{e.public_message()}, and {try tank_faults.explain_repeat(sent)}"
     else => none
   }
 }

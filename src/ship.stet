@@ -2,7 +2,7 @@
 // that's out of order never gets in.
 import format
 import json { Json }
-import unicode
+import ./tank_names
 import ./units {
   Degrees, Density, Depth, Metres, Name, Offset, TonneMetresPerCentimetre, Tonnes,
   TonnesPerCentimetre, Volume, VolumeCorrection, WaterDensity, is_unpadded,
@@ -157,5 +157,5 @@ pub data NewShip { ship: format.Flat<Ship> }
 pub NewShip is Json
 
 fn has_distinct_names(tanks: [Tank]) -> Bool {
-  Set.of(tanks.map(tank => unicode.name_key(tank.name))).size == tanks.size
+  tank_names.first_repeat(tanks.map(tank => tank.name)) is none
 }

@@ -2,10 +2,12 @@
 // Only `Tank`'s own conditions decide what's refused, but they can't say which row broke them.
 import json { Json, RawJson }
 import ./ship { Lists, Tank, TankRow, Trims }
+import ./tank_names { Repeat }
 import ./units { Density, Name }
 
 data SentShip is Json { tanks: List<RawJson> }
 data Named is Json { name: Name }
+data NamedTanks is Json { tanks: List<Named> }
 
 // A tank whose rows haven't been read yet.
 data SentTank is Json {
@@ -28,6 +30,13 @@ pub fn explain(sent: [u8]) -> Text? {
   }
 
   none
+}
+
+// The two names may look just alike, so the tanks are numbered too.
+pub fn explain_repeat(sent: [u8]) -> Text? {
+  NamedTanks { tanks } = json.decode<NamedTanks>(sent) catch _ { return none }
+  Repeat { later, earlier } = try tank_names.first_repeat(tanks.map(tank => tank.name))
+  "tank {later + 1}, {tanks[later].name}, repeats tank {earlier + 1}"
 }
 
 // Each row is read in its turn, so that a bad figure can't hide an earlier row that's out of order.

@@ -1651,3 +1651,36 @@ test "a tank that's listed twice is refused, by the first name that repeats anot
     }
   })
 }
+
+// Both sheets end with these words for the surveyor and the officer.
+fn Team.expect_answers(self, surveyor: Str, officer: Str) {
+  for page in [@sheet(), @whole_sheet()] {
+    expect page.cut_text("\nANSWERS\n").1
+      == "Surveyor  sam       {surveyor}\nOfficer   sam-mate  {officer}\n"
+  }
+}
+
+test "a dispute stays on both sheets until the officer answers again" with scenarios {
+  with_server(() => {
+    team = surveyed_barge()
+    _ = team.confirm(team.surveyor, 19)
+    _ = team.dispute(team.officer, 19, "Aft draft misread")
+    for _ in 0..2 { team.correct_all("after", [("draft:aft_port", 3.9)]) }
+    job = team.clerk.get(team.job)
+    expect job.text_at("status") == "awaiting_answers" and not job.contains("misread")
+    expect job.json_at("surveyor_answer") == "null" and job.json_at("officer_answer") == "null"
+
+    disputed = "has not answered, and disputed 2717.142 t at revision 19: Aft draft misread"
+    team.expect_answers("has not answered", disputed)
+    expect not surveyed("kim").sheet().contains("disputed")
+    restart([])
+    team.expect_answers("has not answered", disputed)
+
+    his = "confirmed 2717.142 t at {team.confirm(team.surveyor, 21).text_at("surveyor_answer.at")}"
+    team.expect_answers(his, disputed)
+    hers = "confirmed 2717.142 t at {team.confirm(team.officer, 21).text_at("officer_answer.at")}"
+    team.expect_answers(his, hers)
+    team.correct_all("after", [("draft:aft_port", 3.9)])
+    team.expect_answers("has not answered", "has not answered")
+  })
+}

@@ -528,7 +528,8 @@ type Actions = List<Action> where it.size <= 20
 // with the server.
 data Model {
   levels: [List<Measure>; 2] = [[4.1], [3.95]],  // by stage
-  verdicts: [Text; 2] = ["", ""],                // by party
+  verdicts: [Text; 2] = ["", ""],  // by party
+  disputes: [Text; 2] = ["", ""],  // what the sheet adds to a party's "has not answered"
   revision: Int = 21,
   entries: Int = 21,
 }
@@ -552,6 +553,12 @@ fn Model.sound(edit self, stage: Stage, number: Int?, level: Level) -> Int {
 fn Model.answer(edit self, party: Party, verdict: Str) -> Int {
   if @disagrees(:after) { return 409 }
   @verdicts[Int(party)] = verdict
+  @disputes[Int(party)] = if verdict == "disputed" {
+    ", and disputed {@cargo()} t at revision {@revision}: Ask the {party.name}."
+  } else {
+    ""
+  }
+
   @entries += 1
   201
 }
@@ -597,7 +604,8 @@ fn Team.expect_to_match(self, model: Model) {
     printed = sheet.body.lines().first_where(line => line.lower_ascii().starts_with(party.name))
       else panic("each party has a line")
     if verdict.is_empty() {
-      expect job.json_at("{party.name}_answer") == "null" and printed.ends_with("has not answered")
+      expect job.json_at("{party.name}_answer") == "null"
+      expect printed.ends_with("has not answered{model.disputes[Int(party)]}")
     } else {
       expect job.text_at("{party.name}_answer.verdict") == verdict
       expect job.json_at("{party.name}_answer.cargo") == cargo
@@ -625,7 +633,7 @@ fn Team.perform(self, action: Action, seen: Int) -> Reply? {
     :sound(stage, level) => @record(stage.name, fuel, level.metres)
     :correct(stage, number, level) => @correct(stage.name, fuel, number, level.metres)
     :confirm(party) => @confirm(parties[Int(party)], seen)
-    :dispute(party) => @dispute(parties[Int(party)], seen, "Look again.")
+    :dispute(party) => @dispute(parties[Int(party)], seen, "Ask the {party.name}.")
     :confirm_late(party) => @confirm(parties[Int(party)], seen - 1)
     :lose_power => {
       power_loss()

@@ -26,13 +26,16 @@ There are none.
 12. Printing a sheet changes nothing: not the job's figures, its answers or its history.
 13. With the cargo aboard, a point that was read before loading changes only by a correction.
 14. A ship that's already loaded still opens and can be surveyed, even if it would be refused today.
+15. A dispute stays on the sheet until the party who made it answers again.
 
 ## Other rules that a user would notice
 - The survey after loading can't begin until the one before is complete. Either can be corrected
   afterward, and a correction may call for a tank's density, or for repeats that rule 10 doesn't
   waive.
 - A repeat clears both answers just as a correction does, and so does a correction to the same value.
-  A dispute is cleared too. All of them stay in the history.
+  A dispute is cleared too, from the status and the JSON. All of them stay in the history.
+- While a reading is owed there's no sheet (rule 4), so meanwhile a cleared dispute is shown only in
+  the history.
 - Discharge is out of scope. A cargo weight of zero or less is shown, and can be disputed, but can't
   be confirmed.
 - A bad value of `tonnes` gets its 400 before the job is looked at, so ahead of a 404 or a 409.

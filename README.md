@@ -169,6 +169,10 @@ the difference between the two surveys. Each figure comes from the rounded figur
 A revision's first answer saves its calculation. It then keeps those figures and its status, whatever
 a later release does to a formula or a tolerance, until there's a new reading or a correction.
 
+A reading or a correction clears both answers, but **a dispute stays on both sheets** until that party
+answers again. Their line under ANSWERS reads
+`has not answered, and disputed CARGO t at revision N: REASON`, with that dispute's figures.
+
 ## The sheet in whole tonnes
 
 `GET /jobs/:id/sheet?tonnes=whole` is for the shipping papers, and any other value of `tonnes` gets
@@ -279,6 +283,7 @@ they're sent.
   loaded. The prompts and the sheet say "ullage", and the sheet names the tanks corrected for trim.
 - The routes save what was sent, and show each answer under the right party. Generated sequences of
   soundings, corrections, answers and power cuts are compared with a plain model.
+- A dispute stays on the sheet until its party answers again. Those sequences check that too.
 - Jobs that were answered before figures were kept get the ones that were answered. test/upgrade.py
   starts on that release's data, and src/old_jobs.tests compares 500 calculations with that
   release's, to catch an edit to a formula or a tolerance.

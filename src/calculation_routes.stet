@@ -3,13 +3,13 @@ import format
 import json { Json }
 import server/http { Request, Response, SignedIn }
 import server/verbs { Verbs }
-import ./access
-import ./history
-import ./job { Verdict }
+import ./access { Viewer }
+import ./history { Entry }
+import ./job { Party, Verdict }
 import ./receipt
 import ./refusals
 import ./sheet { Precision }
-import ./state { database }
+import ./state { State, database }
 import ./units { NewRemark }
 import ./weighing { Calculation }
 
@@ -44,12 +44,24 @@ SheetWanted is http.Query { null_is_none = false }
 fn print(caller: SignedIn<Text>, request: Request, id: Str, wanted: SheetWanted) -> Response {
   precision: Precision = if wanted.tonnes == :whole { :whole_tonnes } else { :in_full }
   page = database.read(request, state => {
-    job = access.viewer_for(state, caller, id).job
-    ship = state.ship_of(job)
-    sheet.text(job, ship, job.calculation(ship) else fail refusals.incomplete(), precision)
+    viewer = access.viewer_for(state, caller, id)
+    ship = state.ship_of(viewer.job)
+    calculation = viewer.job.calculation(ship) else fail refusals.incomplete()
+    last_answers = Party.all.filter_map(party => last_answer(state, viewer, id, party))
+    sheet.text(viewer.job, ship, calculation, last_answers, precision)
   })
 
   http.text(200, page)
+}
+
+// The job forgets an answer at its next revision, but the history doesn't.
+fn last_answer(state: State, viewer: Viewer, id: Str, party: Party) -> Entry? {
+  for row in state.history.all_with_key(it => it.author, (id, party.name)).reversed() {
+    entry = viewer.read_entry(row.value()) else panic("an entry has the same owner as its job")
+    if entry.event is :confirmed(_) | :disputed(_) { return entry }
+  }
+
+  none
 }
 
 data Confirmation is Json { revision: Int }

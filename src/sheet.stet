@@ -1,6 +1,7 @@
 // The calculation as a page of text. It only prints figures, and works none out.
 import unicode
-import ./job { Answer, Job }
+import ./history { Entry }
+import ./job { Job, Party }
 import ./ship { Ship }
 import ./units { Tonnes }
 import ./waterline { Station, Waterline }
@@ -23,7 +24,14 @@ fn Precision.show(self, weight: Tonnes) -> Text {
 // Rule 3. This line comes before a total in whole tonnes that wouldn't add up without it.
 const rounding_label = "+ Rounding to whole tonnes"
 
-pub fn text(job: Job, ship: Ship, calculation: Calculation, precision: Precision) -> Text {
+// `last_answers` has the entry for each party's last answer, to whichever revision.
+pub fn text(
+  job: Job,
+  ship: Ship,
+  calculation: Calculation,
+  last_answers: [Entry],
+  precision: Precision,
+) -> Text {
   sections = [
     "{precision.title}\n" + particulars(job, ship),
     workings(ship, calculation, precision),
@@ -32,7 +40,7 @@ pub fn text(job: Job, ship: Ship, calculation: Calculation, precision: Precision
     corrected_for_trim(ship),
     remarks(calculation),
     waived_repeats(calculation),
-    answers(job),
+    answers(job, last_answers),
   ]
   sections.filter(section => not section.is_empty()).join("\n")
 }
@@ -198,19 +206,29 @@ fn section_if_any(heading: Str, lines: [Text]) -> Text {
   if lines.is_empty() { "" } else { "{heading}\n" + lines.join("") }
 }
 
-fn answers(job: Job) -> Text {
+fn answers(job: Job, last_answers: [Entry]) -> Text {
   rows: List<List<Text>> = [
-    ["Surveyor", job.terms.surveyor.name, in_words(job.surveyor_answer)],
-    ["Officer", job.terms.officer.name, in_words(job.officer_answer)],
+    ["Surveyor", job.terms.surveyor.name, in_words(job, last_answers, :surveyor)],
+    ["Officer", job.terms.officer.name, in_words(job, last_answers, :officer)],
   ]
 
   "ANSWERS\n" + unicode.format_table(rows, [])
 }
 
-fn in_words(given: Answer?) -> Text {
-  answer = given else return "has not answered"
+fn in_words(job: Job, last_answers: [Entry], party: Party) -> Text {
+  answer = job.answer_of(party) else return unanswered(last_answers, party)
   match answer.verdict {
     :confirmed => "confirmed {answer.cargo} t at {answer.at}"
     :disputed(reason) => "disputed {answer.cargo} t at {answer.at}: {reason}"
+  }
+}
+
+// Rule 15. A new revision clears a dispute from the job, but not from its sheet.
+fn unanswered(last_answers: [Entry], party: Party) -> Text {
+  if last_answers.first_where(entry => entry.by == party) is some(last)
+      and last.event is :disputed(dispute) {
+    "has not answered, and disputed {dispute.cargo} t at revision {last.revision}: {dispute.reason}"
+  } else {
+    "has not answered"
   }
 }

@@ -287,6 +287,8 @@ they're sent.
 - Jobs that were answered before figures were kept get the ones that were answered. test/upgrade.py
   starts on that release's data, and src/old_jobs.tests compares 500 calculations with that
   release's, to catch an edit to a formula or a tolerance.
+- Stored ships that would be refused today can still be surveyed, and an answered revision doesn't
+  gain the doubt `midships_lean` (test/upgrade_lenient.py).
 - A retry with the same key changes nothing, and shows the job as it is now.
 - A new password ends the old one and the account's tokens. A disabled account can see and change
   nothing, even after a restart, and two clerks can't disable each other at once.

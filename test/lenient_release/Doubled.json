@@ -1,0 +1,1 @@
+{"name":"Doubled","length":80.0000,"breadth":12.0000,"marks":{"forward":1.5000,"midships":0.0000,"aft":-2.0000},"table_density":1.0250,"hydrostatics":[{"draft":0.5000,"displacement":450.000,"tpc":9.500,"lcf":-0.4000,"mtc":58.000},{"draft":4.5000,"displacement":4330.000,"tpc":9.900,"lcf":0.6000,"mtc":65.000}],"tanks":[{"name":"Baş pik","rows":[{"level":0.0000,"volume":0.000},{"level":4.0000,"volume":180.000}]},{"name":"BAŞ PİK","rows":[{"level":0.0000,"volume":0.000},{"level":4.0000,"volume":180.000}]}]}

@@ -1,0 +1,66 @@
+#!/usr/bin/env python3
+"""Starts the built server on data from the last release that didn't check displacements against TPC,
+or doubt a lean at midships. lenient_release/ has that data and some of its replies, so don't update
+them.
+
+The ship Mistyped is README.md's barge with 4830 for 4330, and Doubled has its tank twice. The jobs
+are on the ordinary barge. Gravel and Sand have 4 for one midships draft after loading, and both
+parties confirmed Gravel. Slate was disputed, and then corrected to the same value."""
+import shutil
+from decimal import Decimal
+from pathlib import Path
+
+from built_server import call, call_json, start
+
+RELEASE = Path(__file__).parent / "lenient_release"
+
+
+def cargo_of_new_job(clerk, surveyor, ship_id):
+    """Gives README.md's readings, with the mean of its two samples of the water."""
+    job = call_json(clerk, "/jobs", {"ship_id": ship_id, "cargo": "Ore", "surveyor": "sam", "officer": "olga"})
+    path = f"/jobs/{job['id']}"
+    while job["requests"]:
+        stage, point = job["requests"][0]["stage"], job["requests"][0]["point"]
+        draft, level = (1.2, 2.5) if stage == "before" else (3.9, 0)
+        values = {"draft": draft, "tank_level": level, "water_density": 1.0185, "tank_density": 1.02}
+        reading = {"stage": stage, "point": point, "value": values[point.split(":")[0]]}
+        job = call_json(surveyor, f"{path}/readings", reading)
+    return call_json(clerk, f"{path}/calculation")["cargo"]
+
+
+def expect_old_ships(clerk, surveyor):
+    ids = {ship["name"]: ship["id"] for ship in call_json(clerk, "/ships")["items"]}
+    for name, cargo in (("Mistyped", "3052.501"), ("Doubled", "2831.892")):
+        assert call(clerk, f"/ships/{ids[name]}") == (RELEASE / f"{name}.json").read_text("utf-8")
+        assert cargo_of_new_job(clerk, surveyor, ids[name]) == Decimal(cargo)
+
+
+def expect_old_jobs(clerk):
+    paths = {job["cargo"]: f"/jobs/{job['id']}" for job in call_json(clerk, "/jobs")["items"]}
+    calculation = call_json(clerk, f"{paths['Gravel']}/calculation")
+    assert calculation["cargo"] == Decimal("2753.292") and calculation["after"]["doubts"] == []
+    assert call_json(clerk, paths["Gravel"])["status"] == "agreed"
+    assert call(clerk, f"{paths['Gravel']}/sheet") == (RELEASE / "Gravel.txt").read_text()
+
+    requests = [(request["point"], request["reason"]) for request in call_json(clerk, paths["Sand"])["requests"]]
+    assert requests == [(f"draft:midships_{side}", "midships_lean") for side in ("port", "starboard")]
+
+    dispute = "olga  has not answered, and disputed 2717.142 t at revision 19: Aft draft misread\n"
+    assert call(clerk, f"{paths['Slate']}/sheet").endswith(dispute)
+
+
+def main():
+    shutil.copytree(RELEASE / "data", "data")
+    for _ in range(2):
+        server = start()
+        try:
+            clerk = call_json(None, "/login", {"name": "clerk", "password": "clerk password"})["token"]
+            surveyor = call_json(None, "/login", {"name": "sam", "password": "a long password"})["token"]
+            expect_old_ships(clerk, surveyor)
+            expect_old_jobs(clerk)
+        finally:
+            server.kill()
+            server.wait()
+
+
+main()

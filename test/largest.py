@@ -53,6 +53,23 @@ def refuse_last_row(clerk, table):
     assert f"{TANKS - 1:080}, row {len(table['rows'])}:" in message, message
 
 
+def refuse_last_name(clerk, table):
+    ship = largest_ship(table)
+    ship["tanks"][-2]["name"], ship["tanks"][-1]["name"] = "ı" * 80, "İ" * 80
+    message = call_json(clerk, "/ships", ship, 400)["message"]
+    assert message.endswith(f"tank {TANKS}, {'İ' * 80}, repeats tank {TANKS - 1}"), message
+
+
+def load_longest_hydrostatics(clerk):
+    rows = [{"draft": i / 10_000, "displacement": i * 2, "tpc": 200, "lcf": 0, "mtc": 0} for i in range(128_000)]
+    ship = {**largest_ship(plain_table()), "hydrostatics": rows, "tanks": []}
+    assert MAX_BODY * 0.95 < len(encode(ship)) <= MAX_BODY, len(encode(ship))
+    call(clerk, "/ships", ship)
+    rows[-1]["displacement"] += 11
+    message = call_json(clerk, "/ships", ship, 400)["message"]
+    assert f"row {len(rows)}:" in message, message
+
+
 def survey(clerk, surveyor, officer, table):
     ship_id = call_json(clerk, "/ships", largest_ship(table))["id"]
     job = call_json(clerk, "/jobs", {"ship_id": ship_id, "cargo": "Ore", "surveyor": "sam", "officer": "olga"})
@@ -67,12 +84,15 @@ def survey(clerk, surveyor, officer, table):
         correction = {"stage": "before", "point": f"draft:midships_{side}", "number": 1, "value": draft}
         job = call_json(surveyor, f"{path}/corrections", correction)
 
+    call(officer, f"{path}/dispute", {"revision": job["revision"], "reason": "é" * 500})
+
     # Repeats use up the surveyor's entries, apart from one correction and the confirmation.
     repeat = {"stage": "after", "point": "water_density", "value": 1.025}
     if FILLS_QUOTA:
         for _ in range(job["revision"], MAX_ENTRIES - 2):
             call(surveyor, f"{path}/readings", repeat)
     revision = call_json(surveyor, f"{path}/corrections", {**repeat, "number": 1, "reason": "é" * 500})["revision"]
+    assert call(officer, f"{path}/sheet").endswith(f"at revision {job['revision']}: {'é' * 500}\n")
     call(officer, f"{path}/dispute", {"revision": revision, "reason": "é" * 500})
     call(surveyor, f"{path}/confirm", {"revision": revision})
     if FILLS_QUOTA:
@@ -98,9 +118,12 @@ def main():
             for name in ("sam", "olga")
         )
 
+        load_longest_hydrostatics(clerk)
+
         # The sounding books have the most figures that fit, and then the most rows.
         for table in (plain_table(), booked_table(20, 263), booked_table(2, 745)):
             refuse_last_row(clerk, table)
+            refuse_last_name(clerk, table)
             ship_id, path = survey(clerk, surveyor, officer, table)
 
             server.kill()

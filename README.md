@@ -208,7 +208,7 @@ request, which ship and job it passes on, and what it sends back or prints are o
   when neither survey owes a reading. A request's wording, which reason a repeat is given and the
   order of both lists are only tested.
 - If one pair of marks differs by more than 0.05 m and the other two pairs don't differ at all, a
-  single reading at either mark of that pair calls for a repeat.
+  single reading at either mark of that pair calls for a repeat, which is requested or shown as waived.
 - Each survey's drafts and water density come from its own readings. Its trim, list, mean draft,
   doubts, four corrections and displacement follow from those and the ship's table, by the formulas
   in src/waterline.stet and src/displacement.stet. No proof can say that those are the right formulas.

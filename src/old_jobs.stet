@@ -1,8 +1,7 @@
 // Jobs that were answered before a job kept its figures.
 //
 // Their figures can only be worked out again by the formulas, tolerances and doubts of that time.
-// `weighing.calculate_as_old_release` has those, and old_jobs.tests says what to do when more
-// change.
+// `weighing.calculate_as_old_release` has those. Read old_jobs.tests before you change any.
 import server/private_rows { Private }
 import server/rules
 import ./job { Job }

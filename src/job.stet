@@ -182,7 +182,7 @@ pub fn Job.record(edit self, ship: Ship, stage: Stage, point: Point, value: Meas
     succeeds
   }
 
-  // Rule 13. This comes before the tables, since the stage is the likelier slip.
+  // Rule 10. This comes before the tables, since the stage is the likelier slip.
   is_loaded = not @after.readings.is_empty()
   if is_loaded and stage is :before and not @before.readings_at(point).is_empty() {
     fail CargoAboard {}

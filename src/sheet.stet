@@ -223,7 +223,7 @@ fn in_words(job: Job, last_answers: [Entry], party: Party) -> Text {
   }
 }
 
-// Rule 15. A new revision clears a dispute from the job, but not from its sheet.
+// Rule 12. A new revision clears a dispute from the job, but not from its sheet.
 fn unanswered(last_answers: [Entry], party: Party) -> Text {
   if last_answers.first_where(entry => entry.by == party) is some(last)
       and last.event is :disputed(dispute) {

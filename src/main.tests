@@ -242,17 +242,23 @@ test "whatever fails, an acknowledged reading is kept and a retry doesn't save i
   })
 }
 
-// Opens a job, and completes both of its surveys.
-fn surveyed(name: Str) -> Team {
-  team = open_job(name)
-  team.record_all("before", before_loading)
-  team.record_all("after", after_loading)
+// A ship's tables, and the readings of its two surveys.
+data Loading { tables: Str, before: Notebook, after: Notebook }
+
+const of_heron = Loading { tables: heron_json, before: before_loading, after: after_loading }
+const of_barge = Loading { tables: barge_json, before: barge_before, after: barge_after }
+
+// Opens a job, and gives it all of those readings.
+fn surveyed(loading: Loading, surveyor: Str = "sam") -> Team {
+  team = open_job(surveyor, loading.tables)
+  team.record_all("before", loading.before)
+  team.record_all("after", loading.after)
   team
 }
 
 test "both parties get the calculation, but not while a repeat is owed" with scenarios {
   with_server(() => {
-    team = surveyed("sam")
+    team = surveyed(of_heron)
     for client in [team.surveyor, team.officer] {
       expect client.get("{team.job}/calculation").json_at("cargo") == "35746.114"
       expect client.get("{team.job}/sheet").contains("35746.114")
@@ -264,7 +270,7 @@ test "both parties get the calculation, but not while a repeat is owed" with sce
   })
 }
 
-fn Team.revision(self) -> Int { @officer.get("{@job}/calculation").int_at("revision") }
+fn Team.revision(self) -> Int { @calculation().int_at("revision") }
 
 fn Team.confirm(self, party: TestClient, revision: Int) -> Reply {
   party.post("{@job}/confirm", json.object().put("revision", revision).finish())
@@ -280,7 +286,7 @@ fn Team.dispute(self, party: TestClient, revision: Int, reason: Str) -> Reply {
 test "a dispute leads to a correction, and both parties then confirm the new weight"
     with scenarios {
   with_server(() => {
-    team = surveyed("sam")
+    team = surveyed(of_heron)
     first = team.revision()
     expect team.confirm(team.clerk, first).status() == 403
     expect team.confirm(team.surveyor, first).text_at("status") == "awaiting_answers"
@@ -295,8 +301,7 @@ test "a dispute leads to a correction, and both parties then confirm the new wei
     expect team.confirm(team.officer, team.revision()).text_at("status") == "awaiting_answers"
     expect team.confirm(team.surveyor, team.revision()).text_at("status") == "agreed"
 
-    power_loss()
-    start([])
+    restart()
     expect team.clerk.get("/jobs").text_at("items.0.status") == "agreed"
     expect team.clerk.get("{team.job}/sheet").contains("sam-mate  confirmed 35760.364 t")
   })
@@ -304,7 +309,7 @@ test "a dispute leads to a correction, and both parties then confirm the new wei
 
 test "a dispute's reason can't be just a wide space" with scenarios {
   with_server(() => {
-    team = surveyed("sam")
+    team = surveyed(of_heron)
     expect team.dispute(team.officer, team.revision(), "\u{3000}").status() == 400
   })
 }
@@ -327,7 +332,7 @@ fn Team.write_everywhere(self, text: Str) -> List<Int> {
 
 test "every kind of space is refused around a name or a reason, but not inside one" with scenarios {
   with_server(() => {
-    team = surveyed("sam")
+    team = surveyed(of_heron)
     for code in 0..=0xffff {
       space = Char.of(u32(code)) else continue
       if not space.is_space() { continue }
@@ -343,7 +348,7 @@ test "every kind of space is refused around a name or a reason, but not inside o
 
 test "confirmations that race with a correction never outlive it" with scenarios {
   with_server(() => {
-    team = surveyed("sam")
+    team = surveyed(of_heron)
     seen = team.revision()
     replies = simulate(only: [], () => tasks.map_index(3, i => match i {
       0 => team.confirm(team.officer, seen)
@@ -359,7 +364,7 @@ test "confirmations that race with a correction never outlive it" with scenarios
 
 test "a retried confirmation doesn't show answers that have since been cleared" with scenarios {
   with_server(() => {
-    team = surveyed("sam")
+    team = surveyed(of_heron)
     (officer, seen) = (with_key(team.officer, 1), team.revision())
     _ = team.confirm(team.surveyor, seen)
     expect team.confirm(officer, seen).text_at("status") == "agreed"
@@ -385,7 +390,7 @@ fn Team.bytes_to_confirm(self, key: Int) -> Int {
 
 test "an answer takes no more room in a long job than in a short one" with scenarios {
   with_server(() => {
-    team = surveyed("sam")
+    team = surveyed(of_heron)
     in_short_job = team.bytes_to_confirm(1)
     for _ in 0..70 { _ = team.record("after", "water_density", 1.02) }
     expect team.bytes_to_confirm(2) < in_short_job + 100  // Times and hashes vary in length.
@@ -394,7 +399,7 @@ test "an answer takes no more room in a long job than in a short one" with scena
 
 test "two confirmations at once are both kept" with scenarios {
   with_server(() => {
-    team = surveyed("sam")
+    team = surveyed(of_heron)
     (parties, seen) = ([team.surveyor, team.officer], team.revision())
     _ = simulate(only: [], () => tasks.map_index(2, i => team.confirm(parties[i], seen)))
     expect team.clerk.get(team.job).text_at("status") == "agreed"
@@ -403,7 +408,7 @@ test "two confirmations at once are both kept" with scenarios {
 
 test "the history keeps a replaced reading and a cleared answer" with scenarios {
   with_server(() => {
-    team = surveyed("sam")
+    team = surveyed(of_heron)
     _ = team.dispute(team.officer, 21, "Too light.")
     correction =
       `{"stage":"after","point":"tank_level:Fuel","number":1,"value":3.85,"reason":"Misread."}`
@@ -424,10 +429,11 @@ test "the history keeps a replaced reading and a cleared answer" with scenarios 
 
 // The next two tests find each route by themselves, and start from the requests that are sent here.
 fn set_up_customer(name: Str) -> Customer {
-  team = surveyed(name)
+  team = surveyed(of_heron, name)
   for stage in ["before", "after"] { _ = team.correct(stage, "tank_level:Fuel", 1, 4.2) }
   _ = team.dispute(team.officer, team.revision(), "Ask {name} to look again.")
   _ = team.confirm(team.surveyor, team.revision())
+  _ = team.officer.get("{team.job}/calculation")
   _ = team.surveyor.get("{team.job}/sheet?tonnes=whole")
   password = "{name} password"
   surveyor = as_user(name).with_login(change_password(team.surveyor, password, password))
@@ -474,7 +480,7 @@ fn Team.probe(self, outsider: TestClient) {
 test "an outsider can't tell what's read or answered in a job" with scenarios {
   set_time_limit(5m)
   two_worlds.run(with_server, worlds => {
-    (team, other) = (surveyed("sam"), open_job("kim"))
+    (team, other) = (surveyed(of_heron), open_job("kim"))
     _ = worlds.secretly(owner: team.officer, outsiders: [other.surveyor, anonymous()], () => {
       expect team.record("after", "tank_level:Fuel", 3.96).status() == 201
       expect team.correct("after", "tank_level:Fuel", 1, 3.97).status() == 201
@@ -636,8 +642,7 @@ fn Team.perform(self, action: Action, seen: Int) -> Reply? {
     :dispute(party) => @dispute(parties[Int(party)], seen, "Ask the {party.name}.")
     :confirm_late(party) => @confirm(parties[Int(party)], seen - 1)
     :lose_power => {
-      power_loss()
-      start([])
+      restart()
       none
     }
   }
@@ -645,7 +650,7 @@ fn Team.perform(self, action: Action, seen: Int) -> Reply? {
 
 test "the server agrees with a plain account of a job" (actions: Actions) with scenarios {
   with_server(() => {
-    team = surveyed("sam")
+    team = surveyed(of_heron)
     var model = Model {}
     for action in actions {
       reply = team.perform(action, model.revision)
@@ -663,7 +668,7 @@ test "a write and its retry both show the job as it is, and the retry changes no
   actions: Actions,
 ) with scenarios {
   with_server(() => {
-    team = surveyed("sam")
+    team = surveyed(of_heron)
     var saved = List<(Int, Int)>()  // each write's key, and the revision that it was sent with
     for key, action in actions {
       seen = team.clerk.get(team.job).int_at("revision")
@@ -673,14 +678,14 @@ test "a write and its retry both show the job as it is, and the retry changes no
       }
     }
 
-    (job, history) = (team.clerk.get(team.job), team.clerk.get("{team.job}/history"))
+    (job, history) = (team.clerk.get(team.job), team.history())
     for (key, seen) in saved {
       retried = team.with_key(key).perform(actions[key], seen) else panic("it's a request")
       expect retried.status() == 201 and retried.body == job.body
       expect retried.header("x-already-done") != ""
     }
 
-    expect team.clerk.get("{team.job}/history").body == history.body
+    expect team.history().body == history.body
   })
 }
 
@@ -700,14 +705,9 @@ test "retries that load a ship or open a job make just one, and show it as it is
   })
 }
 
-fn surveyed_barge(tables: Str = barge_json) -> Team {
-  team = open_job("sam", tables)
-  team.record_all("before", barge_before)
-  team.record_all("after", barge_after)
-  team
-}
-
 fn Team.calculation(self) -> Reply { @clerk.get("{@job}/calculation") }
+
+fn Team.history(self) -> Reply { @clerk.get("{@job}/history") }
 
 fn Team.sheet(self) -> Text { @clerk.get("{@job}/sheet").body }
 
@@ -732,7 +732,7 @@ const repeats_for_list: List<Text> = [
 test "with the cargo aboard, repeats for a list before loading are shown and not asked for"
     with scenarios {
   with_server(() => {
-    team = surveyed_barge()
+    team = surveyed(of_barge)
     team.agree()
     job = team.correct("before", "draft:midships_port", 1, 1.32)
     expect job.text_at("status") == "awaiting_answers" and job.json_at("requests") == "[]"
@@ -769,7 +769,7 @@ test "those repeats are asked for until the survey after loading has a reading" 
 test "with the cargo aboard, the last of two readings that disagree before loading counts"
     with scenarios {
   with_server(() => {
-    team = surveyed_barge()
+    team = surveyed(of_barge)
     expect team.correct("before", "water_density", 2, 1.022).json_at("requests") == "[]"
     found = team.calculation()
     expect found.json_at("before.displacement.water_density") == "1.0220"
@@ -813,7 +813,7 @@ test "a net weight of zero in either survey is impossible, and one of a kilogram
       ("after", "3724.231", "0.001", "no_cargo"),
     )
 
-    team = surveyed_barge(barge_json.replace("180", volume))
+    team = surveyed(Loading { ..of_barge, tables: barge_json.replace("180", volume) })
     _ = team.correct("before", "tank_level:Forepeak", 1, 0)
     _ = team.correct(stage, "tank_level:Forepeak", 1, 4)
     _ = team.correct("before", "tank_density:Forepeak", 1, 1)
@@ -829,17 +829,17 @@ test "a net weight of zero in either survey is impossible, and one of a kilogram
 test "a weight from tanks that outweigh the ship can be read and disputed, but not confirmed"
     with scenarios {
   with_server(() => {
-    team = surveyed_barge(barge_json.replace("180", "18000"))
+    team = surveyed(Loading { ..of_barge, tables: barge_json.replace("180", "18000") })
     found = team.calculation()
     expect found.json_at("before.net") == "-10353.160" and found.json_at("cargo") == "14077.392"
 
-    history = team.clerk.get("{team.job}/history").body
+    history = team.history().body
     for party in [team.surveyor, team.officer] {
       refusal = team.confirm(party, team.revision())
       expect refusal.status() == 409 and refusal.text_at("error") == "impossible_weight"
     }
 
-    expect team.clerk.get("{team.job}/history").body == history
+    expect team.history().body == history
     expect team.sheet()
       .contains("CAN'T BE CONFIRMED\n  The net weight before loading is zero or less")
     expect team.dispute(team.officer, team.revision(), "Too heavy.").text_at("status") == "disputed"
@@ -957,7 +957,7 @@ test "a draft that would trim the ship beyond a tank's columns is refused" with 
     team = open_job("sam", barge_with([forepeak_json]))
     team.record_all("before", [("tank_level:Forepeak", 2.5)])
     team.record_all("before", drafts([0.7, 0.7, 1.6, 1.6, 2.6]))
-    (job, history) = (team.clerk.get(team.job), team.clerk.get("{team.job}/history"))
+    (job, history) = (team.clerk.get(team.job), team.history())
     expect not job.contains("tank_density:Forepeak")
 
     refusal = team.record("before", "draft:aft_starboard", 2.7)
@@ -965,7 +965,7 @@ test "a draft that would trim the ship beyond a tank's columns is refused" with 
     expect refusal.text_at("message")
       == "the trim would be 2.0392 m, but the table of the tank Forepeak only covers -1.0000 to 2.0000 m, so check the other drafts too"
     expect team.clerk.get(team.job).body == job.body
-    expect team.clerk.get("{team.job}/history").body == history.body
+    expect team.history().body == history.body
 
     taken = team.record("before", "draft:aft_starboard", 2.625)
     expect points_in(taken, "requests").has("tank_density:Forepeak unread")
@@ -1007,7 +1007,7 @@ test "a tank with lists is corrected for list, and isn't sounded again for it" w
     expect repeats.size == 6 and repeats.all(repeat => repeat.starts_with("draft:"))
     if each(false, true) {
       team.agree()
-      restart([])
+      restart()
     }
 
     expect team.list_figures() == ["0.95", "117.206", "-1.425", "115.781", "2721.299"]
@@ -1048,7 +1048,7 @@ test "a correction is cut short at an empty tank and at a full one" with scenari
 
 test "a correction that would list the ship beyond a tank's columns is refused" with scenarios {
   with_server(() => {
-    team = surveyed_barge(barge_with([forepeak_json]))
+    team = surveyed(Loading { ..of_barge, tables: barge_with([forepeak_json]) })
     team.agree()
     refusal = team.correct("before", "draft:midships_starboard", 1, 1.62)
     expect refusal.status() == 422 and refusal.text_at("error") == "outside_tables"
@@ -1067,7 +1067,7 @@ test "a sounding book is shown as it was loaded" with scenarios {
   with_server(() => {
     upright = plain_forepeak_json.replace(`"Forepeak",`, `"Aftpeak", "ullage": false,`)
     team = open_job("sam", barge_with([forepeak_json, fuel_json, upright]))
-    restart([])
+    restart()
     ship = team.officer.get("{team.job}/ship")
     expect ship.json_at("tanks.0.trims") == "[-1.0000,0.0000,2.0000]"
     expect ship.json_at("tanks.0.lists") == "[-2.00,0.00,2.00]"
@@ -1105,7 +1105,7 @@ test "a sounding book that breaks a rule is refused, by its tank and any row at 
 
 test "two corrections at once can't add up to a list beyond a tank's columns" with scenarios {
   with_server(() => {
-    team = surveyed_barge(barge_with([forepeak_json]))
+    team = surveyed(Loading { ..of_barge, tables: barge_with([forepeak_json]) })
     (port, starboard) = simulate(
       only: [],
       () => tasks.all(
@@ -1129,7 +1129,7 @@ fn Team.correct_all(self, stage: Str, notebook: Notebook) {
 test "the barge's weights are printed in whole tonnes, and its other figures in full"
     with scenarios {
   with_server(() => {
-    page = surveyed_barge().whole_sheet()
+    page = surveyed(of_barge).whole_sheet()
     expect page.starts_with("DRAFT SURVEY, IN WHOLE TONNES\n")
     expect has_lines(page, "Forepeak, volume (m3) 112.500 0.000")
     expect has_lines(page, "TPC (t/cm) 9.570 9.840")
@@ -1154,7 +1154,7 @@ test "the barge's weights are printed in whole tonnes, and its other figures in 
 
 test "half a tonne in a tank is printed as a whole one" with scenarios {
   with_server(() => {
-    team = surveyed_barge()
+    team = surveyed(of_barge)
     team.correct_all("before", [("tank_density:Forepeak", 1)])
     expect team.prints("- Forepeak 112.500 0.000")
     page = team.whole_sheet()
@@ -1165,7 +1165,7 @@ test "half a tonne in a tank is printed as a whole one" with scenarios {
 
 test "a small negative correction is 0 in whole tonnes, with no sign" with scenarios {
   with_server(() => {
-    team = surveyed_barge()
+    team = surveyed(of_barge)
     team.correct_all("before", drafts([1.15, 1.15, 1.2, 1.2, 1.25, 1.25]))
     expect team.prints("+ First trim correction -0.282 0.000")
     page = team.whole_sheet()
@@ -1176,7 +1176,7 @@ test "a small negative correction is 0 in whole tonnes, with no sign" with scena
 
 test "a cargo of either sign is printed as its nearest whole tonne" with scenarios {
   with_server(() => {
-    team = surveyed_barge()
+    team = surveyed(of_barge)
     cases: List<(Measure, Str, Str)> = [(4, "2813.527", "2814"), (1, "-78.019", "-78")]
     for (draft, in_full, whole) in cases {
       team.correct_all("after", drafts([draft; 6]))
@@ -1189,7 +1189,7 @@ test "a cargo of either sign is printed as its nearest whole tonne" with scenari
 
 test "whole tonnes that wouldn't add up to the cargo get a line for the rounding" with scenarios {
   with_server(() => {
-    team = surveyed_barge()
+    team = surveyed(of_barge)
     team.correct_all("before", [("tank_level:Forepeak", 2.4)])
     expect team.prints("- Net weight before loading 1011.680\n= Cargo 2712.552")
     expect has_lines(team.whole_sheet(), """
@@ -1204,7 +1204,7 @@ test "whole tonnes that wouldn't add up to the cargo get a line for the rounding
 test "everyone on an agreed job gets the same sheet in whole tonnes, which changes nothing"
     with scenarios {
   with_server(() => {
-    team = surveyed_barge()
+    team = surveyed(of_barge)
     team.agree()
     paths = ["", "/history", "/calculation", "/sheet"].map(path => "{team.job}{path}")
     (replies, stored) = (paths.map(path => team.clerk.get(path).body), stored_bytes())
@@ -1223,7 +1223,7 @@ test "everyone on an agreed job gets the same sheet in whole tonnes, which chang
 
 test "any value of tonnes but whole is refused, and the rest of a query is ignored" with scenarios {
   with_server(() => {
-    team = surveyed_barge()
+    team = surveyed(of_barge)
     for query in [
       "tonnes=exact", "tonnes=Whole", "tonnes=", "tonnes", "tonnes=whole+", "tonnes=0",
       "tonnes=whole&tonnes=exact", "tonnes=&tonnes=whole",
@@ -1276,7 +1276,7 @@ test "a new password ends the old one and its tokens, and a refused one changes 
 
     changed = change_password(team.officer, "sam-mate password", "a-new-secret")
     expect changed.status() == 200 and changed.text_at("token") != ""
-    if each(false, true) { restart([]) }
+    if each(false, true) { restart() }
 
     for client in earlier { expect client.get(team.job).status() == 401 }
     expect as_user("sam-mate").with_login(changed).get(team.job).status() == 200
@@ -1286,7 +1286,7 @@ test "a new password ends the old one and its tokens, and a refused one changes 
   })
 }
 
-fn restart(changed_settings: [Text]) {
+fn restart(changed_settings: [Text] = []) {
   power_loss()
   start(changed_settings)
 }
@@ -1317,11 +1317,11 @@ fn enable(clerk: TestClient, name: Str) -> Reply {
 
 test "a disabled officer is shut out until she's enabled, and her answer stands" with scenarios {
   with_server(() => {
-    team = surveyed_barge()
+    team = surveyed(of_barge)
     team.agree()
-    (job, history) = (team.clerk.get(team.job).body, team.clerk.get("{team.job}/history").body)
+    (job, history) = (team.clerk.get(team.job).body, team.history().body)
     for _ in 0..2 { expect disable(team.clerk, "sam-mate").status() == 200 }
-    if each(false, true) { restart([]) }
+    if each(false, true) { restart() }
 
     expect team.officer.get(team.job).status() == 401
     expect team.dispute(team.officer, 19, "Too light.").status() == 401
@@ -1330,7 +1330,7 @@ test "a disabled officer is shut out until she's enabled, and her answer stands"
     expect anonymous().post("/join", "name=sam-mate&password=sam-mate+password", :form).status()
       == 409
     expect team.clerk.get(team.job).body == job
-    expect team.clerk.get("{team.job}/history").body == history
+    expect team.history().body == history
 
     expect enable(team.clerk, "sam-mate").status() == 200
     officer = log_in("sam-mate")
@@ -1420,9 +1420,9 @@ test "a login that races with disabling leaves no token, even once it's enabled"
 
 test "with the cargo aboard, another reading of a point before loading is refused" with scenarios {
   with_server(() => {
-    team = surveyed_barge()
+    team = surveyed(of_barge)
     team.agree()
-    history = team.clerk.get("{team.job}/history").body
+    history = team.history().body
     slips: Notebook = [
       ("draft:midships_port", 3.9),
       ("draft:midships_port", 1.2),
@@ -1438,7 +1438,7 @@ test "with the cargo aboard, another reading of a point before loading is refuse
 
     expect team.clerk.get(team.job).text_at("status") == "agreed"
     expect team.calculation().json_at("cargo") == "2717.142"
-    expect team.clerk.get("{team.job}/history").body == history
+    expect team.history().body == history
     team.record_all("after", [("draft:midships_port", 3.9)])
   })
 }
@@ -1560,14 +1560,6 @@ test "any table is refused for its first rise that the TPC doesn't allow, and is
   })
 }
 
-// The barge, with these six drafts after loading and no repeats.
-fn barge_loaded_to(values: [Measure]) -> Team {
-  team = open_job("sam", barge_json)
-  team.record_all("before", barge_before)
-  team.record_all("after", drafts(values) + barge_after[6..])
-  team
-}
-
 fn Team.requests(self) -> List<Text> { points_in(@clerk.get(@job), "requests") }
 
 const repeats_for_lean: List<Text> = [
@@ -1578,7 +1570,11 @@ const repeats_for_lean: List<Text> = [
 test "a lean at midships alone calls for both its drafts again, which mend it or bear it out"
     with scenarios {
   with_server(() => {
-    team = barge_loaded_to([3.9, 3.9, 4, 3.9, 3.9, 3.9])
+    team = surveyed(Loading {
+      ..of_barge,
+      after: drafts([3.9, 3.9, 4, 3.9, 3.9, 3.9]) + barge_after[6..],
+    })
+
     expect team.requests() == repeats_for_lean and team.calculation().status() == 409
     if each(false, true) {
       team.record_all("after", [("draft:midships_port", 3.9), ("draft:midships_port", 3.9)])
@@ -1588,7 +1584,7 @@ test "a lean at midships alone calls for both its drafts again, which mend it or
       team.record_all("after", [("draft:midships_port", 4), ("draft:midships_starboard", 3.9)])
       expect team.calculation().json_at("cargo") == "2753.292"
       team.agree()
-      restart([])
+      restart()
       expect team.calculation().json_at("after.doubts") == `["midships_lean"]`
       expect team.prints("After loading: The midships marks show a lean that neither end shows.")
     }
@@ -1597,7 +1593,7 @@ test "a lean at midships alone calls for both its drafts again, which mend it or
 
 test "with the cargo aboard, the repeats for a lean at midships are waived" with scenarios {
   with_server(() => {
-    team = surveyed_barge()
+    team = surveyed(of_barge)
     team.correct_all("before", [("draft:midships_port", 1.3)])
     expect team.requests() == [] and team.calculation().json_at("cargo") == "2680.991"
     expect points_in(team.calculation(), "before.unrepeated") == repeats_for_lean
@@ -1618,7 +1614,7 @@ test "a lean at midships is doubted beyond 0.05 m, unless an end shares it or it
 
   (values, repeats, cargo) = each(cases)
   with_server(() => {
-    team = barge_loaded_to(values)
+    team = surveyed(Loading { ..of_barge, after: drafts(values) + barge_after[6..] })
     expect team.requests() == repeats
     if cargo is some(figure) {
       expect team.calculation().json_at("cargo") == figure
@@ -1670,7 +1666,7 @@ fn Team.expect_answers(self, surveyor: Str, officer: Str) {
 
 test "a dispute stays on both sheets until the officer answers again" with scenarios {
   with_server(() => {
-    team = surveyed_barge()
+    team = surveyed(of_barge)
     _ = team.confirm(team.surveyor, 19)
     _ = team.dispute(team.officer, 19, "Aft draft misread")
     for _ in 0..2 { team.correct_all("after", [("draft:aft_port", 3.9)]) }
@@ -1680,8 +1676,8 @@ test "a dispute stays on both sheets until the officer answers again" with scena
 
     disputed = "has not answered, and disputed 2717.142 t at revision 19: Aft draft misread"
     team.expect_answers("has not answered", disputed)
-    expect not surveyed("kim").sheet().contains("disputed")
-    restart([])
+    expect not surveyed(of_heron, "kim").sheet().contains("disputed")
+    restart()
     team.expect_answers("has not answered", disputed)
 
     his = "confirmed 2717.142 t at {team.confirm(team.surveyor, 21).text_at("surveyor_answer.at")}"

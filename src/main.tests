@@ -3,31 +3,24 @@ import json
 import tasks
 import server/access_test { Customer }
 import server/request_search
-import server/scenarios { Reply, TestClient, anonymous, as_user, power_loss, start }
+import server/scenarios { Reply, TestClient, anonymous, as_user }
 import server/two_worlds
 import ./job { Party, Stage }
 import ./point { Measure }
 import ./samples {
-  Notebook, after_loading, barge_after, barge_before, barge_json, barge_with, before_loading,
-  forepeak_json, fuel_json, heron, heron_json, plain_forepeak_json, trimmed_forepeak_json,
+  Loading, Notebook, barge_after, barge_before, barge_json, barge_with, before_loading, drafts,
+  forepeak_json, fuel_json, heron, heron_json, of_barge, of_heron, plain_forepeak_json, terms,
+  trimmed_forepeak_json,
 }
 import ./ship { Ship }
 import ./units { Tonnes }
+import ./scenes/team {
+  Team, change_password, disable, enable, has_lines, log_in, new_job, open_job, points_in, restart,
+  sign_up, stored_bytes, surveyed, try_log_in, with_key,
+}
 
-fn with_server(scenario: fn()) {
+pub fn with_server(scenario: fn()) {
   scenarios.run(main, settings: ["CLERK_NAME=clerk", "CLERK_PASSWORD=clerk password"], scenario)
-}
-
-fn sign_up(name: Str) -> TestClient {
-  as_user(name).with_login(anonymous().post("/join", "name={name}&password={name}+password", :form))
-}
-
-fn try_log_in(name: Str, password: Str) -> Reply {
-  anonymous().post("/login", "name={name}&password={password}", :form)
-}
-
-fn log_in(name: Str) -> TestClient {
-  as_user(name).with_login(try_log_in(name, "{name}+password"))
 }
 
 test "only a clerk loads a ship, and only with sound tables" with scenarios {
@@ -106,25 +99,6 @@ test "an email address can't be an account's name" with scenarios {
   })
 }
 
-data Team { clerk: TestClient, surveyor: TestClient, officer: TestClient, job: Text }
-
-fn new_job(ship_id: Str, surveyor: Str, officer: Str) -> Text {
-  json.object()
-    .put("ship_id", ship_id)
-    .put("cargo", "Wheat for {surveyor}")
-    .put("surveyor", surveyor)
-    .put("officer", officer)
-    .finish()
-}
-
-// Opens a job on a ship with these tables. `job` is its path.
-fn open_job(name: Str, tables: Str = heron_json) -> Team {
-  (clerk, surveyor, officer) = (log_in("clerk"), sign_up(name), sign_up("{name}-mate"))
-  ship_id = clerk.post("/ships", tables.replace("Heron", "Heron of {name}")).text_at("id")
-  id = clerk.post("/jobs", new_job(ship_id, name, "{name}-mate")).text_at("id")
-  Team { clerk, surveyor, officer, job: "/jobs/{id}" }
-}
-
 test "a job is shown to its parties and the office, and to nobody else" with scenarios {
   with_server(() => {
     (team, other) = (open_job("sam"), open_job("kim"))
@@ -152,21 +126,6 @@ test "a job needs a clerk, a ship and two different people" with scenarios {
     expect clerk.post("/jobs", new_job(ship_id, "sam", "nobody")).text_at("field") == "officer"
     expect clerk.post("/jobs", new_job(ship_id, "sam", "SAM")).text_at("error") == "same_person"
   })
-}
-
-fn Team.record(self, stage: Str, point: Str, value: Measure) -> Reply {
-  body = json.object().put("stage", stage).put("point", point).put("value", value)
-  @surveyor.post("{@job}/readings", body.finish())
-}
-
-fn Team.record_all(self, stage: Str, notebook: Notebook) {
-  for (point, value) in notebook { expect @record(stage, point, value).status() == 201 }
-}
-
-fn Team.correct(self, stage: Str, point: Str, number: Int, value: Measure) -> Reply {
-  body =
-    json.object().put("stage", stage).put("point", point).put("number", number).put("value", value)
-  @surveyor.post("{@job}/corrections", body.finish())
 }
 
 test "each reading's reply says what to read next" with scenarios {
@@ -219,11 +178,6 @@ test "neither the officer nor the clerk enters readings" with scenarios {
   })
 }
 
-// A second request with the same key is a retry.
-fn with_key(client: TestClient, key: Int) -> TestClient {
-  client.with_header("idempotency-key", "key-{key}")
-}
-
 fn send_sample(team: Team, key: Int) -> Reply {
   Team { ..team, surveyor: with_key(team.surveyor, key) }.record("before", "water_density", 1.02)
 }
@@ -242,20 +196,6 @@ test "whatever fails, an acknowledged reading is kept and a retry doesn't save i
   })
 }
 
-// A ship's tables, and the readings of its two surveys.
-data Loading { tables: Str, before: Notebook, after: Notebook }
-
-const of_heron = Loading { tables: heron_json, before: before_loading, after: after_loading }
-const of_barge = Loading { tables: barge_json, before: barge_before, after: barge_after }
-
-// Opens a job, and gives it all of those readings.
-fn surveyed(loading: Loading, surveyor: Str = "sam") -> Team {
-  team = open_job(surveyor, loading.tables)
-  team.record_all("before", loading.before)
-  team.record_all("after", loading.after)
-  team
-}
-
 test "both parties get the calculation, but not while a repeat is owed" with scenarios {
   with_server(() => {
     team = surveyed(of_heron)
@@ -268,19 +208,6 @@ test "both parties get the calculation, but not while a repeat is owed" with sce
     expect team.officer.get("{team.job}/calculation").text_at("error") == "incomplete"
     expect team.officer.get("{team.job}/sheet").status() == 409
   })
-}
-
-fn Team.revision(self) -> Int { @calculation().int_at("revision") }
-
-fn Team.confirm(self, party: TestClient, revision: Int) -> Reply {
-  party.post("{@job}/confirm", json.object().put("revision", revision).finish())
-}
-
-fn Team.dispute(self, party: TestClient, revision: Int, reason: Str) -> Reply {
-  party.post(
-    "{@job}/dispute",
-    json.object().put("revision", revision).put("reason", reason).finish(),
-  )
 }
 
 test "a dispute leads to a correction, and both parties then confirm the new weight"
@@ -374,10 +301,6 @@ test "a retried confirmation doesn't show answers that have since been cleared" 
     expect retried.status() == 201 and retried.text_at("status") == "awaiting_answers"
     expect retried.json_at("officer_answer") == "null"
   })
-}
-
-fn stored_bytes() -> Int {
-  scenarios.stored_rows().sum(row => row.key.size + row.value.size)
 }
 
 // How much the store grows for a confirmation that can be retried.
@@ -660,10 +583,6 @@ test "the server agrees with a plain account of a job" (actions: Actions) with s
   })
 }
 
-fn Team.with_key(self, key: Int) -> Team {
-  Team { ..self, surveyor: with_key(@surveyor, key), officer: with_key(@officer, key) }
-}
-
 test "a write and its retry both show the job as it is, and the retry changes nothing" (
   actions: Actions,
 ) with scenarios {
@@ -702,24 +621,6 @@ test "retries that load a ship or open a job make just one, and show it as it is
     retried = with_key(team.clerk, 2).post("/jobs", terms)
     expect retried.status() == 201 and retried.body == team.clerk.get(job).body
     expect team.clerk.get("/jobs").int_at("items.size") == 2
-  })
-}
-
-fn Team.calculation(self) -> Reply { @clerk.get("{@job}/calculation") }
-
-fn Team.history(self) -> Reply { @clerk.get("{@job}/history") }
-
-fn Team.sheet(self) -> Text { @clerk.get("{@job}/sheet").body }
-
-fn Team.agree(self) {
-  expect @confirm(@surveyor, @revision()).status() == 201
-  expect @confirm(@officer, @revision()).text_at("status") == "agreed"
-}
-
-// The point and the reason of each item of the list at `path`.
-fn points_in(reply: Reply, path: Str) -> List<Text> {
-  List.filled_by(reply.int_at("{path}.size"), i => {
-    "{reply.text_at("{path}.{i}.point")} {reply.text_at("{path}.{i}.reason")}"
   })
 }
 
@@ -863,14 +764,6 @@ test "each sample of the water is asked for at half the midships draft" with sce
   })
 }
 
-// Whether the page has these lines of words and figures in a row, however they're spaced.
-fn has_lines(page: Str, lines: Str) -> Bool {
-  squeezed = page.lines().map(line => line.words().list().join(" ")).join("\n")
-  "\n{squeezed}\n".contains("\n{lines}\n")
-}
-
-fn Team.prints(self, words: Str) -> Bool { has_lines(@sheet(), words) }
-
 test "fuel is read by ullage" with scenarios {
   with_server(() => {
     team = open_job("sam", barge_with([plain_forepeak_json, fuel_json]))
@@ -893,11 +786,6 @@ test "fuel is read by ullage" with scenarios {
     expect team.prints("Fuel, ullage (m) 1.0000 3.0000")
     expect team.prints("Forepeak, level (m) 2.5000 0.0000")
   })
-}
-
-// Readings of the marks, in the order forward, midships and aft, each port and then starboard.
-fn drafts(values: [Measure]) -> List<(Str, Measure)> {
-  List.filled_by(values.size, i => (barge_before[i].0, values[i]))
 }
 
 // Surveys the barge with these drafts before loading, and returns the repeats that they called for.
@@ -1119,13 +1007,6 @@ test "two corrections at once can't add up to a list beyond a tank's columns" wi
   })
 }
 
-fn Team.whole_sheet(self) -> Text { @clerk.get("{@job}/sheet?tonnes=whole").body }
-
-// Corrects the first reading of each of these points.
-fn Team.correct_all(self, stage: Str, notebook: Notebook) {
-  for (point, value) in notebook { expect @correct(stage, point, 1, value).status() == 201 }
-}
-
 test "the barge's weights are printed in whole tonnes, and its other figures in full"
     with scenarios {
   with_server(() => {
@@ -1255,10 +1136,6 @@ test "the sheet in whole tonnes is refused just as the ordinary one is" with sce
   })
 }
 
-fn change_password(client: TestClient, from: Str, to: Str) -> Reply {
-  client.post("/password", json.object().put("old_password", from).put("new_password", to).finish())
-}
-
 test "a new password ends the old one and its tokens, and a refused one changes nothing"
     with scenarios {
   with_server(() => {
@@ -1286,11 +1163,6 @@ test "a new password ends the old one and its tokens, and a refused one changes 
   })
 }
 
-fn restart(changed_settings: [Text] = []) {
-  power_loss()
-  start(changed_settings)
-}
-
 test "a login with the old password that races with its change doesn't outlive it" with scenarios {
   with_server(() => {
     sam = sign_up("sam")
@@ -1305,14 +1177,6 @@ test "a login with the old password that races with its change doesn't outlive i
     expect changed.status() == 200
     expect login.status() == 401 or as_user("thief").with_login(login).get("/jobs").status() == 401
   })
-}
-
-fn disable(clerk: TestClient, name: Str) -> Reply {
-  clerk.post("/accounts/disable", json.object().put("name", name).finish())
-}
-
-fn enable(clerk: TestClient, name: Str) -> Reply {
-  clerk.post("/accounts/enable", json.object().put("name", name).finish())
 }
 
 test "a disabled officer is shut out until she's enabled, and her answer stands" with scenarios {
@@ -1559,8 +1423,6 @@ test "any table is refused for its first rise that the TPC doesn't allow, and is
     expect row_at_fault(log_in("clerk"), barge_with_rows(rows)) == slip.map(i => i + 2)
   })
 }
-
-fn Team.requests(self) -> List<Text> { points_in(@clerk.get(@job), "requests") }
 
 const repeats_for_lean: List<Text> = [
   "draft:midships_port midships_lean",

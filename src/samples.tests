@@ -122,6 +122,17 @@ pub const barge_after: Notebook = [
   ("tank_level:Forepeak", 0),
 ]
 
+// A ship's tables, and the readings of its two surveys.
+pub data Loading { tables: Str, before: Notebook, after: Notebook }
+
+pub const of_heron = Loading { tables: heron_json, before: before_loading, after: after_loading }
+pub const of_barge = Loading { tables: barge_json, before: barge_before, after: barge_after }
+
+// Readings of the marks, in the order forward, midships and aft, each port and then starboard.
+pub fn drafts(values: [Measure]) -> List<(Str, Measure)> {
+  List.filled_by(values.size, i => (barge_before[i].0, values[i]))
+}
+
 pub fn point_named(name: Str) -> Point { Point.read(name) else panic("that's a point's name") }
 
 // A survey of Heron with these readings.

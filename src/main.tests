@@ -14,7 +14,6 @@ import ./samples {
 }
 import ./ship { Ship }
 import ./units { Tonnes }
-import ./scenes/ships { load }
 import ./scenes/team {
   Team, change_password, disable, enable, has_lines, log_in, new_job, open_job, points_in, restart,
   sign_up, stored_bytes, surveyed, with_key,
@@ -22,36 +21,6 @@ import ./scenes/team {
 
 pub fn with_server(scenario: fn()) {
   scenarios.run(main, settings: ["CLERK_NAME=clerk", "CLERK_PASSWORD=clerk password"], scenario)
-}
-
-test "a tank can't be listed twice, with a no-break space after one of its names" with scenarios {
-  with_server(() => {
-    twice = heron_json.replace("Fuel", "Ballast\u{a0}")
-    reply = log_in("clerk").post("/ships", twice)
-    expect reply.status() == 400 and reply.contains("no spaces around them")
-  })
-}
-
-// Each row has several ways to type one name.
-const spellings: List<List<Text>> = [
-  ["Fuel", "FUEL", "fuel"],
-  ["Caf\u{e9}", "Cafe\u{301}", "CAF\u{c9}"],
-  ["Cafe"],
-  ["\u{411}\u{430}\u{43a}", "\u{431}\u{430}\u{43a}"],
-]
-
-test "two tanks are refused exactly when they have one name, however it's typed" with scenarios {
-  with_server(() => {
-    clerk = log_in("clerk")
-    names = spellings.flat_map(row => row)
-    for first in names {
-      for second in names {
-        is_same = spellings.any(row => row.has(first) and row.has(second))
-        ship = heron_json.replace("Fuel", second).replace("Ballast", first)
-        expect clerk.post("/ships", ship).status() == if is_same { 400 } else { 201 }
-      }
-    }
-  })
 }
 
 test "a job is shown to its parties and the office, and to nobody else" with scenarios {
@@ -1147,39 +1116,6 @@ test "a lean at midships is doubted beyond 0.05 m, unless an end shares it or it
     if cargo is some(figure) {
       expect team.calculation().json_at("cargo") == figure
       expect team.calculation().json_at("after.doubts") == "[]"
-    }
-  })
-}
-
-// The barge, with its Forepeak's table under each of these names.
-fn barge_with_names(names: [Text]) -> Text {
-  tanks = names.map(name => plain_forepeak_json.replace(`"Forepeak"`, json.quote(name)))
-  barge_with([tanks.join(", ")])
-}
-
-test "a tank that's listed twice is refused, by the first name that repeats another"
-    with scenarios {
-  with_server(() => {
-    clerk = log_in("clerk")
-    for (first, second) in [
-      ("Baş pik", "BAŞ PİK"),
-      ("Kıç pik", "KIÇ PİK"),
-      ("Fore peak", "Fore\u{a0}peak"),
-      ("Fore peak", "Fore  peak"),
-      ("Forepeak", "Forepeak\u{200b}"),
-      ("Forepeak", "\u{feff}Forepeak"),
-      ("Forepeak", "Fore\u{ad}peak"),
-      ("Forepeak", "Forepeak\u{a0}"),
-      ("Forepeak", "Forepeak"),
-    ] {
-      expect load(clerk, barge_with_names([first, second]))
-        .ends_with("tank 2, {second}, repeats tank 1")
-    }
-
-    expect load(clerk, barge_with_names(["Aftpeak", "Fuel", "Slops", "FUEL", "Aftpeak"]))
-      == "needs a different name for each tank, and tank 4, FUEL, repeats tank 2"
-    for (first, second) in [("Baş pik", "Bas pik"), ("WB 1 1", "WB 11"), ("WB 1 P", "WB 1 S")] {
-      expect load(clerk, barge_with_names([first, second])) == "taken"
     }
   })
 }

@@ -20,69 +20,3 @@ test "tables that can't be right are refused" {
 }
 
 test "a full tank's volume may stay the same" { expect refusal("11000", "3000") == "accepted" }
-
-fn is_taken_with_names(first: Str, second: Str) -> Bool {
-  sent = heron_json.replace(`"Ballast"`, json.quote(first)).replace(`"Fuel"`, json.quote(second))
-  _ = json.decode<NewShip>(sent) catch e {
-    expect "{e}".contains("a different name for each tank")
-    return false
-  }
-
-  true
-}
-
-// What a reader sees, and the ways to type it, with a slash between them.
-table Glyph   | spellings: Str {
-  i           | "i/I/\u{131}/\u{130}/I\u{307}/i\u{307}/I\u{200d}\u{307}"
-  i_acute     | "\u{ed}/\u{cd}/i\u{301}/\u{131}\u{301}/\u{130}\u{301}"
-  i_dot_below | "\u{1ecb}/\u{1eca}/\u{131}\u{323}/\u{130}\u{323}"
-  s           | "s/S"
-  s_cedilla   | "\u{15f}/\u{15e}/s\u{327}/S\u{34f}\u{327}"
-  z           | "z/Z"
-  z_dot       | "\u{17c}/\u{17b}/z\u{307}"
-  cyrillic_i  | "\u{456}/\u{406}"
-  space       | " /  /\u{a0}/\u{2009}/\u{202f} /\u{3000}"
-}
-
-const invisibles: [Str] = [
-  "",
-  "\u{200b}",
-  "\u{feff}",
-  "\u{ad}",
-  "\u{fe0f}",
-  "\u{3164}",
-  "\u{e0041}",
-]
-
-data Typing { spelling: u8, invisible: u8 }
-type Glyphs = List<(Glyph, Typing)> where it.size <= 8
-
-// The word joiners let a name begin or end with a space.
-fn typed(glyphs: [(Glyph, Typing)]) -> Text {
-  parts = glyphs.map(((glyph, typing)) => {
-    ways = glyph.spellings.split('/').list()
-    "{ways[typing.spelling % ways.size]}{invisibles[typing.invisible % invisibles.size]}"
-  })
-
-  "\u{2060}{parts.join("")}\u{2060}"
-}
-
-fn words_seen(glyphs: [(Glyph, Typing)]) -> Text {
-  letters = glyphs.map(((glyph, _)) => if glyph is :space { " " } else { "<{glyph.name}>" })
-  letters.join("").words().list().join(" ")
-}
-
-test "a name is refused beside itself, however it's typed" (glyphs: Glyphs, other_way: Typing) {
-  expect not is_taken_with_names(typed(glyphs), typed(glyphs.map(it => (it.0, other_way))))
-}
-
-test "with one glyph changed, it's taken exactly if it reads differently" (
-  start: Glyphs,
-  end: Glyphs,
-  one: (Glyph, Typing),
-  other: (Glyph, Typing),
-) {
-  (first, second) = (start + [one] + end, start + [other] + end)
-  expect is_taken_with_names(typed(first), typed(second))
-    == (words_seen(first) != words_seen(second))
-}

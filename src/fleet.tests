@@ -2,7 +2,7 @@
 import ./job { Job }
 import ./lookup { Extent }
 import ./point { Measure, Point }
-import ./samples { terms }
+import ./samples { job_as_requested }
 import ./ship {
   Breadth, HydrostaticRow, Immersion, Length, MarkOffsets, Ship, Tank, TankRow, TrimMoment,
 }
@@ -124,24 +124,16 @@ fn TankPlan.tank(self) -> Tank {
   }
 }
 
-// Answers each request until there are none. Returns none if the service refuses the drafts because
-// their mean is outside the table, which marks that are far from their perpendiculars can cause.
+// Returns none if the service refuses the drafts because their mean is outside the table, which
+// marks that are far from their perpendiculars can cause.
 pub fn Plan.surveyed_job(self) -> Job? {
   ship = @ship()
-  var job = Job(terms())
-  while job.work_left(ship) is some((stage, requests)) {
-    point = requests[0].point
-    job.record(
-      ship,
-      stage,
-      point,
-      @reading(ship, stage is :before, point),
-    ) catch :mean_draft_outside_table(_) {
-      return none
-    }
+  job_as_requested(
+    ship,
+    (stage, point) => @reading(ship, stage is :before, point),
+  ) catch :mean_draft_outside_table(_) {
+    return none
   }
-
-  job
 }
 
 fn Plan.reading(self, ship: Ship, is_before: Bool, point: Point) -> Measure {

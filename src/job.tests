@@ -1,25 +1,21 @@
 import ./samples {
-  after_loading, before_loading, heron, point_named, survey_of, surveyed_job, terms,
-}
-
-fn Job.say(edit self, party: Party, verdict: Verdict) {
-  _ = @answer(heron(), party, @revision, verdict, Moment.epoch())
+  after_loading, before_loading, heron, point_named, say, survey_of, surveyed_job, terms,
 }
 
 fn agreed_job() -> Job {
   var job = surveyed_job()
-  for party in Party.all { job.say(party, :confirmed) }
+  for party in Party.all { say(edit job, party, :confirmed) }
   job
 }
 
 test "it takes both confirmations to agree, and one dispute to disagree" {
   (first, second) = each((Party.surveyor, Party.officer), (Party.officer, Party.surveyor))
   var job = surveyed_job()
-  job.say(first, :confirmed)
+  say(edit job, first, :confirmed)
   expect job.status(heron()) == :awaiting_answers
-  job.say(second, :disputed("The aft mark was under the swell."))
+  say(edit job, second, :disputed("The aft mark was under the swell."))
   expect job.status(heron()) == :disputed
-  job.say(second, :confirmed)
+  say(edit job, second, :confirmed)
   expect job.status(heron()) == :agreed
 }
 
@@ -49,7 +45,7 @@ test "a correction can reopen the first survey, and the second still takes readi
   _ = job.correct(heron(), :before, :tank_level("Ballast"), 1, 2)
   job.record(heron(), :after, :water_density, 1.02)
   expect job.status(heron()) == :surveying_before
-  expect job.say(:officer, :confirmed) fails :incomplete
+  expect say(edit job, :officer, :confirmed) fails :incomplete
 }
 
 type Line = Int where 0 <= it < 11
@@ -96,8 +92,8 @@ test "a ship that's no heavier has no cargo to confirm" {
   var job = Job(terms())
   for (name, value) in after_loading { job.record(heron(), :before, point_named(name), value) }
   for (name, value) in second { job.record(heron(), :after, point_named(name), value) }
-  expect job.say(:officer, :confirmed) fails :no_cargo
-  job.say(:officer, :disputed("The surveys are the wrong way round."))
+  expect say(edit job, :officer, :confirmed) fails :no_cargo
+  say(edit job, :officer, :disputed("The surveys are the wrong way round."))
 }
 
 // Other tables stand in for a later release. These change the cargo, as a new formula would.
@@ -113,7 +109,7 @@ test "either party's answer keeps the figures and the status, and the other answ
   seen = job.calculation(heron())
   expect job.calculation(later) != seen
 
-  job.say(first, each(Verdict.confirmed, Verdict.disputed("Too light.")))
+  say(edit job, first, each(Verdict.confirmed, Verdict.disputed("Too light.")))
   expect job.calculation(later) == seen and job.status(later) == job.status(heron())
   expect job.answer(later, second, job.revision, :confirmed, Moment.epoch()).cargo == seen?.cargo
   expect job.calculation(later) == seen

@@ -5,7 +5,7 @@ import sha256
 import ./guide
 import ./job { Party }
 import ./point { Measure, Point }
-import ./samples { heron, surveyed_job }
+import ./samples { heron, say, surveyed_job }
 import ./ship { Ship }
 import ./survey { Survey }
 import ./weighing
@@ -59,7 +59,7 @@ test "old jobs are worked out by the formulas and tolerances that they were answ
 
 test "an old job only gets figures that come to the cargo which was answered" {
   var job = surveyed_job()
-  _ = job.answer(heron(), each(Party.all), job.revision, :confirmed, Moment.epoch())
+  say(edit job, each(Party.all), :confirmed)
   expect job.with_answered_figures(heron()) == job
   expect job.with_answered_figures(Ship { ..heron(), table_density: 1.02 }) is none
 }

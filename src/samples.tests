@@ -1,6 +1,6 @@
 // The ship and the readings that the tests share.
 import json
-import ./job { Job, Person, Terms }
+import ./job { Job, Party, Person, Stage, Terms, Verdict }
 import ./point { Measure, Point }
 import ./ship { Ship }
 import ./survey { Survey }
@@ -159,4 +159,20 @@ pub fn surveyed_job(before: Notebook = before_loading) -> Job {
   for (name, value) in before { job.record(ship, :before, point_named(name), value) }
   for (name, value) in after_loading { job.record(ship, :after, point_named(name), value) }
   job
+}
+
+// A job on this ship, with each request met by `reading` until there are none.
+pub fn job_as_requested(ship: Ship, reading: fn(Stage, Point) -> Measure) -> Job {
+  var job = Job(terms())
+  while job.work_left(ship) is some((stage, requests)) {
+    point = requests[0].point
+    job.record(ship, stage, point, reading(stage, point))
+  }
+
+  job
+}
+
+// Gives the party's answer to the current revision of a job on Heron.
+pub fn say(edit job: Job, party: Party, verdict: Verdict) {
+  _ = job.answer(heron(), party, job.revision, verdict, Moment.epoch())
 }

@@ -1,7 +1,7 @@
 import json
 import ./fleet { Plan }
 import ./point { Measure }
-import ./samples { before_loading, heron, heron_json, surveyed_job, terms }
+import ./samples { before_loading, heron, heron_json, job_as_requested, surveyed_job }
 
 fn printed(job: Job, precision: Precision = :in_full) -> Text {
   text(job, heron(), job.calculation(heron()) else panic("the job is complete"), [], precision)
@@ -40,21 +40,16 @@ type Level = Measure where 0 <= it <= 6
 type Water = Measure where 0.99 <= it <= 1.05
 data Condition { drafts: [Draft; 6], water: Water, ballast: Level, fuel: Level }
 
-// Answers each request until there are none.
+// A job on Heron, which is found in these conditions.
 fn survey_in(before: Condition, after: Condition) -> Job {
-  ship = heron()
-  var job = Job(terms())
-  while job.work_left(ship) is some((stage, requests)) {
+  job_as_requested(heron(), (stage, point) => {
     condition = if stage is :before { before } else { after }
-    point = requests[0].point
-    job.record(ship, stage, point, match point {
+    match point {
       :draft(mark) => condition.drafts[Int(mark)]
       :tank_level(tank) => if tank == "Fuel" { condition.fuel } else { condition.ballast }
       :water_density | :tank_density(_) => condition.water
-    })
-  }
-
-  job
+    }
+  })
 }
 
 test "the printed figures add up exactly to the cargo" (before: Condition, after: Condition) {

@@ -1,9 +1,9 @@
 // These tests break each rule in `State.rules` on purpose. The routes never do, so nothing else
 // would notice if a rule were weakened or removed.
 import ./history { Confirmed, Corrected, Disputed, Read }
-import ./job { Stage, Verdict }
+import ./job { Stage }
 import ./units { Tonnes }
-import ./samples { before_loading, heron, point_named, surveyed_job, terms }
+import ./samples { before_loading, heron, point_named, say, surveyed_job, terms }
 
 // The sample job's.
 const cargo: Tonnes = 35_746.114
@@ -82,12 +82,6 @@ fn Job.correct_water(edit self) {
   _ = @correct(heron(), :before, :water_density, 2, 1.02) catch _ { panic("it has two samples") }
 }
 
-fn Job.say(edit self, party: Party, verdict: Verdict) {
-  _ = @answer(heron(), party, @revision, verdict, Moment.epoch()) catch _ {
-    panic("the sample is complete")
-  }
-}
-
 const water_sample = Read { stage: :after, point: :water_density, value: 1.02 }
 
 const early_sample = Read { ..water_sample, stage: :before }
@@ -107,7 +101,12 @@ test "only its surveyor changes a job's readings" {
 }
 
 fn confirm_as(edit state: State, party: Party) {
-  edit_job(edit state, party, :confirmed(Confirmed { cargo }), job => job.say(party, :confirmed))
+  edit_job(
+    edit state,
+    party,
+    :confirmed(Confirmed { cargo }),
+    job => say(edit job, party, :confirmed),
+  )
 }
 
 test "each party answers only for themselves" {
@@ -219,7 +218,8 @@ test "a correction's entry says which reading it replaced, and with what" {
 
 test "an answer's entry has its verdict, its weight and its reason" {
   right = Disputed { cargo, reason: "Too light." }
-  expect recorded_as(:disputed(right), job => job.say(:surveyor, :disputed("Too light."))) == ""
+  expect recorded_as(:disputed(right), job => say(edit job, :surveyor, :disputed("Too light.")))
+    == ""
 
   wrong = each(
     Event.confirmed(Confirmed { cargo }),
@@ -227,7 +227,8 @@ test "an answer's entry has its verdict, its weight and its reason" {
     Event.disputed(Disputed { ..right, reason: "Too heavy." }),
   )
 
-  expect recorded_as(wrong, job => job.say(:surveyor, :disputed("Too light."))).contains(untrue)
+  expect recorded_as(wrong, job => say(edit job, :surveyor, :disputed("Too light.")))
+    .contains(untrue)
 }
 
 test "a second edit can't hide behind a true entry" {

@@ -4,7 +4,7 @@ there after a kill. With --fill-quota, the surveyor also makes as many entries a
 import sys
 from decimal import Decimal
 
-from built_server import call, call_json, encode, slowest, start
+from built_server import Server, call, call_json, encode, join, log_in, slowest, survey_as_requested
 
 TANKS, TANK_ROWS, DRAFT_ROWS = 200, 1_440, 2_501
 MAX_BODY, MAX_ENTRIES = 8 << 20, 10_000
@@ -72,11 +72,7 @@ def load_longest_hydrostatics(clerk):
 
 def survey(clerk, surveyor, officer, table):
     ship_id = call_json(clerk, "/ships", largest_ship(table))["id"]
-    job = call_json(clerk, "/jobs", {"ship_id": ship_id, "cargo": "Ore", "surveyor": "sam", "officer": "olga"})
-    path = f"/jobs/{job['id']}"
-    while job["requests"]:
-        stage, point = job["requests"][0]["stage"], job["requests"][0]["point"]
-        job = call_json(surveyor, f"{path}/readings", {"stage": stage, "point": point, "value": value_for(stage, point)})
+    path = survey_as_requested(clerk, surveyor, ship_id, value_for)
 
     # A list that's found with the cargo aboard waives a repeat of every level that has no
     # corrections. The mean draft stays.
@@ -110,14 +106,8 @@ def expect_whole_tonnes(sheet, cargo):
 
 
 def main():
-    server = start()
-    try:
-        clerk = call_json(None, "/login", {"name": "clerk", "password": "clerk password"})["token"]
-        surveyor, officer = (
-            call_json(None, "/join", {"name": name, "password": "a long password"})["token"]
-            for name in ("sam", "olga")
-        )
-
+    with Server() as server:
+        clerk, surveyor, officer = log_in("clerk"), join("sam"), join("olga")
         load_longest_hydrostatics(clerk)
 
         # The sounding books have the most figures that fit, and then the most rows.
@@ -125,10 +115,7 @@ def main():
             refuse_last_row(clerk, table)
             refuse_last_name(clerk, table)
             ship_id, path = survey(clerk, surveyor, officer, table)
-
-            server.kill()
-            server.wait()
-            server = start()
+            server.restart()
 
             # The ship sank by 15 m, and pumped 380 m3 out of each tank.
             cargo = Decimal(1_500 * 200) + TANKS * 380 * Decimal("1.025")
@@ -142,10 +129,7 @@ def main():
             assert len(call_json(officer, f"{path}/history?limit=200")["items"]) == 200
             assert call(officer, f"{path}/ship") == call(clerk, f"/ships/{ship_id}")
 
-        server.terminate()
-        assert server.wait(20) == 0, "the server didn't stop cleanly"
-    finally:
-        server.kill()
+        server.stop_cleanly()
 
     for route, seconds in slowest.items():
         print(f"{seconds * 1000:6.0f} ms  {route}")

@@ -9,7 +9,7 @@ import shutil
 from decimal import Decimal
 from pathlib import Path
 
-from built_server import call, call_json, start
+from built_server import Server, call, call_json, log_in
 
 OLD_RELEASE = Path(__file__).parent / "old_release"
 WARNING = """
@@ -39,20 +39,14 @@ def expect_old_jobs(officer):
 
 def main():
     shutil.copytree(OLD_RELEASE / "data", "data")
-    server = start()
-    try:
-        officer = call_json(None, "/login", {"name": "olga", "password": "a long password"})["token"]
+    with Server() as server:
+        officer = log_in("olga")
         expect_old_jobs(officer)
-
-        server.kill()
-        server.wait()
-        server = start()
+        server.restart()
 
         gravel = expect_old_jobs(officer)
         job = call_json(officer, f"{gravel}/confirm", {"revision": 19})
         assert job["status"] == "agreed" and job["officer_answer"]["cargo"] == Decimal("2717.142")
-    finally:
-        server.kill()
 
 
 main()

@@ -10,29 +10,24 @@ import shutil
 from decimal import Decimal
 from pathlib import Path
 
-from built_server import call, call_json, start
+from built_server import Server, call, call_json, log_in, survey_as_requested
 
 RELEASE = Path(__file__).parent / "lenient_release"
 
 
-def cargo_of_new_job(clerk, surveyor, ship_id):
-    """Gives README.md's readings, with the mean of its two samples of the water."""
-    job = call_json(clerk, "/jobs", {"ship_id": ship_id, "cargo": "Ore", "surveyor": "sam", "officer": "olga"})
-    path = f"/jobs/{job['id']}"
-    while job["requests"]:
-        stage, point = job["requests"][0]["stage"], job["requests"][0]["point"]
-        draft, level = (1.2, 2.5) if stage == "before" else (3.9, 0)
-        values = {"draft": draft, "tank_level": level, "water_density": 1.0185, "tank_density": 1.02}
-        reading = {"stage": stage, "point": point, "value": values[point.split(":")[0]]}
-        job = call_json(surveyor, f"{path}/readings", reading)
-    return call_json(clerk, f"{path}/calculation")["cargo"]
+def barge_reading(stage, point):
+    """README.md's readings, with the mean of its two samples of the water."""
+    draft, level = (1.2, 2.5) if stage == "before" else (3.9, 0)
+    values = {"draft": draft, "tank_level": level, "water_density": 1.0185, "tank_density": 1.02}
+    return values[point.split(":")[0]]
 
 
 def expect_old_ships(clerk, surveyor):
     ids = {ship["name"]: ship["id"] for ship in call_json(clerk, "/ships")["items"]}
     for name, cargo in (("Mistyped", "3052.501"), ("Doubled", "2831.892")):
         assert call(clerk, f"/ships/{ids[name]}") == (RELEASE / f"{name}.json").read_text("utf-8")
-        assert cargo_of_new_job(clerk, surveyor, ids[name]) == Decimal(cargo)
+        path = survey_as_requested(clerk, surveyor, ids[name], barge_reading)
+        assert call_json(clerk, f"{path}/calculation")["cargo"] == Decimal(cargo)
 
 
 def expect_old_jobs(clerk):
@@ -52,15 +47,10 @@ def expect_old_jobs(clerk):
 def main():
     shutil.copytree(RELEASE / "data", "data")
     for _ in range(2):
-        server = start()
-        try:
-            clerk = call_json(None, "/login", {"name": "clerk", "password": "clerk password"})["token"]
-            surveyor = call_json(None, "/login", {"name": "sam", "password": "a long password"})["token"]
+        with Server():
+            clerk, surveyor = log_in("clerk"), log_in("sam")
             expect_old_ships(clerk, surveyor)
             expect_old_jobs(clerk)
-        finally:
-            server.kill()
-            server.wait()
 
 
 main()

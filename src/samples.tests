@@ -97,6 +97,12 @@ pub fn barge_with(tanks: [Str]) -> Text {
   barge_json.replace(plain_forepeak_json.trim(), tanks.join(", "))
 }
 
+// The barge, with its Forepeak's table under each of these names.
+pub fn barge_with_names(names: [Text]) -> Text {
+  tanks = names.map(name => plain_forepeak_json.replace(`"Forepeak"`, json.quote(name)))
+  barge_with([tanks.join(", ")])
+}
+
 pub const barge_before: Notebook = [
   ("draft:forward_port", 1.2),
   ("draft:forward_starboard", 1.2),

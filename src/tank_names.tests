@@ -2,7 +2,7 @@
 import json
 import server/scenarios
 import ./main { with_server }
-import ./samples { barge_with, heron_json, plain_forepeak_json }
+import ./samples { barge_with_names, heron_json }
 import ./scenes/ships { load }
 import ./scenes/team { log_in }
 import ./ship { NewShip }
@@ -61,12 +61,6 @@ fn is_taken_with_names(first: Str, second: Str) -> Bool {
   }
 
   true
-}
-
-// The barge, with its Forepeak's table under each of these names.
-fn barge_with_names(names: [Text]) -> Text {
-  tanks = names.map(name => plain_forepeak_json.replace(`"Forepeak"`, json.quote(name)))
-  barge_with([tanks.join(", ")])
 }
 
 test "a name is refused beside itself, however it's typed" (glyphs: Glyphs, other_way: Typing) {

@@ -3,7 +3,7 @@ import tasks
 import server/scenarios
 import /src/main { with_server }
 import /src/samples { Loading, barge_json, of_barge, of_heron }
-import ./team { Team, restart, surveyed }
+import ./team { Team, has_lines, restart, surveyed }
 
 // Both sheets end with these words for the surveyor and the officer.
 fn Team.expect_answers(self, surveyor: Str, officer: Str) {
@@ -73,6 +73,21 @@ test "a dispute stays on both sheets until the officer answers again" with scena
     team.expect_answers(his, hers)
     team.correct_all("after", [("draft:aft_port", 3.9)])
     team.expect_answers("has not answered", "has not answered")
+  })
+}
+
+test "each party's last dispute stays on both sheets, with the cargo that it was about"
+    with scenarios {
+  with_server(() => {
+    team = surveyed(of_barge)
+    _ = team.dispute(team.officer, 19, "Too light")
+    _ = team.dispute(team.officer, 19, "Sound it again")
+    _ = team.dispute(team.surveyor, 19, "Swell")
+    team.correct_all("before", [("tank_level:Forepeak", 2.4)])
+    expect team.prints("= Cargo 2712.552") and has_lines(team.whole_sheet(), "= Cargo 2713")
+
+    disputed = "has not answered, and disputed 2717.142 t at revision 19"
+    team.expect_answers("{disputed}: Swell", "{disputed}: Sound it again")
   })
 }
 

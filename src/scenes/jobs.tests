@@ -2,9 +2,9 @@
 import json
 import server/scenarios
 import /src/main { with_server }
-import /src/samples { heron, heron_json, of_heron }
+import /src/samples { barge_after, barge_before, barge_json, heron, heron_json, of_barge, of_heron }
 import /src/ship { Ship }
-import ./team { Team, new_job, open_job, surveyed }
+import ./team { Team, log_in, new_job, open_job, sign_up, surveyed }
 
 // Sends the text in each field that people write, and returns the statuses.
 fn Team.write_everywhere(self, text: Str) -> List<Int> {
@@ -51,6 +51,23 @@ test "a job is shown to its parties and the office, and to nobody else" with sce
   })
 }
 
+test "a clerk may be a job's officer, who answers it but enters no readings" with scenarios {
+  with_server(() => {
+    (clerk, surveyor) = (log_in("clerk"), sign_up("sam"))
+    ship_id = clerk.post("/ships", barge_json).text_at("id")
+    id = clerk.post("/jobs", new_job(ship_id, "sam", "clerk")).text_at("id")
+    team = Team { clerk, surveyor, officer: clerk, job: "/jobs/{id}" }
+    team.record_all("before", barge_before)
+    team.record_all("after", barge_after)
+
+    refusal = Team { ..team, surveyor: clerk }.record("after", "water_density", 1.019)
+    expect refusal.status() == 403 and refusal.text_at("error") == "not_surveyor"
+    team.agree()
+    jobs = clerk.get("/jobs")
+    expect jobs.int_at("items.size") == 1 and jobs.text_at("items.0.id") == id
+  })
+}
+
 test "every kind of space is refused around a name or a reason, but not inside one" with scenarios {
   with_server(() => {
     team = surveyed(of_heron)
@@ -92,5 +109,25 @@ test "the history keeps a replaced reading and a cleared answer" with scenarios 
     expect history.json_at("items.22.event.was") == "3.9500"
     expect history.text_at("items.22.event.reason") == "Misread."
     expect history.text_at("items.23.by") == "officer" and history.int_at("items.23.revision") == 22
+  })
+}
+
+test "the history comes in pages of 1 to 200 entries" with scenarios {
+  with_server(() => {
+    team = surveyed(of_barge)
+    var path = "{team.job}/history?limit=8"
+    for (first, last) in [(1, 8), (9, 16), (17, 19)] {
+      page = team.officer.get(path)
+      revisions = List.filled_by(page.int_at("items.size"), i => page.int_at("items.{i}.revision"))
+      expect revisions == List.filled_by(last - first + 1, i => first + i)
+      expect (page.json_at("next") == "null") == (last == 19)
+      if last < 19 {
+        path = "{team.job}/history?limit=8&from={page.text_at("next")}"
+      }
+    }
+
+    for limit in [0, 201] {
+      expect team.officer.get("{team.job}/history?limit={limit}").status() == 400
+    }
   })
 }

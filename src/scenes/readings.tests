@@ -239,6 +239,30 @@ test "with the cargo aboard, another reading of a point before loading is refuse
   })
 }
 
+test "a finished job refuses an unknown tank, an impossible density and an unknown reading"
+    with scenarios {
+  with_server(() => {
+    team = surveyed(of_barge)
+    replies = [
+      team.record("before", "tank_level:Hold", 1),
+      team.record("before", "tank_density:Forepeak", 9),
+      team.record("after", "tank_density:Forepeak", 9),
+      team.correct("before", "draft:aft_port", 0, 1.2),
+      team.correct("before", "draft:aft_port", 2, 1.2),
+    ]
+
+    expect replies.map(reply => "{reply.status()} {reply.text_at("error")}") == [
+      "422 unknown_tank",
+      "409 cargo_aboard",
+      "422 impossible_density",
+      "422 unknown_reading",
+      "422 unknown_reading",
+    ]
+
+    expect team.revision() == 19
+  })
+}
+
 test "a repeat before loading is taken until the cargo is aboard, and can still be retried then"
     with scenarios {
   with_server(() => {

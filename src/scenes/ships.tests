@@ -5,7 +5,8 @@ import server/scenarios { TestClient, anonymous }
 import /src/main { with_server }
 import /src/point { Measure }
 import /src/samples {
-  barge_json, barge_with, forepeak_json, fuel_json, heron, heron_json, plain_forepeak_json,
+  barge_json, barge_with, barge_with_names, forepeak_json, fuel_json, heron, heron_json,
+  plain_forepeak_json,
 }
 import /src/units { Tonnes }
 import ./team { log_in, open_job, restart, sign_up }
@@ -189,5 +190,47 @@ test "any table is refused for its first rise that the TPC doesn't allow, and is
   slip = steps.find_where(step => step.rise is :too_little | :too_much)
   with_server(() => {
     expect row_at_fault(log_in("clerk"), barge_with_rows(rows)) == slip.map(i => i + 2)
+  })
+}
+
+test "of several faults, a tank's row is named first, then a hydrostatic row, then a repeated name"
+    with scenarios {
+  with_server(() => {
+    clerk = log_in("clerk")
+    twin = plain_forepeak_json.replace("Forepeak", "FOREPEAK")
+    mistyped = clerk.post("/ships", barge_with([plain_forepeak_json, twin]).replace("4330", "4830"))
+    expect mistyped.status() == 400 and not mistyped.body.contains(`"field"`)
+    expect mistyped.text_at("message").starts_with("in the hydrostatic table, row 2: ")
+
+    flat = barge_with([plain_forepeak_json, twin.replace(`"level": 4`, `"level": 0`)])
+    for displacement in ["4830", "4330"] {
+      reply = clerk.post("/ships", flat.replace("4330", displacement))
+      expect reply.status() == 400 and reply.text_at("field") == "tanks[1]"
+      expect reply.text_at("message")
+        == "in the table of the tank FOREPEAK, row 2: the levels must rise"
+    }
+  })
+}
+
+test "a draft that's out of range is named by its row, and a TPC by its path" with scenarios {
+  with_server(() => {
+    clerk = log_in("clerk")
+    expect load(clerk, barge_json.replace("9.9", "-1")) == "hydrostatics[1].tpc: must be 0 to 500"
+    expect load(clerk, barge_json.replace("4.5", "51"))
+      == `in the hydrostatic table, row 2: "draft": must be 0 to 50`
+  })
+}
+
+test "a hydrostatic table covers a metre or more, and a ship has at most 200 tanks" with scenarios {
+  with_server(() => {
+    clerk = log_in("clerk")
+    shallow = barge_json.replace("4330", "1420")
+    expect load(clerk, shallow.replace("4.5", "1.4999"))
+      == "needs a hydrostatic table that covers a metre or more"
+    expect load(clerk, shallow.replace("4.5", "1.5")) == "taken"
+
+    names = List.filled_by(201, i => "Tank {i}")
+    expect load(clerk, barge_with_names(names[..200])) == "taken"
+    expect load(clerk, barge_with_names(names)) == "may have at most 200 tanks"
   })
 }

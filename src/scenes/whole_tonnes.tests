@@ -2,7 +2,7 @@
 import server/scenarios { anonymous }
 import /src/main { with_server }
 import /src/point { Measure }
-import /src/samples { barge_after, barge_before, barge_json, drafts, of_barge }
+import /src/samples { Loading, barge_after, barge_before, barge_json, barge_with, drafts, of_barge }
 import ./team { has_lines, open_job, sign_up, stored_bytes, surveyed }
 
 test "the barge's weights are printed in whole tonnes, and its other figures in full"
@@ -80,6 +80,23 @@ test "whole tonnes that wouldn't add up to the cargo get a line for the rounding
   })
 }
 
+test "a ship with no tanks has no TANKS on either sheet" with scenarios {
+  with_server(() => {
+    team = surveyed(Loading {
+      tables: barge_with([]),
+      before: barge_before[..8],
+      after: barge_after[..8],
+    })
+
+    expect team.revision() == 16 and team.calculation().json_at("cargo") == "2602.392"
+    expect team.prints("= Net weight 1121.840 3724.232") and not team.sheet().contains("TANKS")
+
+    page = team.whole_sheet()
+    expect has_lines(page, "= Net weight 1122 3724") and has_lines(page, "= Cargo 2602")
+    expect not page.contains("TANKS") and not page.contains("Rounding")
+  })
+}
+
 test "everyone on an agreed job gets the same sheet in whole tonnes, which changes nothing"
     with scenarios {
   with_server(() => {
@@ -131,5 +148,15 @@ test "the sheet in whole tonnes is refused just as the ordinary one is" with sce
     team.record_all("after", barge_after[..1])
     expect team.officer.get(path).status() == 200
     expect outsider.get(path).status() == 404 and anonymous().get(path).status() == 401
+  })
+}
+
+test "a bad value of tonnes is refused after the token, but before the job is looked at"
+    with scenarios {
+  with_server(() => {
+    team = open_job("sam", barge_json)
+    callers = [team.officer, sign_up("kim"), anonymous()]
+    expect callers.map(it => it.get("{team.job}/sheet?tonnes=exact").status()) == [400, 400, 401]
+    expect callers.map(it => it.get("{team.job}/sheet?tonnes=whole").status()) == [409, 404, 401]
   })
 }

@@ -2,10 +2,9 @@
 import error { Error }
 import json { Json }
 import server/http { Request, Response }
-import ./hydrostatic_faults
 import ./job { AnswerRefusal }
+import ./ship_faults
 import ./survey { BeyondColumns }
-import ./tank_faults
 
 // An error's own message is logged, so it can't have a tank's name. This one is only for the
 // caller.
@@ -26,20 +25,8 @@ data Body is Json { error: Text, message: Text, field: Text? }
 
 // `e` is why the ship in `sent` couldn't be read.
 pub fn of_tables(take e: Error, sent: [u8]) -> Error {
-  message = fault_in_tables(e, sent) else return e
+  message = ship_faults.explain(e, sent) else return e
   with_message(e, message)
-}
-
-// A condition of the whole ship has no field.
-fn fault_in_tables(e: Error, sent: [u8]) -> Text? {
-  if e.status != 400 { return none }
-  match error.field_of(e).cut('[') {
-    ("tanks", some(_)) => tank_faults.explain(sent)
-    ("hydrostatics", some(_)) => hydrostatic_faults.explain(sent)
-    ("", none) => hydrostatic_faults.explain(sent)
-      else "{e.public_message()}, and {try tank_faults.explain_repeat(sent)}"
-    else => none
-  }
 }
 
 pub fn of_reading(refusal: survey.Refusal) -> Error {

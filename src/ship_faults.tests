@@ -1,4 +1,6 @@
-import ./samples { barge_with, forepeak_json, fuel_json, heron_json, trimmed_forepeak_json }
+import ./samples {
+  barge_json, barge_with, forepeak_json, fuel_json, heron_json, trimmed_forepeak_json,
+}
 
 // What the clerk is told once each part of the ship has been replaced.
 fn told(ship: Str, changes: [(Str, Str)]) -> Text {
@@ -8,7 +10,7 @@ fn told(ship: Str, changes: [(Str, Str)]) -> Text {
     sent = sent.replace(part, replacement)
   }
 
-  (explain(sent) else "nothing").trim_prefix("in the table of the tank ")
+  (in_tanks(sent) else "nothing").trim_prefix("in the table of the tank ")
 }
 
 test "a row that's out of order is named, counting from 1" {
@@ -83,4 +85,14 @@ test "a tank has 2 to 20 angles of two places, which rise and include 0" {
 
   message = told(barge_with([forepeak_json]), [("[-2, 0, 2]", angles)])
   expect message.starts_with(`Forepeak, "lists`) and message.contains(fault)
+}
+
+test "the clerk is told the hydrostatic figures that disagree" {
+  expect in_hydrostatics(barge_json.replace("4330", "4830"))
+    == "in the hydrostatic table, row 2: the displacement rises by 4380.000 t in 4.0000 m, which doesn't fit TPCs of 9.500 and 9.900"
+}
+
+test "any other fault in that table is left as the reader put it" {
+  (part, replacement) = each(("58", "-1"), ("0.6", "41"), ("hydrostatics", "rows"), ("]", ""))
+  expect in_hydrostatics(barge_json.replace(part, replacement)) is none
 }

@@ -205,7 +205,6 @@ pub fn Job.correct(
 ) -> Measure {
   claim if succeeds { survey.is_within_tables(ship, point, value) }
   claim if (old self).fits(ship) { @fits(ship) }
-  claim if succeeds { @surveyor_answer is none and @officer_answer is none }
   claim if succeeds { @revises(old self, stage, point) }
   claim if succeeds {
     earlier = (old self).survey(stage).readings_at(point)

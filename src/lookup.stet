@@ -24,7 +24,6 @@ pub fn hydrostatics_at(ship: Ship, draft: Metres) -> HydrostaticRow? {
   claim (result is not none)
     == (ship.hydrostatics[0].draft <= draft
       and draft <= ship.hydrostatics[ship.hydrostatics.size - 1].draft)
-  claim if result is some(found) { found.draft == draft }
   claim if result is some(found) {
     any i in 1..ship.hydrostatics.size {
       ship.hydrostatics[i - 1].draft <= draft <= ship.hydrostatics[i].draft

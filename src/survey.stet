@@ -145,7 +145,6 @@ pub fn Survey.with_correction(
   value: Measure,
 ) -> Survey {
   claim if succeeds { is_within_tables(ship, point, value) }
-  claim if succeeds { result.readings_at(point)[number - 1] == value }
   claim if succeeds {
     result.readings_at(point) == @readings_at(point).with_item_at(number - 1, value)
   }

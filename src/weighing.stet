@@ -64,7 +64,7 @@ pub Calculation is store.Row
 pub fn calculate(ship: Ship, before: Survey, after: Survey) -> Calculation? {
   claim never panics except [guide.needs_density, weigh, weigh_tank, measured_density]
   claim (result is not none)
-    == (guide.missing(ship, before).is_empty() and guide.requests(ship, after).is_empty())
+    == (guide.is_fully_read(ship, before) and guide.is_settled(ship, after))
   claim if result is some(found) {
     accounts_for_every_tank(ship, before, found.before)
       and accounts_for_every_tank(ship, after, found.after)
@@ -77,9 +77,6 @@ pub fn calculate(ship: Ship, before: Survey, after: Survey) -> Calculation? {
   claim if result is some(found) {
     shows_waived_repeats(ship, before, found.before) and found.after.unrepeated.is_empty()
   }
-
-  claim (result is not none)
-    == (guide.is_fully_read(ship, before) and guide.is_settled(ship, after))
 
   if not guide.missing(ship, before).is_empty() { return none }
   if not guide.requests(ship, after).is_empty() { return none }

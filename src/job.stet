@@ -72,6 +72,9 @@ pub spec fn Job.fits(self, ship: Ship) -> Bool { @before.fits(ship) and @after.f
 pub fn Job.is_answered(self) -> Bool { @surveyor_answer is not none or @officer_answer is not none }
 
 // Rule 10. The unloaded ship can't be read again once the survey after loading has begun.
+fn Job.is_cargo_aboard(self) -> Bool { not @after.readings.is_empty() }
+
+// The claims say that for themselves, so that they'd catch a slip in `is_cargo_aboard`.
 spec fn Job.waives_repeats(self, stage: Stage) -> Bool {
   stage is :before and not @after.readings.is_empty()
 }
@@ -123,10 +126,10 @@ pub fn Job.work_left(self, ship: Ship) -> (Stage, List<Request>)? {
   // An answered revision stays complete, even if this release's tolerances are tighter.
   if @is_answered() { return none }
 
-  for_before = if @after.readings.is_empty() {
-    guide.requests(ship, @before)
-  } else {
+  for_before = if @is_cargo_aboard() {
     guide.missing(ship, @before)
+  } else {
+    guide.requests(ship, @before)
   }
 
   if not for_before.is_empty() { return (:before, for_before) }
@@ -183,13 +186,12 @@ pub fn Job.record(edit self, ship: Ship, stage: Stage, point: Point, value: Meas
   }
 
   // Rule 10. This comes before the tables, since the stage is the likelier slip.
-  is_loaded = not @after.readings.is_empty()
-  if is_loaded and stage is :before and not @before.readings_at(point).is_empty() {
+  if @is_cargo_aboard() and stage is :before and not @before.readings_at(point).is_empty() {
     fail CargoAboard {}
   }
 
   // What's missing from the first survey can't be read once the cargo is on board.
-  starts_second = stage is :after and not is_loaded
+  starts_second = stage is :after and not @is_cargo_aboard()
   if starts_second and not guide.requests(ship, @before).is_empty() { fail OutOfTurn {} }
   @revise(stage, @survey(stage).with_reading(ship, point, value))
 }

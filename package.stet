@@ -8,7 +8,7 @@ limits src/main.stet
   may edit ($DATA or data) including $MORE_DATA
   nobody may use saved_state.Tx.skip_proof
   // Any other caller could work out new figures for a job that's been answered.
-  only src/job may use src/weighing.calculate, src/weighing.calculate_as_old_release
+  only src/job, src/old_jobs may use src/weighing.calculate
   only src/old_jobs may use src/job.Job.with_answered_figures
   // This permission covers every account, so it stays behind the test of who the caller is.
   only src/access may use members.allowed_by_app

@@ -11,13 +11,14 @@ pub type Reason = unread | second_sample | disagreement | doubt(Doubt)
 pub data Request { point: Point, reason: Reason }
 
 // The requests are in the order of the work: around the hull, the water, and then each tank. The
-// survey is complete when there are none.
-pub fn requests(ship: Ship, survey: Survey) -> List<Request> {
-  claim result.is_empty() == is_settled(ship, survey)
+// survey is complete when there are none. A doubt that isn't `known` calls for no repeats.
+pub fn requests(ship: Ship, survey: Survey, known: [Doubt] = Doubt.all) -> List<Request> {
+  claim if has_every_doubt(known) { result.is_empty() == is_settled(ship, survey) }
   claim if result.is_empty() { is_fully_read(ship, survey) }
   claim every request in result { is_owed(ship, survey, request.point) }
   claim every point: Point {
-    if is_owed(ship, survey, point) {
+    if is_missing(ship, survey, point)
+        or (has_every_doubt(known) and is_owed(ship, survey, point)) {
       any request in result { request.point == point }
     }
   }
@@ -26,15 +27,28 @@ pub fn requests(ship: Ship, survey: Survey) -> List<Request> {
     (request.reason is :unread | :second_sample) == is_missing(ship, survey, request.point)
   }
 
-  doubts = doubts_in(ship, survey)
+  doubts = doubts_in(ship, survey, known)
   owed = points(ship, survey)
     .filter_map(point => Request { point, reason: try reason_to_read(ship, survey, doubts, point) })
   prove if owed.first() is some(first) { is_owed(ship, survey, first.point) }
-  prove if owed.is_empty() {
+  prove every point: Point {
+    if has_every_doubt(known) and is_in_doubt(ship, survey, point) {
+      any doubt in doubts {
+        casts_on(doubt, point) and not is_corrected_for(ship, doubt, point)
+      }
+    }
+  }
+
+  prove if owed.is_empty() and has_every_doubt(known) {
     every point: Point { not is_owed(ship, survey, point) }
   }
 
   owed
+}
+
+// True for every job but those of old_jobs.stet.
+pub spec fn has_every_doubt(known: [Doubt]) -> Bool {
+  every doubt: Doubt { known.has(doubt) }
 }
 
 // Rule 4, however the requests are chosen.
@@ -154,8 +168,8 @@ pub proof fn misread_draft_is_owed(ship: Ship, survey: Survey, drafts: Drafts, m
 spec fn gap(sides: Sides) -> Metres { (sides.port - sides.starboard).abs() }
 
 // There are none until all six marks have been read.
-pub fn doubts_in(ship: Ship, survey: Survey) -> List<Doubt> {
-  waterline.of(ship, survey.drafts() else return []).doubts(ship)
+pub fn doubts_in(ship: Ship, survey: Survey, known: [Doubt] = Doubt.all) -> List<Doubt> {
+  waterline.of(ship, survey.drafts() else return []).doubts(ship, known)
 }
 
 fn points(ship: Ship, survey: Survey) -> List<Point> {

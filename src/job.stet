@@ -317,15 +317,14 @@ pub fn Job.answer(
   answer
 }
 
-// For a job that was answered before figures were kept. Returns none unless its readings still come
-// to the cargo that was answered.
-pub fn Job.with_answered_figures(self, ship: Ship) -> Job? {
+// Keeps `figures` for a job that was answered without any. Returns none unless they come to the
+// cargo that was answered.
+pub fn Job.with_answered_figures(self, figures: Calculation) -> Job? {
   require @is_answered()
   claim if result is some(job) {
     job.kept is not none and identical(job, Job { ..self, kept: job.kept })
   }
 
-  figures = try weighing.calculate_as_old_release(ship, @before, @after)
   if @surveyor_answer is some(answer) and answer.cargo != figures.cargo { return none }
   if @officer_answer is some(answer) and answer.cargo != figures.cargo { return none }
   Job { ..self, kept: figures }

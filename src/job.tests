@@ -1,11 +1,16 @@
-import ./samples {
-  after_loading, before_loading, heron, point_named, say, survey_of, surveyed_job, terms,
-}
+import ./samples { after_loading, before_loading, heron, point_named, say, surveyed_job, terms }
 
 fn agreed_job() -> Job {
   var job = surveyed_job()
   for party in Party.all { say(edit job, party, :confirmed) }
   job
+}
+
+// An old job, as old_jobs.stet finds it: confirmed, with no figures. Only this module can build
+// one.
+pub fn old_job(before: Survey, after: Survey, cargo: Tonnes) -> Job {
+  answer = Answer { verdict: :confirmed, revision: 0, cargo, at: Moment.epoch() }
+  Job { terms: terms(), before, after, officer_answer: answer }
 }
 
 test "it takes both confirmations to agree, and one dispute to disagree" {
@@ -122,26 +127,5 @@ test "a reading or a correction has the figures worked out afresh, even with the
   _ = corrected.correct(later, :after, :water_density, 1, 1.02)
   for job in [repeated, corrected] {
     expect job.calculation(later) == surveyed_job().calculation(later)
-  }
-}
-
-// Old releases stored jobs with an answer and no figures, which only this module can build.
-test "a job that was answered before figures were kept gets no doubt for a lean at midships" {
-  ship = heron()
-  leaning = Job {
-    terms: terms(),
-    before: survey_of(before_loading).with_correction(ship, :draft(:midships_port), 1, 5.1),
-    after: survey_of(after_loading).with_correction(ship, :draft(:midships_port), 1, 10.44),
-  }
-
-  for stage in Stage.all {
-    expect guide.doubts_in(ship, leaning.survey(stage)) == [:midships_lean]
-  }
-
-  answer = Answer { verdict: :confirmed, revision: 0, cargo: 35_682.591, at: Moment.epoch() }
-  figures = Job { ..leaning, officer_answer: answer }.with_answered_figures(ship)?.kept
-    else panic("it comes to the cargo that was answered")
-  for found in [figures.before, figures.after] {
-    expect found.doubts == [] and found.unrepeated == []
   }
 }

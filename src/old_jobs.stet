@@ -1,11 +1,21 @@
-// Jobs that were answered before a job kept its figures.
+// An old job is one that was answered under a release that kept no figures. The server gives it
+// figures as it starts, which have to be those that its parties saw (rule 8). test/old_release/ has
+// data from the last such release. Every later one keeps its own figures, including the one in
+// test/lenient_release/, and needs nothing from here.
 //
-// Their figures can only be worked out again by the formulas, tolerances and doubts of that time.
-// `weighing.calculate_as_old_release` has those. Read old_jobs.tests before you change any.
+// The formulas and tolerances haven't changed since then, so only the doubts are set back. Read
+// old_jobs.tests before you change a formula or a tolerance.
 import server/private_rows { Private }
 import server/rules
 import ./job { Job }
+import ./ship { Ship }
 import ./state { State, database }
+import ./survey { Survey }
+import ./waterline { Doubt }
+import ./weighing { Calculation }
+
+// The doubts that those releases had. Don't add a new one here.
+const original_doubts: [Doubt] = [:list, :trim, :bend, :forward_twist, :aft_twist]
 
 data FiguresDiffer { job_id: Text }
 
@@ -35,5 +45,14 @@ fn with_figures(state: State, id: Str) -> Job? {
   stored = state.jobs.get(id) else panic("a job is never removed")
   job = stored.read(private_rows.read_as(id)) else panic("a job's owner is its own id")
   if not job.is_answered() or job.kept is not none { return none }
-  job.with_answered_figures(state.ship_of(job)) else fail FiguresDiffer { job_id: id }
+  with_original_figures(job, state.ship_of(job)) else fail FiguresDiffer { job_id: id }
+}
+
+// Returns none unless the job's readings still come to the cargo that was answered.
+fn with_original_figures(job: Job, ship: Ship) -> Job? {
+  job.with_answered_figures(try original_calculation(ship, job.before, job.after))
+}
+
+fn original_calculation(ship: Ship, before: Survey, after: Survey) -> Calculation? {
+  weighing.calculate(ship, before, after, known: original_doubts)
 }

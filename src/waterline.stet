@@ -147,7 +147,8 @@ fn station(sides: Sides, offset: Offset, slope: Slope) -> Station {
   }
 }
 
-// Something about the waterline that calls for repeats.
+// Something about the waterline that calls for repeats. A repeat's reason is the first doubt that
+// calls for it. AGENTS.md says how to add one.
 pub table Doubt | explanation: Str {
   list          | "The ship lists by more than half a degree."
   trim          | "The trim is more than 1% of the ship's length."
@@ -157,12 +158,15 @@ pub table Doubt | explanation: Str {
   midships_lean | "The midships marks show a lean that neither end shows."
 }
 
-pub fn Waterline.doubts(self, ship: Ship) -> List<Doubt> {
+// Those of the `known` doubts that it raises, in their order.
+pub fn Waterline.doubts(self, ship: Ship, known: [Doubt] = Doubt.all) -> List<Doubt> {
   claim never panics
-  claim every doubt: Doubt { result.has(doubt) == @raises(ship, doubt) }
+  claim every doubt: Doubt {
+    result.has(doubt) == (known.has(doubt) and @raises(ship, doubt))
+  }
 
   lists = @midships.lean().abs() * 1_000_000 > ship.breadth * tangent_of_half_a_degree_in_millionths
-  Doubt.all.filter(doubt => match doubt {
+  known.filter(doubt => match doubt {
     :list => lists
     :trim => @trim.abs() * 100 > ship.length
     :bend =>

@@ -2,7 +2,7 @@
 import json { Json }
 import server/store
 import ./displacement { Displacement }
-import ./guide
+import ./guide { has_every_doubt }
 import ./lookup
 import ./point { Point }
 import ./rounding { is_nearest }
@@ -60,45 +60,35 @@ pub Weighing is store.Row
 pub Calculation is store.Row
 
 // Returns none until both surveys are complete. The cargo is aboard by then, so the one before
-// loading owes no repeats.
-pub fn calculate(ship: Ship, before: Survey, after: Survey) -> Calculation? {
+// loading owes no repeats. A doubt that isn't `known` is neither shown nor repeated for.
+pub fn calculate(
+  ship: Ship,
+  before: Survey,
+  after: Survey,
+  known: [Doubt] = Doubt.all,
+) -> Calculation? {
   claim never panics except [guide.needs_density, weigh, weigh_tank, measured_density]
-  claim (result is not none)
-    == (guide.is_fully_read(ship, before) and guide.is_settled(ship, after))
+  claim if has_every_doubt(known) {
+    (result is not none) == (guide.is_fully_read(ship, before) and guide.is_settled(ship, after))
+  }
+
   claim if result is some(found) {
     accounts_for_every_tank(ship, before, found.before)
       and accounts_for_every_tank(ship, after, found.after)
   }
 
-  claim if result is some(found) {
+  claim if has_every_doubt(known) and result is some(found) {
     floats_as_read(ship, before, found.before) and floats_as_read(ship, after, found.after)
   }
 
-  claim if result is some(found) {
+  claim if has_every_doubt(known) and result is some(found) {
     shows_waived_repeats(ship, before, found.before) and found.after.unrepeated.is_empty()
   }
 
   if not guide.missing(ship, before).is_empty() { return none }
-  if not guide.requests(ship, after).is_empty() { return none }
-  (light, loaded) = (weigh(ship, before), weigh(ship, after))
+  if not guide.requests(ship, after, known).is_empty() { return none }
+  (light, loaded) = (weigh(ship, before, known), weigh(ship, after, known))
   Calculation { before: light, after: loaded, cargo: loaded.net - light.net }
-}
-
-// The calculation of the last release that kept no figures, which had no doubt `midships_lean`.
-pub fn calculate_as_old_release(ship: Ship, before: Survey, after: Survey) -> Calculation? {
-  if not guide.missing(ship, before).is_empty() { return none }
-  if not guide.missing(ship, after).is_empty() { return none }
-  light = weigh(ship, before).without_midships_lean()
-  loaded = weigh(ship, after).without_midships_lean()
-  if not loaded.unrepeated.is_empty() { return none }
-  Calculation { before: light, after: loaded, cargo: loaded.net - light.net }
-}
-
-// It's the last of the doubts, so it's only a repeat's reason if no other calls for that repeat.
-fn Weighing.without_midships_lean(take self) -> Weighing {
-  @doubts.retain(doubt => doubt is not :midships_lean)
-  @unrepeated.retain(repeat => repeat.reason != Doubt.midships_lean.name)
-  self
 }
 
 // The drafts and the water's density are this survey's, and the doubts and the displacement follow
@@ -170,11 +160,11 @@ spec fn is_density_of(tank: Tank, survey: Survey, density: Density) -> Bool {
   }
 }
 
-fn weigh(ship: Ship, survey: Survey) -> Weighing {
+fn weigh(ship: Ship, survey: Survey, known: [Doubt]) -> Weighing {
   proved require guide.is_fully_read(ship, survey)
   claim accounts_for_every_tank(ship, survey, result)
-  claim floats_as_read(ship, survey, result)
-  claim shows_waived_repeats(ship, survey, result)
+  claim if has_every_doubt(known) { floats_as_read(ship, survey, result) }
+  claim if has_every_doubt(known) { shows_waived_repeats(ship, survey, result) }
 
   line = waterline.of(ship, survey.drafts() else panic("a complete survey has six drafts"))
   water = survey.value(:water_density) else panic("a complete survey has the water's density")
@@ -182,12 +172,12 @@ fn weigh(ship: Ship, survey: Survey) -> Weighing {
   tilt = survey.tilt(ship)
   tanks = ship.tanks.map(tank => weigh_tank(tank, survey, tilt))
   tanks_total = tanks.sum(tank => tank.weight)
-  unrepeated = guide.requests(ship, survey)
+  unrepeated = guide.requests(ship, survey, known)
     .map(request => Unrepeated { point: request.point, reason: request.reason.code() })
   Weighing {
     waterline: line,
     list: if ship.has_list_columns() { tilt.list } else { none },
-    doubts: line.doubts(ship),
+    doubts: line.doubts(ship, known),
     unrepeated,
     displacement: displaced,
     tanks,
@@ -225,19 +215,19 @@ fn measured_density(tank: Tank, survey: Survey) -> Density {
 
 // Nothing calls the next two. They prove that the panics which `calculate` allows are never reached
 // for a survey that's within its ship's tables, as state.stet proves that every stored one is.
-pub fn requests_within_tables(ship: Ship, survey: Survey) -> List<guide.Request> {
+pub fn requests_within_tables(ship: Ship, survey: Survey, known: [Doubt]) -> List<guide.Request> {
   proved require survey.fits(ship)
   claim never panics
 
   proof figures_fit(ship, survey)
-  guide.requests(ship, survey)
+  guide.requests(ship, survey, known)
 }
 
-pub fn weigh_within_tables(ship: Ship, survey: Survey) -> Weighing {
+pub fn weigh_within_tables(ship: Ship, survey: Survey, known: [Doubt]) -> Weighing {
   proved require survey.fits(ship) and guide.is_fully_read(ship, survey)
   claim never panics
 
   proof figures_fit(ship, survey)
   proof guide.fully_read_has_every_figure(ship, survey)
-  weigh(ship, survey)
+  weigh(ship, survey, known)
 }

@@ -1,7 +1,8 @@
 #!/usr/bin/env python3
-"""Starts the built server on data from the last release that kept no figures. old_release/ has that
-data, and the sheet that the release printed for each of its jobs. Parties answered those sheets, so
-don't update them. src/old_jobs.tests says what to do if a formula or a tolerance has changed.
+"""Starts the built server on data from the last release that kept no figures, so its answered jobs
+are the old jobs of src/old_jobs.stet. old_release/ has that data, and the sheet that the release
+printed for each job. Parties answered those sheets, so don't update them. src/old_jobs.tests says
+what to do if a formula or a tolerance has changed.
 
 Gravel is README.md's example, and only its surveyor has confirmed it. Sand has every doubt, and is
 disputed. Slate has an impossible weight, which both parties confirmed."""

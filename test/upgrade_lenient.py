@@ -1,7 +1,7 @@
 #!/usr/bin/env python3
 """Starts the built server on data from the last release that didn't check displacements against TPC,
-or doubt a lean at midships. lenient_release/ has that data and some of its replies, so don't update
-them.
+or doubt a lean at midships. It came after upgrade.py's release, and did keep figures.
+lenient_release/ has its data and some of its replies, so don't update them.
 
 The ship Mistyped is README.md's barge with 4830 for 4330, and Doubled has its tank twice. The jobs
 are on the ordinary barge. Gravel and Sand have 4 for one midships draft after loading, and both

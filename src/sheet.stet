@@ -21,9 +21,6 @@ fn Precision.show(self, weight: Tonnes) -> Text {
   }
 }
 
-// Rule 3. This line comes before a total in whole tonnes that wouldn't add up without it.
-const rounding_label = "+ Rounding to whole tonnes"
-
 // `last_answers` has the entry for each party's last answer, to whichever revision.
 pub fn text(
   job: Job,
@@ -38,7 +35,7 @@ pub fn text(
     cargo(calculation, precision),
     impossible_weights(calculation),
     corrected_for_trim(ship),
-    remarks(calculation),
+    doubts(calculation),
     waived_repeats(calculation),
     answers(job, last_answers),
   ]
@@ -59,52 +56,73 @@ fn particulars(job: Job, ship: Ship) -> Text {
   unicode.format_table(rows, [])
 }
 
-// A table with a column for each survey.
-type Columns { calculation: read Calculation, precision: Precision, rows: List<List<Text>> = [] }
-
-fn Columns.heading(edit self, title: Str) {
-  if not @rows.is_empty() { @rows.push([]) }
-  @rows.push([title, "Before", "After"])
+// A table in which each row has a label, and then a figure from each of `sources`.
+type Columns<Source> {
+  sources: List<read Source>,
+  precision: Precision,
+  rows: List<List<Text>> = [],
 }
 
-fn Columns.add(edit self, label: Str, figure: fn(Weighing) -> Text) {
-  @rows.push([label, figure(@calculation.before), figure(@calculation.after)])
+fn Columns.add(edit self, label: Str, figure: fn(Source) -> Text) {
+  var row: List<Text> = [label]
+  for source in @sources { row.push(figure(source)) }
+  @rows.push(row)
 }
 
-fn Columns.add_station(edit self, name: Str, station: fn(Waterline) -> Station) {
-  @add("  {name}, port", it => "{station(it.waterline).port}")
-  @add("  {name}, starboard", it => "{station(it.waterline).starboard}")
-  @add("  {name}, mean", it => "{station(it.waterline).mean}")
-  @add("  {name}, to the perpendicular", it => "{station(it.waterline).correction}")
-  @add("  {name}, corrected", it => "{station(it.waterline).corrected}")
-}
-
-fn Columns.add_weight(edit self, label: Str, weight: fn(Weighing) -> Tonnes) {
+fn Columns.add_weight(edit self, label: Str, weight: fn(Source) -> Tonnes) {
   precision = @precision
   @add(label, it => precision.show(weight(it)))
 }
 
-fn Columns.add_any_rounding(edit self, rounding: fn(Weighing) -> Int) {
-  if @precision is not :whole_tonnes { return }
-  if rounding(@calculation.before) != 0 or rounding(@calculation.after) != 0 {
+// Rule 3. This line comes before a total in whole tonnes that wouldn't add up without it.
+const rounding_label = "+ Rounding to whole tonnes"
+
+fn Columns.add_any_rounding(edit self, rounding: fn(Source) -> Int) {
+  if @precision is :whole_tonnes and @sources.any(it => rounding(it) != 0) {
     @add(rounding_label, it => "{rounding(it)}")
   }
 }
 
+fn Columns.text(self) -> Text { unicode.format_table(@rows, [:left, :right, :right]) }
+
+// These sections are one table, so that their columns line up.
 fn workings(ship: Ship, calculation: Calculation, precision: Precision) -> Text {
-  var columns = Columns { calculation, precision }
-  columns.heading("DRAFTS (m)")
-  columns.add_station("Forward", line => line.forward)
-  columns.add_station("Midships", line => line.midships)
-  columns.add_station("Aft", line => line.aft)
+  var columns = Columns<Weighing> { sources: [calculation.before, calculation.after], precision }
+  add_drafts(edit columns, ship)
+  add_hydrostatics(edit columns)
+  if not ship.tanks.is_empty() { add_tanks(edit columns, ship) }
+  add_weights(edit columns, ship)
+  columns.text()
+}
+
+fn add_heading(edit columns: Columns<Weighing>, title: Str) {
+  if not columns.rows.is_empty() { columns.rows.push([]) }
+  columns.rows.push([title, "Before", "After"])
+}
+
+fn add_drafts(edit columns: Columns<Weighing>, ship: Ship) {
+  add_heading(edit columns, "DRAFTS (m)")
+  add_station(edit columns, "Forward", line => line.forward)
+  add_station(edit columns, "Midships", line => line.midships)
+  add_station(edit columns, "Aft", line => line.aft)
   columns.add("  Trim by the stern", it => "{it.waterline.trim}")
   if ship.has_list_columns() {
-    columns.add("  List to starboard (degrees)", it => for_list(it.list))
+    columns.add("  List to starboard (degrees)", it => show_required(it.list))
   }
 
   columns.add("  Mean draft, (F + 6M + A) / 8", it => "{it.waterline.mean_draft}")
+}
 
-  columns.heading("HYDROSTATICS")
+fn add_station(edit columns: Columns<Weighing>, name: Str, station: fn(Waterline) -> Station) {
+  columns.add("  {name}, port", it => "{station(it.waterline).port}")
+  columns.add("  {name}, starboard", it => "{station(it.waterline).starboard}")
+  columns.add("  {name}, mean", it => "{station(it.waterline).mean}")
+  columns.add("  {name}, to the perpendicular", it => "{station(it.waterline).correction}")
+  columns.add("  {name}, corrected", it => "{station(it.waterline).corrected}")
+}
+
+fn add_hydrostatics(edit columns: Columns<Weighing>) {
+  add_heading(edit columns, "HYDROSTATICS")
   columns.add("  TPC (t/cm)", it => "{it.displacement.table.tpc}")
   columns.add("  LCF (m aft of midships)", it => "{it.displacement.table.lcf}")
   columns.add("  Lower draft for MTC (m)", it => "{it.displacement.mtc_span.low_draft}")
@@ -113,16 +131,21 @@ fn workings(ship: Ship, calculation: Calculation, precision: Precision) -> Text 
   columns.add("  TPC at midships, port (t/cm)", it => "{it.displacement.port_tpc}")
   columns.add("  TPC at midships, starboard (t/cm)", it => "{it.displacement.starboard_tpc}")
   columns.add("  Water density (t/m3)", it => "{it.displacement.water_density}")
+}
 
-  if not ship.tanks.is_empty() { columns.heading("TANKS") }
+fn add_tanks(edit columns: Columns<Weighing>, ship: Ship) {
+  add_heading(edit columns, "TANKS")
   for i, tank in ship.tanks {
     level = if tank.is_by_ullage() { "ullage" } else { "level" }
     columns.add("  {tank.name}, {level} (m)", it => "{it.tanks[i].level}")
     if tank.lists is not none {
-      columns.add("  {tank.name}, upright volume (m3)", it => for_list(it.tanks[i].upright_volume))
+      columns.add(
+        "  {tank.name}, upright volume (m3)",
+        it => show_required(it.tanks[i].upright_volume),
+      )
       columns.add(
         "  {tank.name}, list correction (m3)",
-        it => for_list(it.tanks[i].list_correction),
+        it => show_required(it.tanks[i].list_correction),
       )
     }
 
@@ -132,8 +155,16 @@ fn workings(ship: Ship, calculation: Calculation, precision: Precision) -> Text 
       it => it.tanks[i].density.map(density => "{density}") else "empty",
     )
   }
+}
 
-  columns.heading("WEIGHTS (t)")
+// The figures for list are optional, but must be there if a tank has list columns.
+fn show_required<D: Decimal>(figure: D?) -> Text {
+  value = figure else panic("a calculation has the figures that its ship's tanks need")
+  value.text()
+}
+
+fn add_weights(edit columns: Columns<Weighing>, ship: Ship) {
+  add_heading(edit columns, "WEIGHTS (t)")
   columns.add_weight("+ Displacement at the mean draft", it => it.displacement.table.displacement)
   columns.add_weight("+ First trim correction", it => it.displacement.first_trim_correction)
   columns.add_weight("+ Second trim correction", it => it.displacement.second_trim_correction)
@@ -147,27 +178,15 @@ fn workings(ship: Ship, calculation: Calculation, precision: Precision) -> Text 
 
   columns.add_any_rounding(whole_tonnes.net_rounding)
   columns.add_weight("= Net weight", it => it.net)
-  unicode.format_table(columns.rows, [:left, :right, :right])
-}
-
-fn for_list<D: Decimal>(figure: D?) -> Text {
-  value = figure else panic("a calculation has the figures that its ship's tanks need")
-  value.text()
 }
 
 fn cargo(calculation: Calculation, precision: Precision) -> Text {
-  var rows: List<List<Text>> = [
-    ["+ Net weight after loading", precision.show(calculation.after.net)],
-    ["- Net weight before loading", precision.show(calculation.before.net)],
-  ]
-
-  if precision is :whole_tonnes {
-    rounding = whole_tonnes.cargo_rounding(calculation)
-    if rounding != 0 { rows.push([rounding_label, "{rounding}"]) }
-  }
-
-  rows.push(["= Cargo", precision.show(calculation.cargo)])
-  "CARGO (t)\n" + unicode.format_table(rows, [:left, :right])
+  var columns = Columns<Calculation> { sources: [calculation], precision }
+  columns.add_weight("+ Net weight after loading", it => it.after.net)
+  columns.add_weight("- Net weight before loading", it => it.before.net)
+  columns.add_any_rounding(whole_tonnes.cargo_rounding)
+  columns.add_weight("= Cargo", it => it.cargo)
+  "CARGO (t)\n" + columns.text()
 }
 
 fn impossible_weights(calculation: Calculation) -> Text {
@@ -183,7 +202,7 @@ fn corrected_for_trim(ship: Ship) -> Text {
   section_if_any("TANKS CORRECTED FOR TRIM", lines)
 }
 
-fn remarks(calculation: Calculation) -> Text {
+fn doubts(calculation: Calculation) -> Text {
   lines = calculation.before.doubts.map(doubt => "  Before loading: {doubt.explanation}\n")
     + calculation.after.doubts.map(doubt => "  After loading: {doubt.explanation}\n")
 

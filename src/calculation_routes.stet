@@ -4,11 +4,11 @@ import json { Json }
 import server/http { Request, Response, SignedIn }
 import server/verbs { Verbs }
 import ./access { Viewer }
-import ./history { Entry }
-import ./job { Party, Verdict }
+import ./history
+import ./job { Answer, Party, Verdict }
 import ./receipt
 import ./refusals
-import ./sheet { Precision }
+import ./sheet { LastAnswers, Precision }
 import ./state { State, database }
 import ./units { NewRemark }
 import ./weighing { Calculation }
@@ -47,7 +47,11 @@ fn print(caller: SignedIn<Text>, request: Request, id: Str, wanted: SheetWanted)
     viewer = access.viewer_for(state, caller, id)
     ship = state.ship_of(viewer.job)
     calculation = viewer.job.calculation(ship) else fail refusals.incomplete()
-    last_answers = Party.all.filter_map(party => last_answer(state, viewer, id, party))
+    last_answers = LastAnswers {
+      surveyor: last_answer(state, viewer, id, :surveyor),
+      officer: last_answer(state, viewer, id, :officer),
+    }
+
     sheet.text(viewer.job, ship, calculation, last_answers, precision)
   })
 
@@ -55,10 +59,11 @@ fn print(caller: SignedIn<Text>, request: Request, id: Str, wanted: SheetWanted)
 }
 
 // The job forgets an answer at its next revision, but the history doesn't.
-fn last_answer(state: State, viewer: Viewer, id: Str, party: Party) -> Entry? {
+fn last_answer(state: State, viewer: Viewer, id: Str, party: Party) -> Answer? {
+  if viewer.job.answer_of(party) is some(current) { return current }
   for row in state.history.all_with_key(it => it.author, (id, party.name)).reversed() {
     entry = viewer.read_entry(row.value()) else panic("an entry has the same owner as its job")
-    if entry.event is :confirmed(_) | :disputed(_) { return entry }
+    if entry.answer() is some(earlier) { return earlier }
   }
 
   none

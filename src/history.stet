@@ -33,6 +33,25 @@ pub fn of_answer(answer: Answer) -> Event {
   }
 }
 
+// The answer that this entry records, if it records one.
+pub fn Entry.answer(self) -> Answer? {
+  match @event {
+    :confirmed(Confirmed { cargo }) => Answer {
+      verdict: :confirmed,
+      revision: @revision,
+      cargo,
+      at: @at,
+    }
+    :disputed(Disputed { cargo, reason }) => Answer {
+      verdict: :disputed(reason),
+      revision: @revision,
+      cargo,
+      at: @at,
+    }
+    :read(_) | :corrected(_) => none
+  }
+}
+
 // Rule 7. Whether this entry says all that happened to the job between `was` and `now`.
 pub fn Entry.describes(self, was: Job, now: Job) -> Bool {
   @revision == now.revision and match @event {

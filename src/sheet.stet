@@ -1,7 +1,6 @@
 // The calculation as a page of text. It only prints figures, and works none out.
 import unicode
-import ./history { Entry }
-import ./job { Job, Party }
+import ./job { Answer, Job }
 import ./ship { Ship }
 import ./units { Tonnes }
 import ./waterline { Station, Waterline }
@@ -21,12 +20,14 @@ fn Precision.show(self, weight: Tonnes) -> Text {
   }
 }
 
-// `last_answers` has the entry for each party's last answer, to whichever revision.
+// Each party's last answer, to whichever revision.
+pub data LastAnswers { surveyor: Answer? = none, officer: Answer? = none }
+
 pub fn text(
   job: Job,
   ship: Ship,
   calculation: Calculation,
-  last_answers: [Entry],
+  last_answers: LastAnswers,
   precision: Precision,
 ) -> Text {
   sections = [
@@ -225,29 +226,24 @@ fn section_if_any(heading: Str, lines: [Text]) -> Text {
   if lines.is_empty() { "" } else { "{heading}\n" + lines.join("") }
 }
 
-fn answers(job: Job, last_answers: [Entry]) -> Text {
+fn answers(job: Job, last: LastAnswers) -> Text {
   rows: List<List<Text>> = [
-    ["Surveyor", job.terms.surveyor.name, in_words(job, last_answers, :surveyor)],
-    ["Officer", job.terms.officer.name, in_words(job, last_answers, :officer)],
+    ["Surveyor", job.terms.surveyor.name, in_words(last.surveyor, job.revision)],
+    ["Officer", job.terms.officer.name, in_words(last.officer, job.revision)],
   ]
 
   "ANSWERS\n" + unicode.format_table(rows, [])
 }
 
-fn in_words(job: Job, last_answers: [Entry], party: Party) -> Text {
-  answer = job.answer_of(party) else return unanswered(last_answers, party)
-  match answer.verdict {
-    :confirmed => "confirmed {answer.cargo} t at {answer.at}"
-    :disputed(reason) => "disputed {answer.cargo} t at {answer.at}: {reason}"
-  }
-}
-
-// Rule 12. A new revision clears a dispute from the job, but not from its sheet.
-fn unanswered(last_answers: [Entry], party: Party) -> Text {
-  if last_answers.first_where(entry => entry.by == party) is some(last)
-      and last.event is :disputed(dispute) {
-    "has not answered, and disputed {dispute.cargo} t at revision {last.revision}: {dispute.reason}"
-  } else {
-    "has not answered"
+// Rule 12. Of the answers to an earlier revision, only a dispute is still printed.
+fn in_words(last: Answer?, current_revision: Int) -> Text {
+  unanswered = "has not answered"
+  answer = last else return unanswered
+  match (answer.verdict, answer.revision == current_revision) {
+    (:confirmed, true) => "confirmed {answer.cargo} t at {answer.at}"
+    (:disputed(reason), true) => "disputed {answer.cargo} t at {answer.at}: {reason}"
+    (:confirmed, false) => unanswered
+    (:disputed(reason), false) =>
+      "{unanswered}, and disputed {answer.cargo} t at revision {answer.revision}: {reason}"
   }
 }

@@ -4,7 +4,13 @@ import ./point { Measure }
 import ./samples { before_loading, heron, heron_json, job_as_requested, surveyed_job }
 
 fn printed(job: Job, precision: Precision = :in_full) -> Text {
-  text(job, heron(), job.calculation(heron()) else panic("the job is complete"), [], precision)
+  text(
+    job,
+    heron(),
+    job.calculation(heron()) else panic("the job is complete"),
+    LastAnswers {},
+    precision,
+  )
 }
 
 // The figure that's `from_end` words from the end of a line, without its decimal point. So a weight
@@ -63,7 +69,7 @@ test "the printed figures add up exactly to the cargo" (before: Condition, after
 test "they add up for any ship" (plan: Plan) {
   (ship, job) = (plan.ship(), plan.surveyed_job() else return)
   calculation = job.calculation(ship) else panic("the job is complete")
-  page = text(job, ship, calculation, [], :in_full)
+  page = text(job, ship, calculation, LastAnswers {}, :in_full)
   cargo_kilograms = add_up(page, "CARGO", 1)
   expect cargo_kilograms == add_up(page, "WEIGHTS", 1) - add_up(page, "WEIGHTS", 2)
   expect cargo_kilograms == calculation.cargo.units
@@ -267,7 +273,7 @@ fn rounded_by_hand(weight: Str) -> Text {
 test "for any ship, the whole tonnes add up to the cargo, rounded to the nearest" (plan: Plan) {
   (ship, job) = (plan.ship(), plan.surveyed_job() else return)
   calculation = job.calculation(ship) else panic("the job is complete")
-  page = text(job, ship, calculation, [], :whole_tonnes)
+  page = text(job, ship, calculation, LastAnswers {}, :whole_tonnes)
   cargo_tonnes = add_up(page, "CARGO", 1)
   expect cargo_tonnes == rounded_by_hand("{calculation.cargo}").to_int()
 
@@ -291,10 +297,10 @@ fn retyped(page: Str) -> List<Text> {
 }
 
 fn expect_retyped(job: Job, ship: Ship, calculation: Calculation) {
-  page = text(job, ship, calculation, [], :whole_tonnes)
+  page = text(job, ship, calculation, LastAnswers {}, :whole_tonnes)
   others = page.lines().filter(line => not line.starts_with(rounding_label))
   expect others.map(line => line.words().list().join(" "))
-    == retyped(text(job, ship, calculation, [], :in_full))
+    == retyped(text(job, ship, calculation, LastAnswers {}, :in_full))
   for figures in page.lines().filter_map(line => line.strip_prefix(rounding_label)) {
     expect figures.words().any(figure => figure != "0")
   }

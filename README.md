@@ -250,6 +250,7 @@ plus half a tonne a tank for a net weight. That this figure makes its total add 
 **Proved for every route that saves**
 - Every stored reading, mean draft, trim and list is within the tables of the job's own ship. This
   doesn't cover data that was put in the store some other way.
+- Only a clerk loads a ship or opens a job.
 - A ship's tables and a job's history are never rewritten. A job starts blank, is never removed, and
   keeps its ship and its parties.
 - Only the surveyor changes readings, which clears both answers, and each party answers only for
@@ -264,9 +265,8 @@ plus half a tonne a tank for a net weight. That this figure makes its total add 
 
 All but the first of those are also checked as each change is saved.
 
-**Only checked as the server runs:** only a clerk loads a ship or opens a job, and a party adds at
-most 10,000 entries to a job. A ship's tables are checked as they're loaded, and names and reasons as
-they're sent.
+**Only checked as the server runs:** a party adds at most 10,000 entries to a job. A ship's tables
+are checked as they're loaded, and names and reasons as they're sent.
 
 **Only tested**
 - The printed sheet adds up to its cargo, and has the same figures as the JSON, for generated ships

@@ -90,129 +90,184 @@ pub const database = saved_state.Database<State>.new()
 pub State is saved_state.Stored {
   keeps_members = true
 
+  // A change is tested as it's saved, and is refused for the first rule that it breaks. The numbers
+  // are those of NOTES.md.
+  //
+  // A rule with `keeps_rule` and `proved require` is also proved for every route, and one with
+  // `guard_rule` is only guarded. Keep that pair of lines for each rule: in a shared helper, a
+  // proof that failed wouldn't say which rule was broken.
   fn rules(before: State, after: State, edit tx: Tx) {
-    State { ships, jobs, history } = after  // A new table won't compile until it's listed here.
+    State { ships: _, jobs: _, history: _ } = after  // A new table won't compile until it's here.
+    change = Change { before, after, user_id: tx.user_id, role: tx.role, now: tx.now }
 
-    fixed_tables = ships.all_old_rows(before.ships, _ => false)
-    kept_fixed_tables = tx.keeps_rule("a ship's tables never change", fixed_tables)
-    proved require kept_fixed_tables
+    // Rule 7, for ships.
+    ships_fixed = tx.keeps_rule("a ship's tables never change", change.keeps_ships())
+    proved require ships_fixed
 
-    by_clerk = ships.all_changes(before.ships, (_, _, _) => tx.role >= clerk_role)
-    tx.guard_rule("only a clerk loads a ship", by_clerk)
+    // The office's work, as README.md's table of routes gives it.
+    clerk_loads = tx.keeps_rule("only a clerk loads a ship", change.loads_ships_as_clerk())
+    proved require clerk_loads
 
-    opened_by_clerk =
-      jobs.all_changes(before.jobs, (_, was, _) => was is not none or tx.role >= clerk_role)
-    tx.guard_rule("only a clerk opens a job", opened_by_clerk)
+    clerk_opens = tx.keeps_rule("only a clerk opens a job", change.opens_jobs_as_clerk())
+    proved require clerk_opens
 
-    every_job = jobs.all_changes(before.jobs, (_, _, now) => now is not none)
-    kept_every_job = tx.keeps_rule("a job is never removed", every_job)
-    proved require kept_every_job
+    // Rule 7, for jobs.
+    jobs_kept = tx.keeps_rule("a job is never removed", change.keeps_jobs())
+    proved require jobs_kept
 
-    same_terms = all_job_edits(before, after, (was, now) => now.terms == was.terms)
-    kept_same_terms = tx.keeps_rule("a job keeps its ship and its parties", same_terms)
-    proved require kept_same_terms
+    terms_fixed = tx.keeps_rule("a job keeps its ship and its parties", change.keeps_terms())
+    proved require terms_fixed
 
-    by_surveyor = all_job_edits(before, after, (was, now) => {
-      has_same_readings(was, now) or tx.user_id == was.terms.surveyor.id
-    })
+    // Rule 6, for readings.
+    by_surveyor =
+      tx.keeps_rule("only its surveyor changes a job's readings", change.reads_as_surveyor())
+    proved require by_surveyor
 
-    kept_by_surveyor = tx.keeps_rule("only its surveyor changes a job's readings", by_surveyor)
-    proved require kept_by_surveyor
+    // Rule 5.
+    answers_cleared =
+      tx.keeps_rule("changing a reading clears both answers", change.clears_answers())
+    proved require answers_cleared
 
-    clears_answers = all_job_edits(
-      before,
-      after,
-      (was, now) => has_same_readings(was, now) or is_cleared(was, now),
+    // Rule 6, for answers.
+    own_answers = tx.keeps_rule("each party answers only for themselves", change.answers_for_self())
+    proved require own_answers
+
+    // Rule 8.
+    figures_fixed =
+      tx.keeps_rule("answered figures last until the next revision", change.keeps_figures())
+    proved require figures_fixed
+
+    // Rule 7, for the history. A job that didn't start blank would have readings with no entries.
+    history_fixed = tx.keeps_rule("history is never rewritten", change.keeps_history())
+    proved require history_fixed
+
+    edits_recorded = tx.keeps_rule("each edit of a job adds to its history", change.records_edits())
+    proved require edits_recorded
+
+    starts_blank =
+      tx.keeps_rule("a job starts with no readings or answers", change.opens_blank_jobs())
+    proved require starts_blank
+
+    entries_match = tx.keeps_rule(
+      "an entry says what changed, who changed it and when",
+      change.is_described_by_entries(),
     )
-    kept_clears_answers = tx.keeps_rule("changing a reading clears both answers", clears_answers)
-    proved require kept_clears_answers
+    proved require entries_match
 
-    own_answers = all_job_edits(before, after, (was, now) => {
-      is_cleared(was, now)
-        or ((now.surveyor_answer == was.surveyor_answer or tx.user_id == was.terms.surveyor.id)
-          and (now.officer_answer == was.officer_answer or tx.user_id == was.terms.officer.id))
-    })
+    // Rule 10.
+    only_corrected = tx.keeps_rule(
+      "with the cargo aboard, what was read before is only corrected",
+      change.rereads_nothing_unloaded(),
+    )
+    proved require only_corrected
 
-    kept_own_answers = tx.keeps_rule("each party answers only for themselves", own_answers)
-    proved require kept_own_answers
-
-    same_figures = all_job_edits(before, after, (was, now) => {
-      was.kept is none or is_cleared(was, now) or now.kept == was.kept
-    })
-
-    kept_same_figures = tx.keeps_rule("answered figures last until the next revision", same_figures)
-    proved require kept_same_figures
-
-    fixed_history = history.all_old_rows(before.history, _ => false)
-    kept_fixed_history = tx.keeps_rule("history is never rewritten", fixed_history)
-    proved require kept_fixed_history
-
-    is_recorded = jobs.all_changes(before.jobs, (id, was, now) => {
-      reader = private_rows.read_as(id)
-      was is none
-        or history.count_under(id) > before.history.count_under(id)
-        or (was?.read(reader) is some(old_job)
-          and now?.read(reader) is some(new_job)
-          and only_gains_figures(old_job, new_job))
-    })
-
-    kept_is_recorded = tx.keeps_rule("each edit of a job adds to its history", is_recorded)
-    proved require kept_is_recorded
-
-    starts_blank = jobs.all_changes(before.jobs, (id, was, now) => {
-      was is not none or (now?.read(private_rows.read_as(id)) is some(job) and is_blank(job))
-    })
-
-    kept_starts_blank = tx.keeps_rule("a job starts with no readings or answers", starts_blank)
-    proved require kept_starts_blank
-
-    // Only one entry can have the next position, so a change does just one thing to a job.
-    is_true = history.all_changes(before.history, ((id, position), _, stored) => {
-      reader = private_rows.read_as(id)
-      position == before.history.count_under(id)
-        and stored?.read(reader) is some(entry)
-        and before.jobs.get(id)?.read(reader) is some(was)
-        and jobs.get(id)?.read(reader) is some(now)
-        and entry.at == tx.now
-        and tx.user_id == id_of(was.terms, entry.by)
-        and entry.describes(was, now)
-    })
-
-    kept_is_true = tx.keeps_rule("an entry says what changed, who changed it and when", is_true)
-    proved require kept_is_true
-
-    only_corrects = history.all_changes(before.history, ((id, _), _, stored) => {
-      reader = private_rows.read_as(id)
-      stored?.read(reader) is some(entry)
-        and before.jobs.get(id)?.read(reader) is some(was)
-        and not rereads_unloaded_ship(was, entry.event)
-    })
-
-    kept_only_corrects =
-      tx.keeps_rule("with the cargo aboard, what was read before is only corrected", only_corrects)
-    proved require kept_only_corrects
-
-    within_limit = history.all_changes(before.history, ((id, _), _, _) => {
-      Party.all.all(
-        party => history.count_by(it => it.author, (id, party.name)) <= max_entries_per_party
-      )
-    })
-
+    // This limit is only guarded, since an honest request can reach it and no route tests it first.
+    // README.md gives it.
     tx.guard_rule(
       "a party adds at most 10,000 entries to a job",
-      within_limit,
+      change.is_within_entry_limit(),
       message: "You have added too much to this job.",
     )
 
+    // Rule 1 is only proved, since testing it would read every stored job.
     if not tx.skips_proof {
       proved require if before.is_valid() { after.is_valid() }
     }
   }
 }
 
+// What a change did, who made it and when. Its methods are the rules' conditions, in order.
+type Change { before: read State, after: read State, user_id: Text, role: Int, now: Moment }
+
+fn Change.keeps_ships(self) -> Bool { @after.ships.all_old_rows(@before.ships, _ => false) }
+
+fn Change.loads_ships_as_clerk(self) -> Bool {
+  @after.ships.all_changes(@before.ships, (_, _, _) => @role >= clerk_role)
+}
+
+fn Change.opens_jobs_as_clerk(self) -> Bool {
+  @after.jobs.all_changes(@before.jobs, (_, was, _) => was is not none or @role >= clerk_role)
+}
+
+fn Change.keeps_jobs(self) -> Bool {
+  @after.jobs.all_changes(@before.jobs, (_, _, now) => now is not none)
+}
+
+fn Change.keeps_terms(self) -> Bool { @all_job_edits((was, now) => now.terms == was.terms) }
+
+fn Change.reads_as_surveyor(self) -> Bool {
+  @all_job_edits((was, now) => has_same_readings(was, now) or @user_id == was.terms.surveyor.id)
+}
+
+fn Change.clears_answers(self) -> Bool {
+  @all_job_edits((was, now) => has_same_readings(was, now) or is_cleared(was, now))
+}
+
+fn Change.answers_for_self(self) -> Bool {
+  @all_job_edits((was, now) => {
+    is_cleared(was, now)
+      or ((now.surveyor_answer == was.surveyor_answer or @user_id == was.terms.surveyor.id)
+        and (now.officer_answer == was.officer_answer or @user_id == was.terms.officer.id))
+  })
+}
+
+fn Change.keeps_figures(self) -> Bool {
+  @all_job_edits((was, now) => was.kept is none or is_cleared(was, now) or now.kept == was.kept)
+}
+
+fn Change.keeps_history(self) -> Bool { @after.history.all_old_rows(@before.history, _ => false) }
+
+fn Change.records_edits(self) -> Bool {
+  @after.jobs.all_changes(@before.jobs, (id, was, now) => {
+    reader = private_rows.read_as(id)
+    was is none
+      or @after.history.count_under(id) > @before.history.count_under(id)
+      or (was?.read(reader) is some(old_job)
+        and now?.read(reader) is some(new_job)
+        and only_gains_figures(old_job, new_job))
+  })
+}
+
+fn Change.opens_blank_jobs(self) -> Bool {
+  @after.jobs.all_changes(@before.jobs, (id, was, now) => {
+    was is not none or (now?.read(private_rows.read_as(id)) is some(job) and is_blank(job))
+  })
+}
+
+// Only one entry can have the next position, so a change does just one thing to a job.
+fn Change.is_described_by_entries(self) -> Bool {
+  @after.history.all_changes(@before.history, ((id, position), _, stored) => {
+    reader = private_rows.read_as(id)
+    position == @before.history.count_under(id)
+      and stored?.read(reader) is some(entry)
+      and @before.jobs.get(id)?.read(reader) is some(was)
+      and @after.jobs.get(id)?.read(reader) is some(now)
+      and entry.at == @now
+      and @user_id == id_of(was.terms, entry.by)
+      and entry.describes(was, now)
+  })
+}
+
+fn Change.rereads_nothing_unloaded(self) -> Bool {
+  @after.history.all_changes(@before.history, ((id, _), _, stored) => {
+    reader = private_rows.read_as(id)
+    stored?.read(reader) is some(entry)
+      and @before.jobs.get(id)?.read(reader) is some(was)
+      and not rereads_unloaded_ship(was, entry.event)
+  })
+}
+
+fn Change.is_within_entry_limit(self) -> Bool {
+  @after.history.all_changes(@before.history, ((id, _), _, _) => {
+    Party.all.all(
+      party => @after.history.count_by(it => it.author, (id, party.name)) <= max_entries_per_party
+    )
+  })
+}
+
 // Whether `rule` is true of each job that was edited, as it was and as it is now.
-inline fn all_job_edits(before: State, after: State, rule: fn(Job, Job) -> Bool) -> Bool {
-  after.jobs.all_changes(before.jobs, (id, was, now) => {
+inline fn Change.all_job_edits(self, rule: fn(Job, Job) -> Bool) -> Bool {
+  @after.jobs.all_changes(@before.jobs, (id, was, now) => {
     old_job = was?.read(private_rows.read_as(id)) else return true
     now?.read(private_rows.read_as(id)) is some(new_job) and rule(old_job, new_job)
   })

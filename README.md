@@ -1,25 +1,32 @@
 # Weighing cargo by waterline
 
-An HTTP service for draft surveys. A clerk loads a ship's tables and opens a job. The service asks
-the surveyor for each reading before and after loading, and for repeats where they're needed. It
-then gives the surveyor and the ship's officer a worked calculation to confirm or dispute.
+Bulk cargo, such as grain or gravel, is weighed by seeing how much deeper the ship sits once it's
+loaded. That's called a *draft survey*. A ship's *draft* is how deep it sits in the water, and a
+surveyor reads it at six marks on the hull. The ship's tables turn the draft into its *displacement*,
+which is its whole weight. The surveyor also measures the water's density and the level in each tank,
+so that ballast and fuel aren't counted. All of this is done before and after loading, and the
+difference between the two weights is the cargo.
+
+This HTTP service guides that work. An office clerk loads a ship's tables and opens a job. The service
+asks the surveyor for each reading, and for repeats where they're needed. It then gives the surveyor
+and the ship's officer a worked calculation to confirm or dispute.
 
 ## Running it
+
+Build the server, and start it with a name and a password for the first clerk:
 
     stet build
     CLERK_NAME=clerk CLERK_PASSWORD='a long password' tmp/main
 
 It listens on `HOST` and `PORT` (127.0.0.1:8080), and keeps its data in the folder `DATA` (data/).
 To add another clerk, start it with a password and a name that no account has. Surveyors and officers
-make their own accounts, and see nothing until a clerk names them on a job.
+make their own accounts, and see nothing until a clerk names them on a job. If you have data from an
+earlier release, read [Upgrading](#upgrading) first.
 
-Back up the data before you upgrade from a release that didn't save answered figures. The first start
-saves them for each job that's already answered, and that release then can't open the data. If a job's
-readings no longer come to the cargo that was answered, the server says so and doesn't start. Back it
-up too before you upgrade from a release without sounding books or the doubt `midships_lean`, which
-can't read what this one saves.
+## Weighing a cargo
 
-This surveys a barge, with curl and jq:
+This example weighs a barge's cargo of gravel, with Sam as the surveyor and Olga as the officer. Run
+it once, in bash, while that server is running. It needs jq, and curl 7.82 or later.
 
 ```sh
 url=http://127.0.0.1:8080
@@ -59,6 +66,30 @@ revision=$(send $olga $job/calculation | jq .revision)
 for party in $sam $olga; do send $party $job/confirm '{"revision": '$revision'}' | jq -r .status; done
 send $olga $job/sheet
 ```
+
+It prints each request to the surveyor, then the status `agreed`, and then the calculation as a sheet
+of text. The cargo weighs **2717.142 t**, as the sheet shows just above the two confirmations:
+
+    CARGO (t)
+    + Net weight after loading   3724.232
+    - Net weight before loading  1007.090
+    = Cargo                      2717.142
+
+## What's proved and what's only tested
+
+The compiler proves these, for any ship and any readings:
+- A reading outside the ship's tables is refused.
+- There's no cargo to confirm while a reading or a repeat is owed. Every tank is accounted for in both
+  surveys, and the calculation's weights add up exactly to the cargo.
+- A reading or a correction clears both parties' answers. Nothing else changes the figures that a
+  party has answered.
+- Only the surveyor changes a job's readings, each party answers only for themselves, and the job's
+  history is never rewritten.
+
+The rest is mostly only tested. That includes what the routes read and send back, that the printed
+sheets add up, that the formulas match worked examples, accounts and passwords, retries, crashes and
+upgrades. The proofs trust sign-in and the store, and **a wrong table or a wrong reading can still give
+a wrong cargo**. [How the rules are checked](#how-the-rules-are-checked) has the details.
 
 ## Routes
 
@@ -153,10 +184,14 @@ half the midships draft, so layered water isn't averaged. Then come the repeats:
 | One end leans against midships, or further than it, by more than 0.05 m | That end's drafts and midships |
 | The midships drafts differ by more than 0.05 m, neither end leans that way by more than 0.02 m, and the list is within 0.5° (`midships_lean`) | Both midships drafts |
 
-Once the survey after loading has its first reading, the one before owes no repeats, though a tank's
-missing density is still owed. A point whose last two readings disagree then counts as its last
-reading. Each survey in the calculation has `unrepeated`, with the `point` and `reason` of each
-repeat that would have been requested, and the sheet lists those too.
+The survey after loading can't begin until the one before is complete. Its first reading tells the
+service that the cargo is aboard. **A reading that's sent as `after` by mistake can't be withdrawn.**
+Its value can be corrected, but the cargo still counts as aboard.
+
+With the cargo aboard, the survey before loading owes no repeats, though a tank's missing density is
+still owed. A point whose last two readings disagree then counts as its last reading. Each survey in
+the calculation has `unrepeated`, with the `point` and `reason` of each repeat that would have been
+requested, and the sheet lists those too.
 
 From then on, a point before loading that already has a reading **takes only corrections**. Another
 reading of it gets 409 `cargo_aboard`, whatever its value.
@@ -169,8 +204,9 @@ the difference between the two surveys. Each figure comes from the rounded figur
 A revision's first answer saves its calculation. It then keeps those figures and its status, whatever
 a later release does to a formula or a tolerance, until there's a new reading or a correction.
 
-A reading or a correction clears both answers, but **a dispute stays on both sheets** until that party
-answers again. Their line under ANSWERS reads
+A party may change their answer, and the surveyor may reopen a job that's agreed. A reading or a
+correction clears both answers, but **a dispute stays on both sheets** until that party answers
+again. Their line under ANSWERS reads
 `has not answered, and disputed CARGO t at revision N: REASON`, with that dispute's figures.
 
 ## The sheet in whole tonnes
@@ -188,7 +224,18 @@ difference. This is the barge with 2.4 m in its Forepeak, and a cargo of 2712.55
     + Rounding to whole tonnes      1
     = Cargo                      2713
 
+## Upgrading
+
+Back up the data first, since an earlier release may not be able to open what this one saves. That's
+so for any release without saved figures, sounding books or the doubt `midships_lean`.
+
+If the data is from a release that didn't save answered figures, the first start saves them for each
+job that's already answered. If a job's readings no longer come to the cargo that was answered, the
+server says so and doesn't start.
+
 ## How the rules are checked
+
+To check them all, run `stet prove --thorough` and then `stet test --thorough --scripts`.
 
 The proofs trust sign-in and the store, and take the ship's tables as the clerk loaded them, so a
 wrong table still gives a wrong cargo. They also stop at the routes. What a route reads from a
@@ -285,8 +332,8 @@ are checked as they're loaded, and names and reasons as they're sent.
   soundings, corrections, answers and power cuts are compared with a plain model.
 - A dispute stays on the sheet until its party answers again. Those sequences check that too.
 - Jobs that were answered before figures were kept get the ones that were answered. test/upgrade.py
-  starts on that release's data, and src/old_jobs.tests compares 500 calculations with that
-  release's, to catch an edit to a formula or a tolerance.
+  starts on data from the last release that kept none, and src/old_jobs.tests compares 500
+  calculations with that release's, to catch an edit to a formula or a tolerance.
 - Stored ships that would be refused today can still be surveyed, and an answered revision doesn't
   gain the doubt `midships_lean` (test/upgrade_lenient.py).
 - A retry with the same key changes nothing, and shows the job as it is now.
